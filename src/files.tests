@@ -1,5 +1,6 @@
-import server/scenarios { anonymous, stored_rows }
-import ./scenes { owner, with_server }
+import tasks
+import server/scenarios { anonymous, power_loss, start, stored_rows }
+import ./scenes { fetch, owner, store_file, with_server }
 
 with scenarios
 
@@ -13,13 +14,65 @@ test "the owner uploads a file, which needs a name" {
   })
 }
 
-test "nobody else can upload" {
+test "a file comes back byte for byte after a power loss, until it's deleted" {
   with_server(() => {
+    every_byte = List.filled_by(256, i => u8(i))
+    for bytes in [every_byte, []] {
+      id = owner().call_with_bytes("POST", "/files?name=a.bin", bytes).text_at("id")
+      power_loss()
+      start([])
+      expect fetch(id).status() == 200 and fetch(id).bytes() == bytes
+
+      expect owner().delete("/files/{id}").status() == 204
+      expect fetch(id).status() == 404 and owner().get("/files/{id}").status() == 404
+      expect owner().delete("/files/{id}").status() == 404
+    }
+  })
+}
+
+test "files are listed in pages, oldest first, without the deleted ones" {
+  with_server(() => {
+    ids = ["a", "b", "c", "d"].map(name => store_file("name={name}"))
+    _ = owner().delete("/files/{ids[1]}")
+    first = owner().get("/files?limit=2")
+    expect first.text_at("files.0.name") == "a" and first.text_at("files.1.name") == "c"
+    second = owner().get("/files?limit=2&cursor={first.text_at("next")}")
+    expect second.int_at("files.size") == 1 and second.json_at("next") == "null"
+    expect second.json_at("files.0") == owner().get("/files/{ids[3]}").body
+  })
+}
+
+test "nobody else can reach the files" {
+  with_server(() => {
+    id = store_file()
     for stranger in [
       anonymous(),
       anonymous().with_header("authorization", "Bearer a-wrong-guess"),
     ] {
       expect stranger.post("/files?name=a.txt", "abc", :text).status() == 401
+      expect stranger.delete("/files/{id}").status() == 401
+      for path in ["/files", "/files/{id}", "/files/{id}/contents"] {
+        expect stranger.get(path).status() == 401
+      }
     }
+  })
+}
+
+fn upload_once(i: Int) -> scenarios.Reply {
+  owner().with_header("idempotency-key", "key-{i}").post("/files?name={i}", "file {i}", :text)
+}
+
+test "whatever fails, an accepted file is kept and a retry doesn't store it twice" {
+  with_server(() => {
+    replies = simulate(() => tasks.map_index(2, i => upload_once(i)))
+    for i, reply in replies {
+      if reply.end is :status(201) { expect fetch(reply.text_at("id")).body == "file {i}" }
+    }
+
+    for i in 0..2 {
+      expect fetch(upload_once(i).text_at("id")).body == "file {i}"
+    }
+
+    expect owner().get("/files").int_at("files.size") == 2
   })
 }

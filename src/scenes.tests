@@ -1,6 +1,6 @@
 // Helpers for the tests that run the real server on a simulated network, disk and clock. A scene
 // starts on 2027-03-01, just after 09:00 UTC.
-import server/scenarios { TestClient, as_user }
+import server/scenarios { Reply, TestClient, as_user }
 import ./main
 
 const token = "a-token-for-the-scenes"
@@ -12,3 +12,10 @@ pub fn with_server(scene: fn()) {
 pub fn owner() -> TestClient {
   as_user("owner").with_header("authorization", "Bearer {token}")
 }
+
+// Uploads a file of 1 KiB, and returns its id.
+pub fn store_file(query: Str = "name=a.txt") -> Text {
+  owner().post("/files?{query}", "x".repeat(1024), :text).text_at("id")
+}
+
+pub fn fetch(id: Str) -> Reply { owner().get("/files/{id}/contents") }
