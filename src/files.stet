@@ -6,9 +6,8 @@ import server/http { Created, Reply, Request, Response, SignedIn }
 import server/rules
 import server/verbs { Verbs }
 import ./pages { Page }
+import ./prices { max_file_bytes }
 import ./state { database, Contents, Name }
-
-const max_file_bytes = 1 << 30
 
 pub fn add_routes(edit router: http.Router<Text>) {
   router.with(http.Options { max_body: max_file_bytes, stream_body: true }, group => {

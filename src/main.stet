@@ -8,10 +8,12 @@ import server/config
 import server/http
 import server/saved_state
 import ./files
+import ./pricing
 import ./state { database }
 
 fn add_routes(edit router: http.Router<Text>) {
   files.add_routes(edit router)
+  pricing.add_routes(edit router)
   router.health("/healthz", () => true)
 }
 

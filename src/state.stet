@@ -3,13 +3,18 @@ import system
 import server/attachments
 import server/saved_state { Tx }
 import server/store
+import ./prices { PriceList }
 
 pub type Name = Text where 1 <= it.size <= 255
 
 // What a download sends.
 pub data Contents { name: Name, media_type: Text, bytes: attachments.File }
 
-pub type State { pub contents: store.Table<Text, Contents> = store.Table() }  // by id
+pub type State {
+  pub contents: store.Table<Text, Contents> = store.Table(),  // by id
+  pub prices: PriceList = prices.standard,                    // for new uploads
+}
+
 pub State is store.Tables
 
 pub const database = saved_state.Database<State>.new()
@@ -27,7 +32,7 @@ pub State is saved_state.Stored {
 
   fn rules(before: State, after: State, edit tx: Tx) {
     // A new table won't compile until it's listed here.
-    State { contents } = after
+    State { contents, prices: _ } = after
 
     are_fixed = contents.all_changes(before.contents, (_, was, now) => was is none or now is none)
     tx.guard_rule("a file's contents are never replaced", are_fixed)

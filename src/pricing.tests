@@ -1,0 +1,42 @@
+import server/scenarios { anonymous, kill, start }
+import ./scenes { owner, with_server }
+
+with scenarios
+
+test "the owner sets the prices, and they outlast a restart" {
+  with_server(() => {
+    expect owner().get("/prices").text_at("classes.3.name") == "archive"
+    flat = `{"classes":[{"name":"flat","rent_per_kib_day":7}]}`
+    expect anonymous().put("/prices", flat).status() == 401
+    expect owner().put("/prices", flat).status() == 200
+    kill()
+    start([])
+    expect owner().get("/prices").int_at("classes.size") == 1
+    expect owner().get("/prices").int_at("classes.0.rent_per_kib_day") == 7
+  })
+}
+
+test "a bad price list is refused, with the reason" {
+  hot = `{"name":"hot","rent_per_kib_day":7}`
+  cases: List<(Text, Text)> = [
+    ("", "1 to 16 classes"),
+    (`{"name":"hot","rent_per_kib_day":-1}`, "rent_per_kib_day"),
+    (`{"name":"hot","rent_per_kib_day":1.5}`, "rent_per_kib_day"),
+    (`{"name":"hot","rent_per_kib_day":1000001}`, "rent_per_kib_day"),
+    (`{"name":"hot","rent_per_kib_day":7,"retrieval_per_kib":1}`, "must begin with"),
+    (`{"name":"hot","rent_per_kib_day":7,"retrieval_per_file":1}`, "must begin with"),
+    (`{"name":"hot","rent_per_kib_day":7,"min_days":1}`, "must begin with"),
+    (`{"name":"hot","rent_per_kib_day":7,"delay_hours":1}`, "must begin with"),
+    (hot + `,{"name":"cold","rent_per_kib_day":7}`, "lower rent"),
+    (hot + `,{"name":"hot","rent_per_kib_day":6}`, "different names"),
+  ]
+
+  with_server(() => {
+    for (classes, reason) in cases {
+      reply = owner().put("/prices", "\{\"classes\":[{classes}]}")
+      expect reply.status() == 400 and reply.contains(reason)
+    }
+
+    expect owner().get("/prices").int_at("classes.size") == 4
+  })
+}
