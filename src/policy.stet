@@ -85,13 +85,33 @@ fn next_move(place: Place, tiers: [Tier], held: Days) -> Move? {
     .min_by(move => (move.after_idle, move.to.rent))
 }
 
+// Whether each stay began with a move that was due, and no move fell due before it ended.
+spec fn is_timely(stays: [Stay], tiers: Tiers, held: Int) -> Bool {
+  stay = stays.last() else return true
+  before = stays[..stays.size - 1]
+  since = length(before)
+  is_timely(before, tiers, held)
+    and (stay.tier == tiers[0] or covers_return(rent(before), since, stay.tier))
+    and every tier in tiers {
+      every idle in max(held, since + stay.tier.min_days)..since + stay.days {
+        tier.rent >= stay.tier.rent
+          or not covers_return(rent(before) + stay.tier.rent * (idle - since), idle, tier)
+      }
+    }
+}
+
 // Returns where the service keeps a file for that many days after a use.
 pub fn stays(tiers: Tiers, days: Days) -> List<Stay> {
   claim is_possible(result, tiers, days)
+  claim is_timely(result, tiers, collection_days(tiers))
 
   held = collection_days(tiers)
   var done = List<Stay>(), place = Place { tier: tiers[0], since: 0, paid: 0 }
   while next_move(place, tiers, held) is some(move) and move.after_idle < days {
+    invariant place.since == length(done) and place.paid == rent(done)
+    invariant place.tier == tiers[0] or covers_return(place.paid, place.since, place.tier)
+    invariant is_timely(done, tiers, held)
+
     stay = Stay { tier: place.tier, days: move.after_idle - place.since }
     if stay.days > 0 { done.push(stay) }
     paid = place.paid + stay.tier.rent * stay.days
