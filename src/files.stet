@@ -1,13 +1,15 @@
 // The routes that store, list, send and delete files.
 import error
 import json { Json }
+import time { Date }
 import server/attachments
 import server/http { Created, Reply, Request, Response, SignedIn }
 import server/rules
 import server/verbs { Verbs }
 import ./pages { Page }
 import ./prices { max_file_bytes }
-import ./state { database, Contents, Name }
+import ./state { database, Contents }
+import ./usage { File, Name }
 
 pub fn add_routes(edit router: http.Router<Text>) {
   router.with(http.Options { max_body: max_file_bytes, stream_body: true }, group => {
@@ -16,22 +18,39 @@ pub fn add_routes(edit router: http.Router<Text>) {
 
   router.read("GET /files", list)
   router.read("GET /files/:id", show)
-  router.stream("GET /files/:id/contents", download)
+  router.write_stream("GET /files/:id/contents", download)  // It records the use.
   router.write("DELETE /files/:id", delete)
 }
 
-data FileView is Json { id: Text, name: Text, size: Int, sha256: Text }
+data FileView {
+  id: Text,
+  name: Text,
+  size: Int,
+  sha256: Text,
+  instant: Bool,
+  class: Text,
+  uploaded: Date,
+  last_used: Date,
+  ready_at: Moment?,  // while it's being retrieved
+}
 
-fn view(id: Str, contents: Contents) -> FileView {
+FileView is Json { writes_null = true }
+
+fn view(id: Str, file: File, contents: Contents, now: Moment) -> FileView {
   FileView {
     id,
-    name: contents.name,
-    size: contents.bytes.blob.size,
+    name: file.name,
+    size: file.size,
     sha256: contents.bytes.sha256,
+    instant: file.is_instant,
+    class: file.prices.classes[file.tier(time.date(now)).class].name,
+    uploaded: file.uploaded,
+    last_used: file.last_used,
+    ready_at: file.awaited(now),
   }
 }
 
-data NewFile is http.Query { name: Name }
+data NewFile is http.Query { name: Name, instant: Bool = false }
 
 fn upload(owner: SignedIn<Text>, edit out: http.Stream, request: Request, new: NewFile) {
   media_type = request.media_type() else "application/octet-stream"
@@ -44,35 +63,78 @@ fn upload(owner: SignedIn<Text>, edit out: http.Stream, request: Request, new: N
     database,
     (_, tx) => tx.user_id,
     (state, tx, bytes) => {
+      now = state.now(tx.now)
+      file = File {
+        name: new.name,
+        size: bytes.blob.size,
+        prices: state.prices,
+        is_instant: new.instant,
+        uploaded: time.date(now),
+        last_used: time.date(now),
+      }
+
+      contents = Contents { media_type, bytes }
       id = tx.new_id()
-      contents = Contents { name: new.name, media_type, bytes }
+      state.files.insert(id, file)
       state.contents.insert(id, contents)
-      Created(view(id, contents)).respond()
+      Created(view(id, file, contents, now)).respond()
     },
   )
 }
 
 fn list(_: SignedIn<Text>, request: Request, wanted: pages.Wanted) -> Page<FileView> {
+  clock = Clock.now()
   database.read(request, state => {
-    Page(
-      state.contents.all().page(wanted.cursor, wanted.limit, (id, contents) => view(id, contents))
-    )
+    Page(state.contents.all().page(wanted.cursor, wanted.limit, (id, _) => {
+      (file, contents) = try state.kept(id)
+      view(id, file, contents, state.now(clock))
+    }))
   })
 }
 
 fn show(_: SignedIn<Text>, request: Request, id: Str) -> FileView {
-  database.read(request, state => view(id, error.found(state.contents.get(id))))
+  clock = Clock.now()
+  database.read(request, state => {
+    (file, contents) = error.found(state.kept(id))
+    view(id, file, contents, state.now(clock))
+  })
 }
 
-fn download(_: SignedIn<Text>, edit out: http.Stream, request: Request, id: Str) {
-  contents = error.found(database.read(request, state => state.contents.get(id)))
+// Sends the file, or 202 while it's being retrieved from a class with a delay.
+fn download(owner: SignedIn<Text>, edit out: http.Stream, request: Request, id: Str) {
+  (file, contents, now) = database.change(owner, (state, tx) => {
+    tx.allow_when_full()  // The store keeps a reserve for such changes.
+    (found, kept) = error.found(state.kept(id))
+    at = state.now(tx.now)
+    (state.use(id, found, at), kept, at)
+  })
+
+  if file.awaited(now) is some(ready_at) {
+    seconds = (ready_at - now).ms().ceil_div(1000)
+    return out.send(
+      http.json_of(202, view(id, file, contents, now)).header("retry-after", "{seconds}")
+    )
+  }
+
   folder = database.upload_folder()
-  attachments.send(request, folder, contents.bytes, contents.media_type, contents.name, edit out)
+  attachments.send(
+    request,
+    folder,
+    contents.bytes,
+    contents.media_type,
+    file.name,
+    edit out,
+  ) catch e {
+    // The bytes may have been deleted since the use was recorded.
+    fail if database.state().contents.has(id) { e } else { error.not_found() }
+  }
 }
 
 fn delete(owner: SignedIn<Text>, request: Request, id: Str) -> Response {
-  database.write(request, owner, (state, _) => {
-    if not state.contents.has(id) { fail error.not_found() }
+  database.write(request, owner, (state, tx) => {
+    tx.allow_when_full()
+    (file, _) = error.found(state.kept(id))
+    state.files.put(id, File { ..file, deleted: time.date(state.now(tx.now)) })
     state.contents.remove(id)
     http.empty(204)
   })

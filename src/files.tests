@@ -1,6 +1,8 @@
 import tasks
-import server/scenarios { anonymous, power_loss, start, stored_rows }
-import ./scenes { fetch, owner, store_file, with_server }
+import server/scenarios {
+  anonymous, becomes_true, kill, move_clock, power_loss, set_disk_fault, start, stored_rows,
+}
+import ./scenes { class_of, fetch, owner, pass_days, store_file, with_server }
 
 with scenarios
 
@@ -74,5 +76,101 @@ test "whatever fails, an accepted file is kept and a retry doesn't store it twic
     }
 
     expect owner().get("/files").int_at("files.size") == 2
+  })
+}
+
+test "an idle file moves down, even while the server is off, and a download brings it back" {
+  with_server(() => {
+    id = store_file()
+    pass_days(40)
+    expect class_of(id) == "hot"
+    kill()
+    pass_days(1)
+    start([])
+    expect class_of(id) == "cool"
+
+    expect fetch(id).status() == 200 and class_of(id) == "hot"
+    expect owner().get("/files/{id}").text_at("last_used") == "2027-04-11"
+    pass_days(40)
+    expect class_of(id) == "hot"
+  })
+}
+
+test "an archived file takes its delay to come back, and an instant one is never archived" {
+  with_server(() => {
+    (slow, instant) = (store_file(), store_file("name=b&instant=true"))
+    pass_days(1000)
+    expect class_of(slow) == "archive" and class_of(instant) == "cold"
+    expect fetch(instant).status() == 200
+
+    first = fetch(slow)
+    expect first.status() == 202 and first.header("retry-after") == "43200"
+    move_clock(11h)
+    expect fetch(slow).status() == 202
+      and fetch(slow).text_at("ready_at") == first.text_at("ready_at")
+    move_clock(1h)
+    expect fetch(slow).status() == 200
+      and owner().get("/files/{slow}").json_at("ready_at") == "null"
+  })
+}
+
+test "a retrieved file can be collected for a day, however cheap it is to send down again" {
+  with_server(() => {
+    _ = owner().put(
+      "/prices",
+      `{"classes":[{"name":"hot","rent_per_kib_day":9},{"name":"tape","rent_per_kib_day":0,"delay_hours":48}]}`,
+    )
+    id = store_file()
+    pass_days(10)
+    move_clock(14h + 50m)
+    expect fetch(id).status() == 202
+    pass_days(3)
+    expect fetch(id).status() == 200
+  })
+}
+
+test "downloads at the same time are one use, and a delete among them is final" {
+  with_server(() => {
+    (id, doomed) = (store_file(), store_file())
+    pass_days(50)
+    (statuses, deleted, raced) = simulate(
+      only: [],
+      () => tasks.all(
+        () => tasks.map_index(2, _ => fetch(id).status()),
+        () => owner().delete("/files/{doomed}").status(),
+        () => fetch(doomed),
+      ),
+    )
+
+    expect statuses == [200, 200] and deleted == 204
+    expect raced.status() == 404 or (raced.status() == 200 and raced.body == "x".repeat(1024))
+    expect fetch(doomed).status() == 404
+    expect stored_rows("spells").count(row => row.key.contains(id)) == 1
+  })
+}
+
+test "a clock that's set back doesn't take a file's history with it" {
+  with_server(() => {
+    id = store_file()
+    pass_days(50)
+    _ = fetch(id)
+    pass_days(-100)
+    expect fetch(id).status() == 200
+    expect owner().get("/files/{id}").text_at("last_used") == "2027-04-20"
+  })
+}
+
+test "when nothing can be saved, a download is refused unless today's use is on record" {
+  with_server(() => {
+    idle = store_file()
+    pass_days(50)
+    fresh = store_file()
+    set_disk_fault(:full)
+    expect fetch(idle).status() == 507 and class_of(idle) == "cool"
+    expect fetch(fresh).status() == 200
+
+    set_disk_fault(:ok)
+    expect becomes_true(1m, () => fetch(idle).status() == 200)
+    expect class_of(idle) == "hot"
   })
 }

@@ -19,3 +19,7 @@ pub fn store_file(query: Str = "name=a.txt") -> Text {
 }
 
 pub fn fetch(id: Str) -> Reply { owner().get("/files/{id}/contents") }
+
+pub fn class_of(id: Str) -> Text { owner().get("/files/{id}").text_at("class") }
+
+pub fn pass_days(days: Int) { scenarios.move_clock(24h * days) }

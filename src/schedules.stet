@@ -3,10 +3,16 @@
 // A use brings a file to the first class, and it moves down only at midnight. Each day's rent is
 // for the class that it begins the day in. So a schedule covers the days after a use, up to and
 // including the day of the next.
+import time { Date }
 import ./prices { Tier }
 
 // This is more than there are between any two dates.
 pub type Days = Int where 0 <= it <= 4_000_000
+
+pub type Ending = still_idle | used | deleted
+
+// The days from one use of a file to whatever came next. `after` is the day of that use.
+pub data Spell { after: Date, days: Days, is_instant: Bool, ending: Ending }
 
 pub data Stay { tier: Tier, days: Days }
 

@@ -1,18 +1,22 @@
 // The stored data, and the rules that every change to it follows.
 import system
+import time { Date }
 import server/attachments
 import server/saved_state { Tx }
 import server/store
 import ./prices { PriceList }
-
-pub type Name = Text where 1 <= it.size <= 255
+import ./schedules { Spell }
+import ./usage { File }
 
 // What a download sends.
-pub data Contents { name: Name, media_type: Text, bytes: attachments.File }
+pub data Contents { media_type: Text, bytes: attachments.File }
 
 pub type State {
-  pub contents: store.Table<Text, Contents> = store.Table(),  // by id
-  pub prices: PriceList = prices.standard,                    // for new uploads
+  pub files: store.Table<Text, File> = store.Table(),            // by id, including deleted ones
+  pub contents: store.Table<Text, Contents> = store.Table(),     // of those that aren't deleted
+  pub spells: store.Table<(Text, Date), Spell> = store.Table(),  // those that a use has ended
+  pub prices: PriceList = prices.standard,                       // for new uploads
+  latest_day: Date = time.date(Moment.epoch()),                  // of any change
 }
 
 pub State is store.Tables
@@ -27,12 +31,36 @@ pub const options = saved_state.Options {
   },
 }
 
+// Returns the time that files are charged by. If the machine's clock is set back, this stays on the
+// day of the latest change until the clock catches up.
+pub fn State.now(self, clock: Moment) -> Moment { max(clock, @latest_day.start_of_day()) }
+
+// Returns the file with that id, unless it has been deleted.
+pub fn State.kept(self, id: Str) -> (File, Contents)? {
+  contents = try @contents.get(id)
+  (@files.get(id) else panic("contents belong to a file"), contents)
+}
+
+// Records that the file is used now, and returns it as that leaves it.
+pub fn State.use(edit self, id: Str, take file: File, now: Moment) -> File {
+  if file.use(now) is some(ended) {
+    @spells.insert((id, ended.after), ended)
+    @files.put(id, file)
+  }
+
+  file
+}
+
 pub State is saved_state.Stored {
   keeps_files = true
 
+  fn add_to_change(_before: State, edit after: State, edit tx: Tx) {
+    after.latest_day = time.date(after.now(tx.now))
+  }
+
   fn rules(before: State, after: State, edit tx: Tx) {
     // A new table won't compile until it's listed here.
-    State { contents, prices: _ } = after
+    State { files: _, contents, spells: _, prices: _, latest_day: _ } = after
 
     are_fixed = contents.all_changes(before.contents, (_, was, now) => was is none or now is none)
     tx.guard_rule("a file's contents are never replaced", are_fixed)
