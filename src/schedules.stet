@@ -24,3 +24,31 @@ pub spec fn rent(stays: [Stay]) -> Int { stays.sum(stay => stay.tier.rent * stay
 pub spec fn is_possible(stays: [Stay], tiers: [Tier], days: Int) -> Bool {
   length(stays) == days and every stay in stays { tiers.has(stay.tier) }
 }
+
+// What comes after a stay.
+pub type Next = ends(Ending) | moves_to(Tier)
+
+// What a stay is charged. A file that has left a class pays rent for the whole minimum stay, and a
+// retrieval fee unless it was deleted or moved down.
+pub spec fn stay_cost(stay: Stay, next: Next) -> Int {
+  tier = stay.tier
+  whole_stay = tier.rent * max(stay.days, tier.min_days)
+  match next {
+    :ends(:still_idle) => tier.rent * stay.days
+    :ends(:deleted) => whole_stay
+    :ends(:used) => whole_stay + tier.retrieval
+    :moves_to(other) => whole_stay + if other.rent < tier.rent { 0 } else { tier.retrieval }
+  }
+}
+
+pub spec fn cost(stays: [Stay], next: Next) -> Int {
+  stay = stays.last() else return 0
+  cost(stays[..stays.size - 1], :moves_to(stay.tier)) + stay_cost(stay, next)
+}
+
+// A spell, with the schedule that's chosen for it.
+pub data Plan { spell: Spell, stays: List<Stay> }
+
+pub spec fn total_cost(plans: [Plan]) -> Int {
+  plans.sum(plan => cost(plan.stays, :ends(plan.spell.ending)))
+}
