@@ -100,6 +100,8 @@ pub fn itemize(uploaded: Date, first: Tier, plans: [Plan]) -> Bill {
 // The days from `first` to `last`, including both.
 pub data Period { first: time.DayNumber, last: time.DayNumber } where first <= last
 
+pub const all_time = Period { first: -719_528, last: 2_932_896 }  // the years 0 to 9999
+
 // Returns the part of the charge that falls in the period, whose quantity may be 0.
 fn Charge.within(self, period: Period) -> Charge {
   claim exact_amount(result)

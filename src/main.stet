@@ -9,11 +9,13 @@ import server/http
 import server/saved_state
 import ./files
 import ./pricing
+import ./reports
 import ./state { database }
 
 fn add_routes(edit router: http.Router<Text>) {
   files.add_routes(edit router)
   pricing.add_routes(edit router)
+  reports.add_routes(edit router)
   router.health("/healthz", () => true)
 }
 

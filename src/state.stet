@@ -4,6 +4,7 @@ import time { Date }
 import server/attachments
 import server/saved_state { Tx }
 import server/store
+import ./histories { History }
 import ./prices { PriceList }
 import ./schedules { Spell }
 import ./usage { File }
@@ -39,6 +40,10 @@ pub fn State.now(self, clock: Moment) -> Moment { max(clock, @latest_day.start_o
 pub fn State.kept(self, id: Str) -> (File, Contents)? {
   contents = try @contents.get(id)
   (@files.get(id) else panic("contents belong to a file"), contents)
+}
+
+pub fn State.history(self, id: Str, file: File, today: Date, prices: PriceList) -> History {
+  History(file, @spells.all().under(id).values(), today, prices)
 }
 
 // Records that the file is used now, and returns it as that leaves it.

@@ -1,0 +1,51 @@
+// A file's whole life under one price list, and what it's charged for that.
+import time { Date }
+import ./bills { Bill }
+import ./policy
+import ./prices { PriceList, Tiers }
+import ./schedules { Plan, Spell, is_possible }
+import ./usage { File }
+
+pub data History {
+  uploaded: Date,
+  spells: List<Spell>,
+  tiers: Tiers,
+  instant_tiers: Tiers,  // for the spells in which it needs instant access
+}
+
+// `ended` is the spells before the file's last.
+pub fn History.new(file: File, take ended: List<Spell>, today: Date, prices: PriceList) -> History {
+  claim every tier in result.instant_tiers { prices.classes[tier.class].delay_hours == 0 }
+
+  ended.push(file.last_spell(today))
+  History {
+    uploaded: file.uploaded,
+    spells: ended,
+    tiers: prices.tiers(file.size, is_instant: false),
+    instant_tiers: prices.tiers(file.size, is_instant: true),
+  }
+}
+
+fn History.tiers_for(self, spell: Spell) -> read Tiers {
+  if spell.is_instant { @instant_tiers } else { @tiers }
+}
+
+// Whether there's a plan for each spell, and it keeps to the classes that the file may then be in.
+spec fn could_follow(history: History, plans: [Plan]) -> Bool {
+  plans.size == history.spells.size and every i, spell in history.spells {
+    plans[i].spell == spell
+      and is_possible(
+        plans[i].stays,
+        if spell.is_instant { history.instant_tiers } else { history.tiers },
+        spell.days,
+      )
+  }
+}
+
+fn History.actual_plans(self) -> List<Plan> {
+  claim could_follow(self, result)
+
+  @spells.map(spell => Plan { spell, stays: policy.stays(@tiers_for(spell), spell.days) })
+}
+
+pub fn History.bill(self) -> Bill { bills.itemize(@uploaded, @tiers[0], @actual_plans()) }

@@ -1,0 +1,117 @@
+// The routes that report what files cost. Each report is given in total, file by file in pages, and
+// for one file. Deleted files are included.
+import error
+import json { Json }
+import time { Date }
+import server/http { Request, SignedIn }
+import server/verbs { Verbs }
+import ./bills { Bill, Kind, Period }
+import ./pages { Page }
+import ./prices { PriceList }
+import ./state { database, State }
+import ./summaries { Summary, TooLarge }
+import ./usage { File }
+
+pub fn add_routes(edit router: http.Router<Text>) {
+  // A total reads every file's history.
+  router.with(http.Options { slow: :finish }, group => {
+    group.read("GET /bill", bill_total)
+    group.read("GET /bill/files", bill_page)
+    group.read("GET /bill/files/:id", bill_file)
+  })
+}
+
+// Runs a report on the data as it is at one moment, and gives it today's date.
+fn report<T: Copy + Owned>(
+  request: Request,
+  make: pure fn(State, Date) -> T fails error.Error | TooLarge,
+) -> T {
+  clock = Clock.now()
+  database.read(request, state => make(state, time.date(state.now(clock)))) catch TooLarge(_) {
+    fail error.new(422, "The total is too large to send.", code: "total_too_large")
+  }
+}
+
+// Rent is for the days from `from` through `through`. A fee falls on one day, which is both.
+data ChargeView {
+  kind: Kind,
+  class: Text,
+  from: Date,
+  through: Date,
+  quantity: Int,
+  price: Int,
+  amount: Int,
+}
+
+fn charge_views(bill: Bill, prices: PriceList) -> List<ChargeView> {
+  claim result.sum(view => view.amount) == bill.total
+
+  bill.charges.map(charge => ChargeView {
+    kind: charge.kind,
+    class: prices.classes[charge.class].name,
+    from: Date.from_day_number(charge.day),
+    through: Date.from_day_number(
+      if charge.kind is :rent { charge.day + charge.quantity - 1 } else { charge.day }
+    ),
+    quantity: charge.quantity,
+    price: charge.price,
+    amount: charge.amount(),
+  })
+}
+
+data Dates is http.Query { from: Date? = none, through: Date? = none }
+
+// An end that's left out is open.
+fn Dates.period(self) -> Period {
+  first = @from?.day_number() else bills.all_time.first
+  last = @through?.day_number() else bills.all_time.last
+  if first > last { fail error.bad_request("`from` is after `through`.") }
+  Period { first, last }
+}
+
+data FileBill is Json { id: Text, name: Text, size: Int, total: Int, charges: List<ChargeView> }
+
+fn file_bill(state: State, id: Str, file: File, today: Date, period: Period) -> FileBill {
+  bill = state.history(id, file, today, file.prices).bill().within(period)
+  charges = charge_views(bill, file.prices)
+  FileBill { id, name: file.name, size: file.size, total: bill.total, charges }
+}
+
+fn bill_total(_: SignedIn<Text>, request: Request, dates: Dates) -> Summary {
+  period = dates.period()
+  report(request, (state, today) => {
+    var summary = Summary()
+    for row in state.files.all() {
+      file = row.value()
+      summary.add(
+        state.history(row.key(), file, today, file.prices).bill().within(period),
+        file.prices,
+      )
+    }
+
+    summary
+  })
+}
+
+fn bill_page(
+  _: SignedIn<Text>,
+  request: Request,
+  dates: Dates,
+  wanted: pages.Wanted,
+) -> Page<FileBill> {
+  period = dates.period()
+  report(request, (state, today) => {
+    Page(
+      state.files.all()
+        .page(wanted.cursor, wanted.limit, (id, file) => file_bill(state, id, file, today, period))
+    )
+  })
+}
+
+fn bill_file(_: SignedIn<Text>, request: Request, id: Str, dates: Dates) -> FileBill {
+  period = dates.period()
+  report(
+    request,
+    (state, today) => file_bill(state, id, error.found(state.files.get(id)), today, period),
+  )
+}

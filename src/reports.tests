@@ -1,0 +1,68 @@
+import server/scenarios { anonymous, power_loss, start }
+import ./scenes { fetch, owner, pass_days, store_file, with_server }
+
+with scenarios
+
+// Stores two files on March 1. They move to cool on April 11, and on April 20 one is downloaded and
+// the other deleted. Returns their ids on April 22.
+fn two_files() -> (Text, Text) {
+  (kept, deleted) = (store_file("name=kept"), store_file("name=deleted"))
+  pass_days(50)
+  _ = fetch(kept)
+  _ = owner().delete("/files/{deleted}")
+  pass_days(2)
+  (kept, deleted)
+}
+
+test "the bill is itemized by file, and adds up by class" {
+  with_server(() => {
+    expect owner().get("/bill").body == `{"total":0,"lines":[]}`
+    (kept, deleted) = two_files()
+    power_loss()
+    start([])
+
+    bill = owner().get("/bill/files/{kept}")
+    expect bill.int_at("total") == 1560 and bill.int_at("charges.size") == 5
+    expect [0, 1, 2, 3, 4].map(i => bill.json_at("charges.{i}")) == [
+      `{"kind":"rent","class":"hot","from":"2027-03-01","through":"2027-04-10","quantity":41,"price":20,"amount":820}`,
+      `{"kind":"rent","class":"cool","from":"2027-04-11","through":"2027-04-20","quantity":10,"price":10,"amount":100}`,
+      `{"kind":"early_leave","class":"cool","from":"2027-04-20","through":"2027-04-20","quantity":20,"price":10,"amount":200}`,
+      `{"kind":"retrieval","class":"cool","from":"2027-04-20","through":"2027-04-20","quantity":1,"price":400,"amount":400}`,
+      `{"kind":"rent","class":"hot","from":"2027-04-21","through":"2027-04-22","quantity":2,"price":20,"amount":40}`,
+    ]
+
+    page = owner().get("/bill/files")
+    expect page.json_at("files.0") == bill.body
+    expect page.text_at("files.1.id") == deleted and page.int_at("files.1.total") == 1120
+
+    all = owner().get("/bill")
+    expect all.int_at("total") == 2680
+    expect [0, 1, 2, 3].map(i => all.int_at("lines.{i}.amount")) == [1680, 200, 400, 400]
+    expect all.json_at("lines.2") == `{"class":"cool","kind":"early_leave","amount":400}`
+    expect owner().get("/bill/files/nothing").status() == 404
+    expect anonymous().get("/bill").status() == 401
+  })
+}
+
+test "each month has its own bill" {
+  with_server(() => {
+    _ = two_files()
+    expect owner().get("/bill?through=2027-03-31").int_at("total") == 1240
+    expect owner().get("/bill?from=2027-04-01&through=2027-04-30").int_at("total") == 1440
+    expect owner().get("/bill?from=2027-05-01").int_at("total") == 0
+    expect owner().get("/bill/files?from=2027-04-21&limit=1").int_at("files.0.total") == 40
+    expect owner().get("/bill?from=2027-04-02&through=2027-04-01").status() == 400
+    expect owner().get("/bill?from=2027-02-30").status() == 400
+  })
+}
+
+test "new prices are for new files, and leave the others' bills alone" {
+  with_server(() => {
+    (kept, _) = two_files()
+    before = owner().get("/bill/files/{kept}").body
+    _ = owner().put("/prices", `{"classes":[{"name":"flat","rent_per_kib_day":7}]}`)
+    _ = store_file()
+    expect owner().get("/bill/files/{kept}").body == before
+    expect owner().get("/bill").json_at("lines.4") == `{"class":"flat","kind":"rent","amount":7}`
+  })
+}

@@ -1,0 +1,37 @@
+// Many files' charges, added up by class and kind.
+import json { Json }
+import ./bills { Bill, Kind, exact_amount }
+import ./prices { PriceList }
+
+pub data Line { class: Text, kind: Kind, amount: Int }
+
+pub type Summary { pub readonly total: Int = 0, pub readonly lines: List<Line> = [] }
+  // The lines add up to exactly the total.
+  claim @total == @lines.sum(line => line.amount)
+
+pub Summary is Json
+
+pub fn Summary.new() -> Summary { Summary {} }
+
+// The total doesn't fit in 63 bits.
+pub data TooLarge {}
+
+// `prices` names the bill's classes. Those of the same name in several price lists share a line.
+pub fn Summary.add(edit self, bill: Bill, prices: PriceList) {
+  claim fails == (old @total + bill.total > Int.max_value())
+  claim if succeeds { @total == old @total + bill.total }
+
+  if @total > Int.max_value() - bill.total { fail TooLarge {} }
+  for at, charge in bill.charges {
+    invariant @total == old @total + bill.charges[..at].sum(each => exact_amount(each))
+
+    class = prices.classes[charge.class].name
+    if @lines.find_where(line => line.kind == charge.kind and line.class == class) is some(found) {
+      @lines[found].amount += charge.amount()
+    } else {
+      @lines.push(Line { class, kind: charge.kind, amount: charge.amount() })
+    }
+
+    @total += charge.amount()
+  }
+}
