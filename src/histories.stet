@@ -1,9 +1,10 @@
 // A file's whole life under one price list, and what it's charged for that.
 import time { Date }
 import ./bills { Bill }
+import ./hindsight
 import ./policy
 import ./prices { PriceList, Tiers }
-import ./schedules { Plan, Spell, is_possible }
+import ./schedules { Plan, Spell, cost, is_possible, total_cost }
 import ./usage { File }
 
 pub data History {
@@ -49,3 +50,27 @@ fn History.actual_plans(self) -> List<Plan> {
 }
 
 pub fn History.bill(self) -> Bill { bills.itemize(@uploaded, @tiers[0], @actual_plans()) }
+
+fn History.cheapest_plans(self) -> List<Plan> {
+  claim could_follow(self, result)
+  claim every other: [Plan] {
+    if could_follow(self, other) { total_cost(result) <= total_cost(other) }
+  }
+
+  @spells.map(spell => Plan { spell, stays: hindsight.stays(@tiers_for(spell), spell) })
+}
+
+pub type Comparison { pub readonly actual: Bill, pub readonly cheapest: Bill }
+  // The hindsight cost never exceeds the actual cost.
+  claim @cheapest.total <= @actual.total
+
+pub fn History.compare(self) -> Comparison {
+  claim result.actual.total == @bill().total
+
+  // No way of keeping the file would have cost less.
+  claim every other: [Plan] {
+    if could_follow(self, other) { result.cheapest.total <= @tiers[0].rent + total_cost(other) }
+  }
+
+  Comparison { actual: @bill(), cheapest: bills.itemize(@uploaded, @tiers[0], @cheapest_plans()) }
+}

@@ -1,6 +1,7 @@
 // The routes that report what files cost. Each report is given in total, file by file in pages, and
 // for one file. Deleted files are included.
 import error
+import format
 import json { Json }
 import time { Date }
 import server/http { Request, SignedIn }
@@ -9,7 +10,7 @@ import ./bills { Bill, Kind, Period }
 import ./pages { Page }
 import ./prices { PriceList }
 import ./state { database, State }
-import ./summaries { Summary, TooLarge }
+import ./summaries { Summary, TooLarge, Totals }
 import ./usage { File }
 
 pub fn add_routes(edit router: http.Router<Text>) {
@@ -18,6 +19,9 @@ pub fn add_routes(edit router: http.Router<Text>) {
     group.read("GET /bill", bill_total)
     group.read("GET /bill/files", bill_page)
     group.read("GET /bill/files/:id", bill_file)
+    group.read("GET /hindsight", hindsight_total)
+    group.read("GET /hindsight/files", hindsight_page)
+    group.read("GET /hindsight/files/:id", hindsight_file)
   })
 }
 
@@ -43,10 +47,12 @@ data ChargeView {
   amount: Int,
 }
 
-fn charge_views(bill: Bill, prices: PriceList) -> List<ChargeView> {
-  claim result.sum(view => view.amount) == bill.total
+data BillView { total: Int, charges: List<ChargeView> }
 
-  bill.charges.map(charge => ChargeView {
+fn bill_view(bill: Bill, prices: PriceList) -> BillView {
+  claim result.total == bill.total and result.charges.sum(view => view.amount) == result.total
+
+  charges = bill.charges.map(charge => ChargeView {
     kind: charge.kind,
     class: prices.classes[charge.class].name,
     from: Date.from_day_number(charge.day),
@@ -57,6 +63,8 @@ fn charge_views(bill: Bill, prices: PriceList) -> List<ChargeView> {
     price: charge.price,
     amount: charge.amount(),
   })
+
+  BillView { total: bill.total, charges }
 }
 
 data Dates is http.Query { from: Date? = none, through: Date? = none }
@@ -69,12 +77,11 @@ fn Dates.period(self) -> Period {
   Period { first, last }
 }
 
-data FileBill is Json { id: Text, name: Text, size: Int, total: Int, charges: List<ChargeView> }
+data FileBill is Json { id: Text, name: Text, size: Int, bill: format.Flat<BillView> }
 
 fn file_bill(state: State, id: Str, file: File, today: Date, period: Period) -> FileBill {
   bill = state.history(id, file, today, file.prices).bill().within(period)
-  charges = charge_views(bill, file.prices)
-  FileBill { id, name: file.name, size: file.size, total: bill.total, charges }
+  FileBill { id, name: file.name, size: file.size, bill: format.Flat(bill_view(bill, file.prices)) }
 }
 
 fn bill_total(_: SignedIn<Text>, request: Request, dates: Dates) -> Summary {
@@ -113,5 +120,57 @@ fn bill_file(_: SignedIn<Text>, request: Request, id: Str, dates: Dates) -> File
   report(
     request,
     (state, today) => file_bill(state, id, error.found(state.files.get(id)), today, period),
+  )
+}
+
+// A bill's lines of rent are its schedule.
+data FileComparison is Json {
+  id: Text,
+  name: Text,
+  size: Int,
+  actual: BillView,
+  cheapest: BillView,
+}
+
+fn file_comparison(state: State, id: Str, file: File, today: Date) -> FileComparison {
+  comparison = state.history(id, file, today, file.prices).compare()
+  FileComparison {
+    id,
+    name: file.name,
+    size: file.size,
+    actual: bill_view(comparison.actual, file.prices),
+    cheapest: bill_view(comparison.cheapest, file.prices),
+  }
+}
+
+fn hindsight_total(_: SignedIn<Text>, request: Request) -> Totals {
+  report(request, (state, today) => {
+    var totals = Totals()
+    for row in state.files.all() {
+      file = row.value()
+      totals.add(state.history(row.key(), file, today, file.prices).compare(), file.prices)
+    }
+
+    totals
+  })
+}
+
+fn hindsight_page(
+  _: SignedIn<Text>,
+  request: Request,
+  wanted: pages.Wanted,
+) -> Page<FileComparison> {
+  report(request, (state, today) => {
+    Page(
+      state.files.all()
+        .page(wanted.cursor, wanted.limit, (id, file) => file_comparison(state, id, file, today))
+    )
+  })
+}
+
+fn hindsight_file(_: SignedIn<Text>, request: Request, id: Str) -> FileComparison {
+  report(
+    request,
+    (state, today) => file_comparison(state, id, error.found(state.files.get(id)), today),
   )
 }

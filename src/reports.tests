@@ -66,3 +66,36 @@ test "new prices are for new files, and leave the others' bills alone" {
     expect owner().get("/bill").json_at("lines.4") == `{"class":"flat","kind":"rent","amount":7}`
   })
 }
+
+test "hindsight shows the cheapest schedule beside the actual one" {
+  with_server(() => {
+    (kept, _) = two_files()
+    file = owner().get("/hindsight/files/{kept}")
+    expect file.json_at("actual.charges") == owner().get("/bill/files/{kept}").json_at("charges")
+    expect file.int_at("cheapest.total") == 922 and file.int_at("cheapest.charges.size") == 4
+    expect [0, 1, 2, 3].map(i => file.json_at("cheapest.charges.{i}")) == [
+      `{"kind":"rent","class":"hot","from":"2027-03-01","through":"2027-03-01","quantity":1,"price":20,"amount":20}`,
+      `{"kind":"rent","class":"cool","from":"2027-03-02","through":"2027-04-20","quantity":50,"price":10,"amount":500}`,
+      `{"kind":"retrieval","class":"cool","from":"2027-04-20","through":"2027-04-20","quantity":1,"price":400,"amount":400}`,
+      `{"kind":"rent","class":"archive","from":"2027-04-21","through":"2027-04-22","quantity":2,"price":1,"amount":2}`,
+    ]
+
+    // The deleted file would have gone straight to the archive, and paid for 180 days there.
+    page = owner().get("/hindsight/files")
+    expect page.json_at("files.0") == file.body and page.int_at("files.1.cheapest.total") == 200
+
+    all = owner().get("/hindsight")
+    expect all.json_at("actual") == owner().get("/bill").body
+    expect all.int_at("cheapest.total") == 1122
+    expect anonymous().get("/hindsight").status() == 401
+  })
+}
+
+test "hindsight doesn't archive a file that needs instant access" {
+  with_server(() => {
+    _ = store_file("name=a&instant=true")
+    pass_days(1000)
+    all = owner().get("/hindsight")
+    expect all.int_at("cheapest.total") == 4020 and not all.contains("archive")
+  })
+}

@@ -1,6 +1,7 @@
 // Many files' charges, added up by class and kind.
 import json { Json }
 import ./bills { Bill, Kind, exact_amount }
+import ./histories { Comparison }
 import ./prices { PriceList }
 
 pub data Line { class: Text, kind: Kind, amount: Int }
@@ -19,7 +20,7 @@ pub data TooLarge {}
 // `prices` names the bill's classes. Those of the same name in several price lists share a line.
 pub fn Summary.add(edit self, bill: Bill, prices: PriceList) {
   claim fails == (old @total + bill.total > Int.max_value())
-  claim if succeeds { @total == old @total + bill.total }
+  claim @total == old @total + if succeeds { bill.total } else { 0 }
 
   if @total > Int.max_value() - bill.total { fail TooLarge {} }
   for at, charge in bill.charges {
@@ -34,4 +35,25 @@ pub fn Summary.add(edit self, bill: Bill, prices: PriceList) {
 
     @total += charge.amount()
   }
+}
+
+pub type Totals {
+  pub readonly actual: Summary = Summary(),
+  pub readonly cheapest: Summary = Summary(),
+}
+  // The hindsight cost never exceeds the actual cost.
+  claim @cheapest.total <= @actual.total
+
+pub Totals is Json
+
+pub fn Totals.new() -> Totals { Totals {} }
+
+pub fn Totals.add(edit self, comparison: Comparison, prices: PriceList) {
+  claim if succeeds {
+    @actual.total == old @actual.total + comparison.actual.total
+      and @cheapest.total == old @cheapest.total + comparison.cheapest.total
+  }
+
+  @actual.add(comparison.actual, prices)
+  @cheapest.add(comparison.cheapest, prices)
 }
