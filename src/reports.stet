@@ -22,6 +22,15 @@ pub fn add_routes(edit router: http.Router<Text>) {
     group.read("GET /hindsight", hindsight_total)
     group.read("GET /hindsight/files", hindsight_page)
     group.read("GET /hindsight/files/:id", hindsight_file)
+
+    // allow(mass-assignment): these prices are never saved.
+    group.read("POST /replay", replay_total)
+
+    // allow(mass-assignment): these prices are never saved.
+    group.read("POST /replay/files", replay_page)
+
+    // allow(mass-assignment): these prices are never saved.
+    group.read("POST /replay/files/:id", replay_file)
   })
 }
 
@@ -132,45 +141,79 @@ data FileComparison is Json {
   cheapest: BillView,
 }
 
-fn file_comparison(state: State, id: Str, file: File, today: Date) -> FileComparison {
-  comparison = state.history(id, file, today, file.prices).compare()
+// Here and below, `other` is the prices to replay, or none for each file's own.
+fn file_comparison(
+  state: State,
+  id: Str,
+  file: File,
+  today: Date,
+  other: PriceList?,
+) -> FileComparison {
+  prices = other else file.prices
+  comparison = state.history(id, file, today, prices).compare()
   FileComparison {
     id,
     name: file.name,
     size: file.size,
-    actual: bill_view(comparison.actual, file.prices),
-    cheapest: bill_view(comparison.cheapest, file.prices),
+    actual: bill_view(comparison.actual, prices),
+    cheapest: bill_view(comparison.cheapest, prices),
   }
 }
 
-fn hindsight_total(_: SignedIn<Text>, request: Request) -> Totals {
+fn compare_total(request: Request, other: PriceList?) -> Totals {
   report(request, (state, today) => {
     var totals = Totals()
     for row in state.files.all() {
       file = row.value()
-      totals.add(state.history(row.key(), file, today, file.prices).compare(), file.prices)
+      prices = other else file.prices
+      totals.add(state.history(row.key(), file, today, prices).compare(), prices)
     }
 
     totals
   })
 }
 
+fn compare_page(request: Request, wanted: pages.Wanted, other: PriceList?) -> Page<FileComparison> {
+  report(request, (state, today) => {
+    Page(state.files.all().page(wanted.cursor, wanted.limit, (id, file) => {
+      file_comparison(state, id, file, today, other)
+    }))
+  })
+}
+
+fn compare_file(request: Request, id: Str, other: PriceList?) -> FileComparison {
+  report(request, (state, today) => {
+    file_comparison(state, id, error.found(state.files.get(id)), today, other)
+  })
+}
+
+fn hindsight_total(_: SignedIn<Text>, request: Request) -> Totals { compare_total(request, none) }
+
 fn hindsight_page(
   _: SignedIn<Text>,
   request: Request,
   wanted: pages.Wanted,
 ) -> Page<FileComparison> {
-  report(request, (state, today) => {
-    Page(
-      state.files.all()
-        .page(wanted.cursor, wanted.limit, (id, file) => file_comparison(state, id, file, today))
-    )
-  })
+  compare_page(request, wanted, none)
 }
 
 fn hindsight_file(_: SignedIn<Text>, request: Request, id: Str) -> FileComparison {
-  report(
-    request,
-    (state, today) => file_comparison(state, id, error.found(state.files.get(id)), today),
-  )
+  compare_file(request, id, none)
+}
+
+fn replay_total(_: SignedIn<Text>, request: Request, prices: PriceList) -> Totals {
+  compare_total(request, prices)
+}
+
+fn replay_page(
+  _: SignedIn<Text>,
+  request: Request,
+  wanted: pages.Wanted,
+  prices: PriceList,
+) -> Page<FileComparison> {
+  compare_page(request, wanted, prices)
+}
+
+fn replay_file(_: SignedIn<Text>, request: Request, id: Str, prices: PriceList) -> FileComparison {
+  compare_file(request, id, prices)
 }

@@ -99,3 +99,33 @@ test "hindsight doesn't archive a file that needs instant access" {
     expect all.int_at("cheapest.total") == 4020 and not all.contains("archive")
   })
 }
+
+test "a replay under the same prices gives the same bill" {
+  with_server(() => {
+    (kept, _) = two_files()
+    prices = owner().get("/prices").body
+    for report in ["", "/files", "/files/{kept}"] {
+      expect owner().post("/replay{report}", prices).body == owner().get("/hindsight{report}").body
+    }
+  })
+}
+
+test "a replay moves files as the other prices would have, and changes nothing" {
+  with_server(() => {
+    (kept, _) = two_files()
+    before = owner().get("/hindsight/files").body
+    other = `{"classes":[{"name":"ssd","rent_per_kib_day":10},{"name":"disk","rent_per_kib_day":1,"retrieval_per_kib":90}]}`
+
+    // Each file has 11 days on ssd and 40 on disk. One is then retrieved, and has 2 more on ssd.
+    all = owner().post("/replay", other)
+    expect all.int_at("actual.total") == 410 and all.int_at("cheapest.total") == 212
+    file = owner().post("/replay/files/{kept}", other)
+    expect file.text_at("actual.charges.1.class") == "disk"
+    expect file.text_at("actual.charges.1.from") == "2027-03-12"
+    expect owner().post("/replay/files", other).json_at("files.0") == file.body
+
+    expect owner().get("/hindsight/files").body == before
+    expect owner().post("/replay", `{"classes":[]}`).status() == 400
+    expect anonymous().post("/replay", other).status() == 401
+  })
+}
