@@ -9,7 +9,7 @@ import server/verbs { Verbs }
 import ./pages { Page }
 import ./prices { max_file_bytes }
 import ./state { database, Contents }
-import ./usage { File, Name }
+import ./usage { File, Name, NotReady }
 
 pub fn add_routes(edit router: http.Router<Text>) {
   router.with(http.Options { max_body: max_file_bytes, stream_body: true }, group => {
@@ -19,6 +19,7 @@ pub fn add_routes(edit router: http.Router<Text>) {
   router.read("GET /files", list)
   router.read("GET /files/:id", show)
   router.write_stream("GET /files/:id/contents", download)  // It records the use.
+  router.write("PATCH /files/:id", mark)
   router.write("DELETE /files/:id", delete)
 }
 
@@ -106,7 +107,10 @@ fn download(owner: SignedIn<Text>, edit out: http.Stream, request: Request, id: 
     tx.allow_when_full()  // The store keeps a reserve for such changes.
     (found, kept) = error.found(state.kept(id))
     at = state.now(tx.now)
-    (state.use(id, found, at), kept, at)
+    var used = found
+    ended = used.use(at)
+    state.save_use(id, used, ended)
+    (used, kept, at)
   })
 
   if file.awaited(now) is some(ready_at) {
@@ -128,6 +132,25 @@ fn download(owner: SignedIn<Text>, edit out: http.Stream, request: Request, id: 
     // The bytes may have been deleted since the use was recorded.
     fail if database.state().contents.has(id) { e } else { error.not_found() }
   }
+}
+
+data Mark is Json { instant: Bool }
+
+fn mark(owner: SignedIn<Text>, request: Request, id: Str, wanted: Mark) -> Response {
+  database.write(request, owner, (state, tx) => {
+    (found, contents) = error.found(state.kept(id))
+    now = state.now(tx.now)
+    var file = found
+    ended = file.mark(wanted.instant, now) catch NotReady(_) {
+      fail error.conflict(
+        "Download the file, and mark it once it has been retrieved.",
+        code: "not_ready",
+      )
+    }
+
+    state.save_use(id, file, ended)
+    http.json_of(200, view(id, file, contents, now))
+  })
 }
 
 fn delete(owner: SignedIn<Text>, request: Request, id: Str) -> Response {

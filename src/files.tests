@@ -52,6 +52,7 @@ test "nobody else can reach the files" {
       anonymous().with_header("authorization", "Bearer a-wrong-guess"),
     ] {
       expect stranger.post("/files?name=a.txt", "abc", :text).status() == 401
+      expect stranger.patch("/files/{id}", `{"instant":true}`).status() == 401
       expect stranger.delete("/files/{id}").status() == 401
       for path in ["/files", "/files/{id}", "/files/{id}/contents"] {
         expect stranger.get(path).status() == 401
@@ -172,5 +173,41 @@ test "when nothing can be saved, a download is refused unless today's use is on 
     set_disk_fault(:ok)
     expect becomes_true(1m, () => fetch(idle).status() == 200)
     expect class_of(idle) == "hot"
+  })
+}
+
+fn set_instant(id: Str, is_instant: Bool) -> scenarios.Reply {
+  owner().patch("/files/{id}", json.object().put("instant", is_instant).finish())
+}
+
+test "a file can be marked as instant later, and unmarked, which counts as a use" {
+  with_server(() => {
+    id = store_file()
+    pass_days(50)
+    expect set_instant(id, false).text_at("class") == "cool"
+    expect set_instant(id, true).text_at("class") == "hot"
+    pass_days(1000)
+    expect class_of(id) == "cold"
+
+    expect set_instant(id, false).text_at("class") == "hot"
+    pass_days(1000)
+    expect class_of(id) == "archive"
+  })
+}
+
+test "an archived file can't be marked as instant until it has been retrieved" {
+  with_server(() => {
+    id = store_file()
+    pass_days(1000)
+    bill = owner().get("/bill").body
+    expect set_instant(id, true).text_at("error") == "not_ready"
+    expect owner().get("/bill").body == bill
+
+    expect fetch(id).status() == 202 and set_instant(id, true).status() == 409
+    move_clock(12h)
+    expect set_instant(id, true).status() == 200 and fetch(id).status() == 200
+
+    // The days that it spent in the archive, before it was marked, are still charged as they were.
+    expect owner().get("/bill/files/{id}").text_at("charges.3.class") == "archive"
   })
 }

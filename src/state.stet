@@ -46,14 +46,10 @@ pub fn State.history(self, id: Str, file: File, today: Date, prices: PriceList) 
   History(file, @spells.all().under(id).values(), today, prices)
 }
 
-// Records that the file is used now, and returns it as that leaves it.
-pub fn State.use(edit self, id: Str, take file: File, now: Moment) -> File {
-  if file.use(now) is some(ended) {
-    @spells.insert((id, ended.after), ended)
-    @files.put(id, file)
-  }
-
-  file
+// Saves a file that has been used, along with the spell that the use ended, if any.
+pub fn State.save_use(edit self, id: Str, file: File, ended: Spell?) {
+  if ended is some(spell) { @spells.insert((id, spell.after), spell) }
+  if @files.get(id) != file { @files.put(id, file) }
 }
 
 pub State is saved_state.Stored {

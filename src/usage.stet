@@ -62,3 +62,25 @@ pub fn File.use(edit self, now: Moment) -> Spell? {
 pub fn File.awaited(self, now: Moment) -> Moment? {
   if @ready_at is some(ready_at) and now < ready_at { ready_at } else { none }
 }
+
+// The file is in a class with a delay, or on its way back from one.
+pub data NotReady {}
+
+// Sets whether the file needs instant access. A change is a use, so that a spell has one set of
+// classes throughout, and this returns the spell that it ends.
+pub fn File.mark(edit self, is_instant: Bool, now: Moment) -> Spell? {
+  require @deleted is none
+  claim if succeeds { @is_instant == is_instant } else { identical(self, old self) }
+
+  // A file that becomes instant can be downloaded at once.
+  claim if @is_instant and not old @is_instant { @awaited(now) is none }
+
+  if is_instant == @is_instant { return none }
+  if is_instant and (@awaited(now) is not none or @tier(time.date(now)).delay_hours > 0) {
+    fail NotReady {}
+  }
+
+  ended = @use(now)
+  @is_instant = is_instant
+  ended
+}
