@@ -61,9 +61,50 @@ pub State is saved_state.Stored {
 
   fn rules(before: State, after: State, edit tx: Tx) {
     // A new table won't compile until it's listed here.
-    State { files: _, contents, spells: _, prices: _, latest_day: _ } = after
+    State { files, contents, spells, prices: _, latest_day } = after
 
     are_fixed = contents.all_changes(before.contents, (_, was, now) => was is none or now is none)
     tx.guard_rule("a file's contents are never replaced", are_fixed)
+
+    are_kept = contents.all_changes(before.contents, (id, _, _) => after.contents_match(id))
+      and files.all_changes(before.files, (id, _, _) => after.contents_match(id))
+    tx.guard_rule("a file has its contents until it's deleted", are_kept)
+
+    spells_stay = spells.all_changes(before.spells, ((id, day), was, _) => {
+      was is none and before.files.get(id)?.last_used == day and files.get(id)?.last_used != day
+    })
+
+    files_go_on = files.all_changes(before.files, (id, was, now) => {
+      file = now else return false
+      earlier = was else return file.uploaded == latest_day and file.last_used == latest_day
+      continues(earlier, file, spells.get((id, earlier.last_used)), latest_day)
+    })
+
+    tx.guard_rule(
+      "the past never changes",
+      spells_stay and files_go_on and latest_day >= before.latest_day,
+    )
   }
+}
+
+fn State.contents_match(self, id: Str) -> Bool {
+  @contents.has(id) == (@files.get(id) is some(file) and file.deleted is none)
+}
+
+// Whether `file` differs from `earlier` only in what happened today. `ended` is the saved spell
+// that began at the earlier one's last use.
+fn continues(earlier: File, file: File, ended: Spell?, today: Date) -> Bool {
+  has_same_terms = file.size == earlier.size
+    and file.prices == earlier.prices
+    and file.uploaded == earlier.uploaded
+  has_same_spells = if file.last_used == earlier.last_used {
+    file.is_instant == earlier.is_instant or file.last_used == today
+  } else {
+    file.last_used == today and ended == Spell { ..earlier.last_spell(today), ending: :used }
+  }
+
+  earlier.deleted is none
+    and (file.deleted else today) == today
+    and has_same_terms
+    and has_same_spells
 }

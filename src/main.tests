@@ -1,0 +1,24 @@
+import server/access_test { Customer }
+import server/request_search
+import server/scenarios
+import ./scenes { fetch, owner, pass_days, store_file, with_server }
+
+// The server has one owner, so all of the search's customers are that person.
+fn set_up(name: Str) -> Customer {
+  (id, _) = (store_file("name={name}"), store_file("name={name}&instant=true"))
+  _ = owner().put(
+    "/prices",
+    `{"classes":[{"name":"hot","rent_per_kib_day":9},{"name":"tape","rent_per_kib_day":1,"delay_hours":2}]}`,
+  )
+  _ = store_file("name={name}")
+  pass_days(3)
+  _ = fetch(id)
+  Customer { people: [owner()] }
+}
+
+// This sends thousands of generated requests, and moves the clock and restarts the server among
+// them.
+test "no sequence of requests breaks a rule or gets a 500" (seed: request_search.Seed)
+    with scenarios {
+  request_search.run(with_server, seed, set_up)
+}
