@@ -1,0 +1,194 @@
+// A slow model, written from the rules in README.md, which lives through a file's life a day at a
+// time. It has no spells and no formulas, and calls none of the code that it checks.
+import time { Date }
+import ./bills { Period }
+import ./histories { History }
+import ./prices { Class, PriceList }
+import ./schedules { Spell }
+import ./usage { File, NotReady }
+
+// A file's class, and for how many days it has been there.
+data Spot { class: Int, days: Int }
+
+type Model {
+  classes: List<Class>,
+  kib: Int,
+  is_instant: Bool,
+  spot: Spot = Spot { class: 0, days: 1 },
+  idle_rents: List<Int> = [],  // what each day since the last use has cost
+  ready_hour: Int = 0,
+  charged: List<Int>,        // for each day so far
+  cheapest: Map<Spot, Int>,  // the least that any schedule has paid to be in each spot
+}
+
+fn Model.rent(self, class: Int) -> Int { @classes[class].rent_per_kib_day * @kib }
+
+fn Model.may_enter(self, class: Int) -> Bool { not @is_instant or @classes[class].delay_hours == 0 }
+
+fn Model.leaving_fees(self, spot: Spot, is_retrieved: Bool) -> Int {
+  class = @classes[spot.class]
+  retrieval = class.retrieval_per_kib * @kib + class.retrieval_per_file
+  max(class.min_days - spot.days, 0) * @rent(spot.class) + if is_retrieved { retrieval } else { 0 }
+}
+
+fn Model.may_move_down(self, colder: Int) -> Bool {
+  idle = @idle_rents.size
+  for class, terms in @classes {
+    if @may_enter(class) and terms.delay_hours > 0 and idle * 24 < terms.delay_hours + 24 {
+      return false
+    }
+  }
+
+  extra_rent = @idle_rents.sum(paid => paid - @rent(colder))
+  @may_enter(colder)
+    and @spot.days >= @classes[@spot.class].min_days
+    and extra_rent >= @leaving_fees(Spot { class: colder, days: idle }, is_retrieved: true)
+}
+
+fn Model.pass_midnight(edit self) {
+  for colder in reverse @spot.class + 1..@classes.size {
+    if @may_move_down(colder) {
+      @spot = Spot { class: colder, days: 0 }
+      break
+    }
+  }
+
+  @spot.days += 1
+  @idle_rents.push(@rent(@spot.class))
+  @charged.push(@rent(@spot.class))
+
+  // Hindsight tries staying, and every move up or down.
+  var reached = Map<Spot, Int>()
+  for from, paid in @cheapest {
+    for class in 0..@classes.size {
+      if not @may_enter(class) { continue }
+      stays = class == from.class
+      to = Spot { class, days: if stays { min(from.days + 1, longest_minimum) } else { 1 } }
+      total = paid + @rent(class) + if stays { 0 } else { @leaving_fees(from, class < from.class) }
+      reached[to] = min(reached.get(to) else total, total)
+    }
+  }
+
+  @cheapest = reached
+}
+
+// Takes the file out of its class, for a use or a delete.
+fn Model.leave(edit self, is_retrieved: Bool) {
+  @charged[@charged.size - 1] += @leaving_fees(@spot, is_retrieved)
+  totals = @cheapest.map((spot, paid) => paid + @leaving_fees(spot, is_retrieved))
+  @spot = Spot { class: 0, days: 1 }
+  @cheapest = Map.of_pairs([(@spot, totals.min() else panic("the file is somewhere"))])
+  @idle_rents.clear()
+}
+
+fn Model.hour(self) -> Int { (@charged.size - 1) * 24 }
+
+fn Model.download(edit self) {
+  delay = @classes[@spot.class].delay_hours
+  if delay > 0 { @ready_hour = @hour() + delay }
+  @leave(is_retrieved: true)
+}
+
+fn Model.toggle_mark(edit self) -> Bool {
+  if not @is_instant and (@classes[@spot.class].delay_hours > 0 or @hour() < @ready_hour) {
+    return false
+  }
+
+  @download()
+  @is_instant = not @is_instant
+  true
+}
+
+// Prices are small and close together, so that short lives have moves, early leaves and ties.
+const longest_minimum = 12
+type Small = Int where 0 <= it <= longest_minimum
+
+table Delay  | hours: Int {
+  instant    | 0
+  hour       | 1
+  day        | 24
+  over_a_day | 25
+}
+
+data Warmer { dearer_by: Small, per_kib: Small, per_file: Small, min_days: Small, delay: Delay }
+type Warmers = List<Warmer> where it.size <= 4
+type Step = idle(Small) | download | toggle_mark
+type Steps = List<Step> where it.size <= 12
+type SmallSize = Int where 0 <= it <= 3000
+
+fn price_list(lowest_rent: Small, warmers: Warmers) -> PriceList {
+  var classes = List<Class>(), rent: Int = lowest_rent
+  for at, terms in warmers {
+    classes.push(Class {
+      name: "class {at}",
+      rent_per_kib_day: rent,
+      retrieval_per_kib: terms.per_kib * 3,
+      retrieval_per_file: terms.per_file,
+      min_days: terms.min_days,
+      delay_hours: terms.delay.hours,
+    })
+
+    rent += terms.dearer_by + 1
+  }
+
+  classes.push(Class { name: "first", rent_per_kib_day: rent })
+  PriceList { classes: classes.reversed() }
+}
+
+test "each day's class and charge, and the cheapest cost, agree with the model" (
+  lowest_rent: Small,
+  warmers: Warmers,
+  size: SmallSize,
+  is_instant: Bool,
+  steps: Steps,
+  is_deleted: Bool,
+) {
+  prices = price_list(lowest_rent, warmers)
+  kib = max((size + 1023) / 1024, 1)
+  first_rent = prices.classes[0].rent_per_kib_day * kib
+  var model = Model {
+    classes: prices.classes,
+    kib,
+    is_instant,
+    charged: [first_rent],
+    cheapest: Map.of_pairs([(Spot { class: 0, days: 1 }, first_rent)]),
+  }
+
+  uploaded = Date.from_day_number(0)
+  var file = File { name: "a", size, prices, is_instant, uploaded, last_used: uploaded }
+  var now = uploaded.start_of_day(), spells = List<Spell>()
+  for step in steps {
+    match step {
+      :idle(days) => for _ in 0..days {
+        now += 24h
+        model.pass_midnight()
+        expect file.tier(time.date(now)).class == model.spot.class
+      }
+      :download => {
+        model.download()
+        if file.use(now) is some(ended) { spells.push(ended) }
+      }
+      :toggle_mark => if model.toggle_mark() {
+        if file.mark(model.is_instant, now) is some(ended) { spells.push(ended) }
+      } else {
+        expect file.mark(true, now) fails NotReady {}
+      }
+    }
+
+    expect (file.awaited(now) is not none) == (model.hour() < model.ready_hour)
+  }
+
+  if is_deleted {
+    model.leave(is_retrieved: false)
+    file.deleted = time.date(now)
+    now += 240h
+  }
+
+  found = History(file, spells, time.date(now), prices).compare()
+  for day, charged in model.charged {
+    expect found.actual.within(Period { first: day, last: day }).total == charged
+  }
+
+  expect found.actual.total == model.charged.sum()
+  expect found.cheapest.total == model.cheapest.values().min()
+}
