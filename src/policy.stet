@@ -4,7 +4,7 @@
 // Moves aren't saved, but worked out from the file's prices and uses. So a change to this rule
 // would change past bills, unless files that were uploaded before it keep the old one.
 import ./prices { Tier, Tiers }
-import ./schedules { Days, Stay, is_possible, length, rent }
+import ./schedules { Days, Ending, Stay, cost, is_possible, length, rent }
 
 // Whether `paid`, the rent for `idle` days, is so much more than `colder` would have charged for
 // them that the extra covers retrieving the file from there, and leaving early.
@@ -105,12 +105,19 @@ pub fn stays(tiers: Tiers, days: Days) -> List<Stay> {
   claim is_possible(result, tiers, days)
   claim is_timely(result, tiers, collection_days(tiers))
 
+  // However unlucky the next use is, moving never costs more than twice as much as staying put.
+  claim every ending: Ending { cost(result, :ends(ending)) <= 2 * tiers[0].rent * days }
+
   held = collection_days(tiers)
   var done = List<Stay>(), place = Place { tier: tiers[0], since: 0, paid: 0 }
   while next_move(place, tiers, held) is some(move) and move.after_idle < days {
     invariant place.since == length(done) and place.paid == rent(done)
     invariant place.tier == tiers[0] or covers_return(place.paid, place.since, place.tier)
     invariant is_timely(done, tiers, held)
+    invariant place.tier.rent <= tiers[0].rent and place.paid <= tiers[0].rent * place.since
+    invariant every tier: Tier {
+      if tier.rent <= place.tier.rent { cost(done, :moves_to(tier)) == place.paid }
+    }
 
     stay = Stay { tier: place.tier, days: move.after_idle - place.since }
     if stay.days > 0 { done.push(stay) }
