@@ -10,12 +10,14 @@ import server/saved_state
 import ./files
 import ./pricing
 import ./reports
+import ./skipping
 import ./state { database }
 
 fn add_routes(edit router: http.Router<Text>) {
   files.add_routes(edit router)
   pricing.add_routes(edit router)
   reports.add_routes(edit router)
+  skipping.add_routes(edit router)
   router.health("/healthz", () => true)
 }
 
@@ -24,11 +26,13 @@ fn main() {
   host = settings.host("HOST") else "127.0.0.1"
   port = settings.port("PORT") else 8080
   tokens = config.token_from_env("OWNER_TOKEN", "owner")
+  may_skip = skipping.Permission { is_given: settings.bool("ALLOW_SKIP") else false }
   http_config = http.Config { max_body: 65_536, logged_params: ["id"] }
 
   // Check the settings first, since opening the data may upgrade it, and that can't be undone.
   http_config.validate(host)
-  with saved_state.Store = database.open(options: state.options) {
+  with saved_state.Store = database.open(options: state.options),
+      settings.Given = settings.give(may_skip) {
     cores.each(config.core_count(port), _ => {
       http.serve(
         host,

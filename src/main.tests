@@ -1,7 +1,7 @@
 import server/access_test { Customer }
 import server/request_search
 import server/scenarios
-import ./scenes { fetch, owner, pass_days, store_file, with_server }
+import ./scenes { fetch, owner, store_file, with_server }
 
 // The server has one owner, so all of the search's customers are that person.
 fn set_up(name: Str) -> Customer {
@@ -11,7 +11,7 @@ fn set_up(name: Str) -> Customer {
     `{"classes":[{"name":"hot","rent_per_kib_day":9},{"name":"tape","rent_per_kib_day":1,"delay_hours":2}]}`,
   )
   _ = store_file("name={name}")
-  pass_days(3)
+  _ = owner().post("/skip", `{"days":3}`)
   _ = fetch(id)
   Customer { people: [owner()] }
 }
@@ -20,5 +20,5 @@ fn set_up(name: Str) -> Customer {
 // them.
 test "no sequence of requests breaks a rule or gets a 500" (seed: request_search.Seed)
     with scenarios {
-  request_search.run(with_server, seed, set_up)
+  request_search.run(scene => with_server(scene, allows_skip: true), seed, set_up)
 }

@@ -12,12 +12,16 @@ import ./usage { File }
 // What a download sends.
 pub data Contents { media_type: Text, bytes: attachments.File }
 
+// This keeps every date well short of the year 9999.
+pub type SkippedDays = Int where 0 <= it <= 1_000_000
+
 pub type State {
   pub files: store.Table<Text, File> = store.Table(),            // by id, including deleted ones
   pub contents: store.Table<Text, Contents> = store.Table(),     // of those that aren't deleted
   pub spells: store.Table<(Text, Date), Spell> = store.Table(),  // those that a use has ended
   pub prices: PriceList = prices.standard,                       // for new uploads
-  latest_day: Date = time.date(Moment.epoch()),                  // of any change
+  pub skipped_days: SkippedDays = 0,
+  latest_day: Date = time.date(Moment.epoch()),  // of any change
 }
 
 pub State is store.Tables
@@ -34,7 +38,9 @@ pub const options = saved_state.Options {
 
 // Returns the time that files are charged by. If the machine's clock is set back, this stays on the
 // day of the latest change until the clock catches up.
-pub fn State.now(self, clock: Moment) -> Moment { max(clock, @latest_day.start_of_day()) }
+pub fn State.now(self, clock: Moment) -> Moment {
+  max(clock + 24h * @skipped_days, @latest_day.start_of_day())
+}
 
 // Returns the file with that id, unless it has been deleted.
 pub fn State.kept(self, id: Str) -> (File, Contents)? {
@@ -61,7 +67,7 @@ pub State is saved_state.Stored {
 
   fn rules(before: State, after: State, edit tx: Tx) {
     // A new table won't compile until it's listed here.
-    State { files, contents, spells, prices: _, latest_day } = after
+    State { files, contents, spells, prices: _, skipped_days: _, latest_day } = after
 
     are_fixed = contents.all_changes(before.contents, (_, was, now) => was is none or now is none)
     tx.guard_rule("a file's contents are never replaced", are_fixed)
