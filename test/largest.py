@@ -1,0 +1,137 @@
+#!/usr/bin/env python3
+"""Runs the largest file, the longest price list and a long history through the built server.
+
+FILES and ROUNDS set the size of the history: each round downloads a tenth of the files.
+"""
+import hashlib
+import http.client
+import json
+import os
+import shutil
+import subprocess
+import threading
+import time
+from concurrent.futures import ThreadPoolExecutor
+
+TOKEN = "a-token-for-this-script"
+FILES = int(os.environ.get("FILES", 1000))
+ROUNDS = int(os.environ.get("ROUNDS", 20))
+MIB = 1 << 20
+local = threading.local()
+
+DEAREST = {"classes": [{"name": "first", "rent_per_kib_day": 1_000_000}] + [
+    {"name": f"class {i}", "rent_per_kib_day": 1_000_000 >> i, "retrieval_per_kib": i * 8_000_000,
+     "retrieval_per_file": 1_000_000_000, "min_days": i * 10}
+    for i in range(1, 16)]}
+
+
+def start():
+    settings = dict(os.environ, OWNER_TOKEN=TOKEN, ALLOW_SKIP="true")
+    with open("server.log", "a") as log:
+        server = subprocess.Popen([os.environ["PROGRAM"]], env=settings, stdout=subprocess.PIPE, stderr=log)
+    assert server.stdout.readline(), "the server didn't start"
+    local.connection = None
+    return server
+
+
+def send(method, path, body=None, headers={}):
+    if getattr(local, "connection", None) is None:
+        local.connection = http.client.HTTPConnection("127.0.0.1", int(os.environ["PORT"]), timeout=120)
+    local.connection.request(method, path, body, {"authorization": f"Bearer {TOKEN}", **headers})
+    return local.connection.getresponse()
+
+
+def call(method, path, body=None, status=200):
+    if isinstance(body, dict):
+        reply = send(method, path, json.dumps(body), {"content-type": "application/json"})
+    else:
+        reply = send(method, path, body)
+    contents = reply.read()
+    assert reply.status == status, (method, path, reply.status, contents)
+    return json.loads(contents) if reply.getheader("content-type") == "application/json" else contents
+
+
+def timed(method, path, body=None):
+    began = time.monotonic()
+    reply = call(method, path, body)
+    print(f"{method} {path}: {time.monotonic() - began:.2f} s")
+    return reply
+
+
+def in_parallel(work, items):
+    with ThreadPoolExecutor(16) as pool:
+        results = list(pool.map(work, items))
+    local.connection = None  # It may have been closed as idle.
+    return results
+
+
+def check_largest_file():
+    call("PUT", "/prices", DEAREST)
+    block = os.urandom(MIB)
+    sent = send("POST", "/files?name=largest", (block for _ in range(1024)), {"content-length": str(1024 * MIB)})
+    assert sent.status == 201, sent.read()
+    file = json.load(sent)
+    call("POST", "/skip", {"days": 900_000})
+
+    reply, digest = send("GET", f"/files/{file['id']}/contents"), hashlib.sha256()
+    for _ in range(1024):
+        assert reply.read(MIB) == block
+        digest.update(block)
+    assert reply.read() == b"" and digest.hexdigest() == file["sha256"]
+
+    bill = call("GET", f"/bill/files/{file['id']}")
+    assert bill["total"] == sum(line["quantity"] * line["price"] for line in bill["charges"])
+    call("DELETE", f"/files/{file['id']}", status=204)
+
+    assert send("POST", "/files?name=larger", None, {"content-length": str(1024 * MIB + 1)}).status == 413
+    local.connection = None
+
+
+def build_history():
+    ids = in_parallel(lambda i: call("POST", f"/files?name={i}", b"%d" % i, 201)["id"], range(FILES))
+    for turn in range(ROUNDS):
+        call("POST", "/skip", {"days": 1 + turn * 7 % 90})
+        chosen = range(turn % 10, FILES, 10)
+        assert in_parallel(lambda i: call("GET", f"/files/{ids[i]}/contents"), chosen) == [b"%d" % i for i in chosen]
+
+
+def check_reports(through):
+    bill = timed("GET", f"/bill?through={through}")
+    assert bill["total"] == sum(line["amount"] for line in bill["lines"])
+    for totals in timed("GET", "/hindsight"), timed("POST", "/replay", DEAREST):
+        assert 0 < totals["cheapest"]["total"] <= totals["actual"]["total"]
+
+    itemized, cursor = 0, ""
+    while cursor is not None:
+        page = call("GET", f"/bill/files?through={through}&limit=200&cursor={cursor}")
+        itemized += sum(line["amount"] for file in page["files"] for line in file["charges"])
+        cursor = page["next"]
+    assert itemized == bill["total"]
+    return bill
+
+
+def main():
+    if shutil.disk_usage(".").free < 2048 * MIB:
+        with open(os.environ["SKIP_FILE"], "w") as reason:
+            reason.write("the largest file needs 2 GiB of free disk")
+        return
+
+    server = start()
+    try:
+        check_largest_file()
+        build_history()
+        today = call("POST", "/skip", {"days": 0})["today"]
+        bill = check_reports(today)
+
+        server.kill()
+        server.wait()
+        server = start()
+        assert call("GET", f"/bill?through={today}") == bill
+        server.terminate()
+        assert server.wait(30) == 0
+    finally:
+        server.kill()
+        server.wait()
+
+
+main()
