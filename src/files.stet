@@ -54,7 +54,7 @@ fn view(id: Str, file: File, contents: Contents, now: Moment) -> FileView {
 data NewFile is http.Query { name: Name, instant: Bool = false }
 
 fn upload(owner: SignedIn<Text>, edit out: http.Stream, request: Request, new: NewFile) {
-  media_type = request.media_type() else "application/octet-stream"
+  media_type = request.header("content-type") else "application/octet-stream"
   attachments.receive(
     request,
     rules.caller(owner),

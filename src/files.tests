@@ -32,6 +32,15 @@ test "a file comes back byte for byte after a power loss, until it's deleted" {
   })
 }
 
+test "a download has the content type of its upload" {
+  with_server(() => {
+    latin = "text/plain; charset=latin1"
+    reply =
+      owner().with_header("content-type", latin).call_with_bytes("POST", "/files?name=a", [0xe9])
+    expect fetch(reply.text_at("id")).header("content-type") == latin
+  })
+}
+
 test "files are listed in pages, oldest first, without the deleted ones" {
   with_server(() => {
     ids = ["a", "b", "c", "d"].map(name => store_file("name={name}"))
