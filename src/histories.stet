@@ -49,7 +49,11 @@ fn History.actual_plans(self) -> List<Plan> {
   @spells.map(spell => Plan { spell, stays: policy.stays(@tiers_for(spell), spell.days) })
 }
 
-pub fn History.bill(self) -> Bill { bills.itemize(@uploaded, @tiers[0], @actual_plans()) }
+pub fn History.bill(self) -> Bill {
+  claim result.total == @tiers[0].rent + total_cost(@actual_plans())
+
+  bills.itemize(@uploaded, @tiers[0], @actual_plans())
+}
 
 fn History.cheapest_plans(self) -> List<Plan> {
   claim could_follow(self, result)
@@ -66,6 +70,7 @@ pub type Comparison { pub readonly actual: Bill, pub readonly cheapest: Bill }
 
 pub fn History.compare(self) -> Comparison {
   claim result.actual.total == @bill().total
+  claim result.cheapest.total == @tiers[0].rent + total_cost(@cheapest_plans())
 
   // No way of keeping the file would have cost less.
   claim every other: [Plan] {
