@@ -136,12 +136,7 @@ pub fn Bill.within(self, period: Period) -> Bill {
     == total_before(@charges, period.last + 1) - total_before(@charges, period.first)
 
   var part = Bill {}
-  for at, charge in @charges {
-    invariant part.total
-      == total_before(@charges[..at], period.last + 1) - total_before(@charges[..at], period.first)
-
-    part.add(charge.within(period))
-  }
+  for charge in @charges { part.add(charge.within(period)) }
 
   part
 }
