@@ -13,3 +13,17 @@
 4. An idle file moves down once the extra rent that I've paid would have covered bringing it back, and never sooner.
 5. What I was charged for a past day never changes, whatever I replay or reprice.
 6. A file that the service accepted comes back byte for byte until I delete it, and only to me.
+
+## Other rules
+- A use is an upload, a request to download (even one that gets 202), or a change to the instant mark. Looking at a file's details isn't one, and several on one day cost the same as one.
+- A file can't be marked as instant while it's in a class with a delay or on its way back from one. That gets 409 `not_ready`.
+- After any use, a file stays in the first class for the longest delay among its classes, rounded up to days, and one day more. So a retrieved file can always be collected. If none of its classes has a delay, there's no such wait.
+- A delayed retrieval is charged on the day that it's asked for, and the file counts as back in the first class from then.
+- Moving down is free, a delete pays no retrieval fee, and an empty file is charged as 1 KiB.
+- Bills run through today. A fee for leaving early is charged only on leaving, so hindsight puts a file that's still idle in the coldest class that it may use, and may choose another once it's used again.
+- A replay keeps the days of use as they were, including the retries that a delay caused.
+- A download whose use can't be saved, as when the disk has failed, is refused.
+- If the clock is set back, the date stays at that of the latest change until the clock catches up.
+- A price list has 1 to 16 classes with different names, each with a lower rent than the last. Rent is at most 1,000,000, a fee 1,000,000,000, a minimum stay 3,650 days and a delay 720 hours.
+- The summary puts classes of the same name on one line, even from different price lists.
+- A name is 1 to 255 bytes and needn't be unique. The store holds up to a million files at once.

@@ -1,3 +1,71 @@
 # coldbill
 
-An HTTP file store that moves idle files to cheaper storage classes, and compares its bill with the cheapest one possible in hindsight.
+An HTTP file store for attachments that are rarely reopened. It keeps them in simulated storage classes, moves idle ones down, and gives its owner an itemized bill, the cheapest schedule possible in hindsight, and a replay of the same history under other prices.
+
+## Try it
+
+    stet build
+    OWNER_TOKEN=[REDACTED] ALLOW_SKIP=true DATA=tmp/trial tmp/main
+
+In another terminal, store a file, let 50 days go by, and download it:
+
+    api() { curl -s -H 'Authorization: Bearer [REDACTED]' "127.0.0.1:8080$@"; echo; }
+    id=$(api '/files?name=hello.txt' --data-binary hello -H 'Content-Type: text/plain' | cut -d'"' -f4)
+    api /skip --json '{"days": 50}'
+    api /files/$id              # "class":"cool"
+    api /files/$id/contents     # hello
+    api /bill/files/$id         # 1520: rent 820 and 100, leaving early 200, retrieval 400
+    api /hindsight              # the cheapest was 920, by moving to cool at once
+    api /replay --json '{"classes": [{"name": "flat", "rent_per_kib_day": 15}]}'    # 765
+
+`OWNER_TOKEN` is required. `HOST`, `PORT` and `DATA` default to 127.0.0.1, 8080 and data/. Leave `ALLOW_SKIP` off for real data, since skipped days can't be taken back.
+
+## Routes
+All but `GET /healthz` need the owner's token. Lists take `limit` (up to 200) and `cursor`, which is the last page's `next`.
+
+| Route | What it does |
+|-|-|
+| `POST /files?name=NAME` | Stores the body, of up to 1 GiB. Add `&instant=true` if it needs instant access |
+| `GET /files`, `GET /files/ID` | Shows files and their classes |
+| `GET /files/ID/contents` | Downloads it. From a class with a delay, it answers 202 and `Retry-After` until the file is ready |
+| `PATCH /files/ID` | Marks or unmarks it, with `{"instant": true}` or `false` |
+| `DELETE /files/ID` | Deletes its contents. Its name and charges stay on the bill |
+| `GET /prices`, `PUT /prices` | Shows or sets the prices for new uploads. A file keeps those that it was uploaded under |
+| `GET /bill` | The bill so far, by class and kind of charge. `from` and `through` limit it to some dates |
+| `GET /hindsight` | The `actual` bill beside the `cheapest` |
+| `POST /replay` | The same, had the price list in the body applied to every file. It saves nothing |
+| `POST /skip` | Skips `{"days": N}`, if `ALLOW_SKIP` is set |
+
+Add `/files` or `/files/ID` to `/bill`, `/hindsight` or `/replay` for each file's dated charges. Its lines of rent are its schedule.
+
+## How files are charged
+Prices are whole units, for each KiB that a file has started. A new store has these:
+
+| `name` | `rent_per_kib_day` | `retrieval_per_kib` | `retrieval_per_file` | `min_days` | `delay_hours` |
+|-|-|-|-|-|-|
+| hot | 20 | 0 | 0 | 0 | 0 |
+| cool | 10 | 300 | 100 | 30 | 0 |
+| cold | 4 | 900 | 300 | 90 | 0 |
+| archive | 1 | 2000 | 1000 | 180 | 12 |
+
+- A file arrives in the first class, and each use brings it back there, for the retrieval fee of the class that it was in.
+- It pays rent for every UTC day on which it exists, in the class that it begins the day in.
+- If it leaves a class before `min_days`, even by being deleted, it pays the rent for the days that are left.
+- At midnight, it moves to the coldest class for which the extra rent paid since its last use covers that class's retrieval fee, and the fee for leaving early had it spent those days there. It first sees out any minimum stay, and the time that a delayed retrieval needs.
+
+## What's proved
+- A bill's lines add up to exactly its total, for a file and for the summary. A file's total is the exact cost of its schedule, fees included, and two adjoining periods add up to the two together.
+- The hindsight cost never exceeds the actual cost, for a file or in total, under any prices. It's the cost of a schedule that could have been followed, and no such schedule costs less.
+- While a file is marked as instant, neither its actual schedule nor its hindsight one has a class with a delay.
+- No file moves down before the extra rent covers bringing it back. None stays once it does, apart from the two waits above.
+- Moving a file never costs more than twice as much as leaving it in the first class.
+
+These start from a file's recorded uses. Recording those, reading them back and going through every file for a total are only tested.
+
+## What's checked at run time
+Each change to the data is refused if it would rewrite a file's past or its prices, replace its contents, or drop them without a delete. Arithmetic is checked for overflow, and a total over 2^63 - 1 gets 422.
+
+## What's only tested
+- The dates and class names on a bill, and retrieval delays. Each day's class and charge are compared with a day-by-day model, and hindsight with a search of every schedule.
+- The routes and the token, and that files outlast crashes, power losses, retries and requests at the same time.
+- The built server, with a 1 GiB file and a thousand small ones. With 100,000 files and 400,000 downloads, each total took about 0.2 s and the server used 150 MB.
