@@ -215,6 +215,8 @@ test "an archived file can't be marked as instant until it has been retrieved" {
     expect fetch(id).status() == 202 and set_instant(id, true).status() == 409
     move_clock(12h)
     expect set_instant(id, true).status() == 200 and fetch(id).status() == 200
+    move_clock(-1h)
+    expect fetch(id).status() == 200
 
     // The days that it spent in the archive, before it was marked, are still charged as they were.
     expect owner().get("/bill/files/{id}").text_at("charges.3.class") == "archive"

@@ -73,7 +73,9 @@ pub fn File.mark(edit self, is_instant: Bool, now: Moment) -> Spell? {
   claim if succeeds { @is_instant == is_instant } else { identical(self, old self) }
 
   // A file that becomes instant can be downloaded at once.
-  claim if @is_instant and not old @is_instant { @awaited(now) is none }
+  claim if @is_instant and not old @is_instant {
+    @ready_at is none and (old self).awaited(now) is none
+  }
 
   if is_instant == @is_instant { return none }
   if is_instant and (@awaited(now) is not none or @tier(time.date(now)).delay_hours > 0) {
@@ -82,5 +84,6 @@ pub fn File.mark(edit self, is_instant: Bool, now: Moment) -> Spell? {
 
   ended = @use(now)
   @is_instant = is_instant
+  @ready_at = none  // Otherwise, setting the clock back could make an instant file wait.
   ended
 }
