@@ -1,6 +1,7 @@
 import tasks
 import server/scenarios {
-  anonymous, becomes_true, kill, move_clock, power_loss, set_disk_fault, start, stored_rows,
+  anonymous, becomes_true, kill, main_host, move_clock, power_loss, set_disk_fault, start,
+  stored_rows,
 }
 import ./scenes { class_of, fetch, owner, pass_days, store_file, with_server }
 
@@ -182,6 +183,32 @@ test "when nothing can be saved, a download is refused unless today's use is on 
     set_disk_fault(:ok)
     expect becomes_true(1m, () => fetch(idle).status() == 200)
     expect class_of(idle) == "hot"
+  })
+}
+
+// Unlike `set_disk_fault(:full)`, this lets the store use the space that it has set aside.
+fn set_free_bytes(bytes: Int) {
+  main_host().edit_disk(disk => { disk.free_bytes = bytes })
+}
+
+test "on a full disk, files can still be downloaded and deleted, and both are charged" {
+  with_server(() => {
+    (kept, doomed) = (store_file(), store_file())
+    pass_days(50)
+    set_free_bytes(0)
+    expect owner().post("/files?name=a.txt", "abc", :text).status() == 507
+    expect fetch(kept).body == "x".repeat(1024)
+    expect set_instant(kept, true).status() == 507  // Other changes may not use the reserve.
+    expect owner().delete("/files/{doomed}").status() == 204
+
+    power_loss()
+    start([])
+    expect class_of(kept) == "hot" and fetch(doomed).status() == 404
+    expect owner().get("/bill/files/{kept}").int_at("total") == 1520
+    expect owner().get("/bill/files/{doomed}").int_at("total") == 1120
+
+    set_free_bytes(1_000_000_000)
+    expect becomes_true(1m, () => owner().post("/files?name=a.txt", "abc", :text).status() == 201)
   })
 }
 
