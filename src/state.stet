@@ -45,7 +45,9 @@ pub fn State.now(self, clock: Moment) -> Moment {
 // Returns the file with that id, unless it has been deleted.
 pub fn State.kept(self, id: Str) -> (File, Contents)? {
   contents = try @contents.get(id)
-  (@files.get(id) else panic("contents belong to a file"), contents)
+  file = @files.get(id) else panic("contents belong to a file")
+  if file.deleted is not none { panic("a deleted file has no contents") }
+  (file, contents)
 }
 
 pub fn State.history(self, id: Str, file: File, today: Date, prices: PriceList) -> History {
@@ -67,34 +69,59 @@ pub State is saved_state.Stored {
 
   fn rules(before: State, after: State, edit tx: Tx) {
     // A new table won't compile until it's listed here.
-    State { files, contents, spells, prices: _, skipped_days: _, latest_day } = after
+    State { files, contents, spells: _, prices: _, skipped_days: _, latest_day: _ } = after
 
     are_fixed = contents.all_changes(before.contents, (_, was, now) => was is none or now is none)
-    tx.guard_rule("a file's contents are never replaced", are_fixed)
+    kept_fixed = tx.keeps_rule("a file's contents are never replaced", are_fixed)
+    proved require kept_fixed
 
-    are_kept = contents.all_changes(before.contents, (id, _, _) => after.contents_match(id))
+    have_contents = contents.all_changes(before.contents, (id, _, _) => after.contents_match(id))
       and files.all_changes(before.files, (id, _, _) => after.contents_match(id))
-    tx.guard_rule("a file has its contents until it's deleted", are_kept)
+    kept_contents = tx.keeps_rule("a file has its contents until it's deleted", have_contents)
+    proved require kept_contents
 
-    spells_stay = spells.all_changes(before.spells, ((id, day), was, _) => {
-      was is none and before.files.get(id)?.last_used == day and files.get(id)?.last_used != day
+    have_right_terms = files.all_changes(before.files, (id, was, now) => {
+      was is not none
+        or (now?.prices == before.prices and now?.size == contents.get(id)?.bytes.blob.size)
     })
 
-    files_go_on = files.all_changes(before.files, (id, was, now) => {
-      file = now else return false
-      earlier = was else return file.uploaded == latest_day and file.last_used == latest_day
-      continues(earlier, file, spells.get((id, earlier.last_used)), latest_day)
+    kept_terms = tx.keeps_rule("a new file has today's prices and its real size", have_right_terms)
+    proved require kept_terms
+
+    are_ready = files.all_changes(before.files, (_, was, now) => {
+      is_instant_but_delayed(was) or not is_instant_but_delayed(now)
     })
 
-    tx.guard_rule(
-      "the past never changes",
-      spells_stay and files_go_on and latest_day >= before.latest_day,
-    )
+    kept_ready = tx.keeps_rule("an instant file is never made to wait", are_ready)
+    proved require kept_ready
+
+    kept_past = tx.keeps_rule("the past never changes", keeps_the_past(before, after))
+    proved require kept_past
   }
 }
 
 fn State.contents_match(self, id: Str) -> Bool {
   @contents.has(id) == (@files.get(id) is some(file) and file.deleted is none)
+}
+
+fn is_instant_but_delayed(row: File?) -> Bool {
+  row is some(file) and file.is_instant and file.ready_at is not none
+}
+
+// Whether all that the change records is what happened on its own day.
+inline fn keeps_the_past(before: State, after: State) -> Bool {
+  today = after.latest_day
+  spells_stay = after.spells.all_changes(before.spells, ((id, day), was, _) => {
+    was is none and before.files.get(id)?.last_used == day and after.files.get(id)?.last_used != day
+  })
+
+  files_go_on = after.files.all_changes(before.files, (id, was, now) => {
+    file = now else return false
+    earlier = was else return file.uploaded == today and file.last_used == today
+    continues(earlier, file, after.spells.get((id, earlier.last_used)), today)
+  })
+
+  spells_stay and files_go_on and today >= before.latest_day
 }
 
 // Whether `file` differs from `earlier` only in what happened today. `ended` is the saved spell

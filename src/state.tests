@@ -7,6 +7,8 @@ const today = Date.from_day_number(120)
 
 const first_spell = Spell { after: first_day, days: 10, is_instant: false, ending: :used }
 
+const cheaper = PriceList { classes: [prices.Class { name: "free", rent_per_kib_day: 0 }] }
+
 const stored = File {
   name: "a",
   size: 1,
@@ -52,7 +54,6 @@ test "a use is saved with the spell that it ends" {
 }
 
 test "the past never changes" {
-  cheaper = PriceList { classes: [prices.Class { name: "free", rent_per_kib_day: 0 }] }
   expect not may_become(File { ..stored, prices: cheaper })
   expect not may_become(File { ..stored, size: 2 })
   expect not may_become(File { ..stored, uploaded: used_day })
@@ -70,4 +71,31 @@ test "a file has the same contents until it's deleted" {
   expect not is_allowed(state => state.contents.put("a", other))
   expect not is_allowed(state => state.contents.remove("a"))
   expect not may_become(File { ..stored, deleted: today })
+}
+
+fn may_upload(file: File) -> Bool {
+  is_allowed(state => {
+    state.files.insert("b", file)
+    state.contents.insert("b", Contents {
+      media_type: "text/plain",
+      bytes: attachments.fake_file("b"),
+    })
+  })
+}
+
+test "a new file has today's date and prices, and the size of its contents" {
+  size = attachments.fake_file("b").blob.size
+  new = File { ..stored, size, uploaded: today, last_used: today }
+  expect may_upload(new)
+  expect not may_upload(File { ..new, size: size + 1 })
+  expect not may_upload(File { ..new, prices: cheaper })
+  expect not may_upload(File { ..new, uploaded: used_day })
+  expect not may_upload(File { ..new, last_used: used_day })
+}
+
+test "an instant file is never made to wait" {
+  waiting = File { ..stored, last_used: today, ready_at: today.start_of_day() + 1h }
+  ended = Spell { ..first_spell, after: used_day }
+  expect is_allowed(state => state.save_use("a", waiting, ended))
+  expect not is_allowed(state => state.save_use("a", File { ..waiting, is_instant: true }, ended))
 }
