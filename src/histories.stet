@@ -45,6 +45,7 @@ spec fn could_follow(history: History, plans: [Plan]) -> Bool {
 
 fn History.actual_plans(self) -> List<Plan> {
   claim could_follow(self, result)
+  claim every plan in result { policy.is_timely(plan.stays, @tiers_for(plan.spell)) }
 
   @spells.map(spell => Plan { spell, stays: policy.stays(@tiers_for(spell), spell.days) })
 }

@@ -110,7 +110,18 @@ pub fn PriceList.tier(self, position: Size, size: FileSize) -> Tier {
 }
 
 // The classes that a file may be kept in, warmest first.
-pub type Tiers = List<Tier> where it.size > 0 and it[0].retrieval == 0 and it[0].min_days == 0
+pub type Tiers = List<Tier>
+  where it.size > 0
+    and it[0].retrieval == 0
+    and it[0].min_days == 0
+    and every i in 1..it.size { it[i].rent < it[i - 1].rent }
+
+// So there's never a tie for the coldest.
+pub proof fn rents_differ(tiers: Tiers) {
+  claim every j in 0..tiers.size {
+    every i in 0..j { tiers[j].rent < tiers[i].rent }
+  }
+}
 
 pub fn PriceList.tiers(self, size: FileSize, is_instant: Bool) -> Tiers {
   // A file that needs instant access gets no class with a delay.
