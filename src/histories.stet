@@ -4,19 +4,22 @@ import ./bills { Bill }
 import ./hindsight
 import ./policy
 import ./prices { PriceList, Tiers }
-import ./schedules { Plan, Spell, cost, is_possible, total_cost }
+import ./schedules { Plan, Spell, Spells, cost, is_possible, total_cost }
 import ./usage { File }
 
 pub data History {
   uploaded: Date,
-  spells: List<Spell>,
+  spells: Spells,
   tiers: Tiers,
   instant_tiers: Tiers,  // for the spells in which it needs instant access
-}
+} where spells[0].after == uploaded
 
 // `ended` is the spells before the file's last.
 pub fn History.new(file: File, take ended: List<Spell>, today: Date, prices: PriceList) -> History {
   claim every tier in result.instant_tiers { prices.classes[tier.class].delay_hours == 0 }
+  claim result.uploaded == file.uploaded and result.spells == old ended + [file.last_spell(today)]
+  claim result.tiers == prices.tiers(file.size, false)
+  claim result.instant_tiers == prices.tiers(file.size, true)
 
   ended.push(file.last_spell(today))
   History {

@@ -14,6 +14,34 @@ pub type Ending = still_idle | used | deleted
 // The days from one use of a file to whatever came next. `after` is the day of that use.
 pub data Spell { after: Date, days: Days, is_instant: Bool, ending: Ending }
 
+// Days are counted from 1970.
+pub fn Spell.last_day(self) -> Int { @after.day_number() + @days }
+
+// How many days after the spell's use that day is.
+pub spec fn idle_on(spell: Spell, day: Int) -> Int { day - spell.after.day_number() }
+
+pub spec fn covers(spell: Spell, day: Int) -> Bool { 1 <= idle_on(spell, day) <= spell.days }
+
+// A file's life since its upload, in which each spell begins where the last ended.
+pub type Spells = List<Spell>
+  where it.size > 0 and every i in 1..it.size { it[i].after.day_number() == it[i - 1].last_day() }
+
+// No day is in two spells.
+pub proof fn spells_are_apart(spells: Spells) {
+  claim every j in 0..spells.size {
+    every i in 0..j { spells[i].last_day() <= spells[j].after.day_number() }
+  }
+}
+
+// No day is left out.
+pub proof fn spells_have_no_gap(spells: Spells, day: Int, through: Int) {
+  require 0 <= through < spells.size
+  require spells[0].after.day_number() < day <= spells[through].last_day()
+  claim any spell in spells { covers(spell, day) }
+
+  if not covers(spells[through], day) { spells_have_no_gap(spells, day, through - 1) }
+}
+
 pub data Stay { tier: Tier, days: Days }
 
 pub spec fn length(stays: [Stay]) -> Int { stays.sum(stay => stay.days) }

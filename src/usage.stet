@@ -20,6 +20,10 @@ pub data File {
 
 // Returns the spell that began at the last use, as it stands today.
 pub fn File.last_spell(self, today: Date) -> Spell {
+  claim result.after == @last_used and result.last_day() == (@deleted else today).day_number()
+  claim result.is_instant == @is_instant
+  claim result.ending == if @deleted is none { :still_idle } else { :deleted }
+
   end = @deleted else today
   Spell {
     after: @last_used,
@@ -44,6 +48,13 @@ pub fn File.tier(self, today: Date) -> Tier {
 // has already been used today.
 pub fn File.use(edit self, now: Moment) -> Spell? {
   require @deleted is none
+
+  // The use is recorded, and the spell that it ends keeps the mark that it had.
+  claim self == File { ..old self, last_used: time.date(now), ready_at: @ready_at }
+  claim (result is none) == (old @last_used == time.date(now))
+  claim if result is some(spell) {
+    spell == Spell { ..(old self).last_spell(time.date(now)), ending: :used }
+  }
 
   // A file that needs instant access is never made to wait.
   claim if @is_instant { @ready_at == old @ready_at }
