@@ -1,7 +1,8 @@
 // A file's schedule as a list of charges.
 import time { Date }
+import ./daily { billed, plan_owes, plans_owe, rent_in, schedule_owes, share, stay_owes }
 import ./prices { Fee, Tier }
-import ./schedules { Days, Next, Plan, Stay, cost, stay_cost, total_cost }
+import ./schedules { Days, Next, Plan, Stay, cost, idle_on, length, stay_cost, total_cost }
 
 pub type Kind = rent | retrieval | early_leave
 
@@ -20,6 +21,8 @@ pub fn Charge.amount(self) -> Int {
 pub type Bill { pub readonly charges: List<Charge> = [], pub readonly total: Int = 0 }
   // The lines add up to exactly the total.
   claim @total == @charges.sum(charge => exact_amount(charge))
+  // Every line is for some day, so what's claimed of each day covers them all.
+  claim every charge in @charges { charge.quantity > 0 }
 
 fn Charge.continues(self, earlier: Charge) -> Bool {
   @kind is :rent
@@ -32,6 +35,9 @@ fn Charge.continues(self, earlier: Charge) -> Bool {
 // Adds a line, or lengthens the last if it's rent that this continues.
 fn Bill.add(edit self, charge: Charge) {
   claim @total == old @total + exact_amount(charge)
+  claim every day: Int {
+    billed(@charges, day) == billed(old @charges, day) + share(charge, day)
+  }
 
   if charge.quantity == 0 { return }
   @total += charge.amount()
@@ -48,6 +54,9 @@ fn Bill.add_rent(edit self, tier: Tier, first_day: Int, days: Int) {
 
 fn Bill.add_stay(edit self, stay: Stay, first_day: Int, next: Next) {
   claim @total == old @total + stay_cost(stay, next)
+  claim every on: Int {
+    billed(@charges, on) == billed(old @charges, on) + stay_owes(stay, next, on - first_day + 1)
+  }
 
   tier = stay.tier
   @add_rent(tier, first_day, stay.days)
@@ -76,10 +85,19 @@ fn next_after(plan: Plan, done: Int) -> Next {
 
 fn Bill.add_plan(edit self, plan: Plan) {
   claim @total == old @total + cost(plan.stays, :ends(plan.spell.ending))
+  claim every on: Int {
+    billed(@charges, on) == billed(old @charges, on) + plan_owes(plan, on)
+  }
 
   var day: Int = plan.spell.after.day_number() + 1
   for at, stay in plan.stays {
     invariant @total == old @total + cost(plan.stays[..at], next_after(plan, at))
+    invariant idle_on(plan.spell, day) == length(plan.stays[..at]) + 1
+    invariant every on: Int {
+      billed(@charges, on)
+        == billed(old @charges, on)
+          + schedule_owes(plan.stays[..at], next_after(plan, at), idle_on(plan.spell, on))
+    }
 
     @add_stay(stay, day, next_after(plan, at + 1))
     day += stay.days
@@ -90,6 +108,12 @@ fn Bill.add_plan(edit self, plan: Plan) {
 // plans.
 pub fn itemize(uploaded: Date, first: Tier, plans: [Plan]) -> Bill {
   claim result.total == first.rent + total_cost(plans)
+
+  // Each charge is on the day, and names the class, that the plans say.
+  claim every day: Int {
+    billed(result.charges, day)
+      == (if day == uploaded.day_number() { [rent_in(first)] } else { [] }) + plans_owe(plans, day)
+  }
 
   var bill = Bill {}
   bill.add_rent(first, uploaded.day_number(), 1)
@@ -134,6 +158,10 @@ spec fn total_before(charges: [Charge], day: Int) -> Int {
 pub fn Bill.within(self, period: Period) -> Bill {
   claim result.total
     == total_before(@charges, period.last + 1) - total_before(@charges, period.first)
+  claim every day: Int {
+    billed(result.charges, day)
+      == if period.first <= day <= period.last { billed(@charges, day) } else { [] }
+  }
 
   var part = Bill {}
   for charge in @charges { part.add(charge.within(period)) }

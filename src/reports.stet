@@ -7,6 +7,7 @@ import time { Date }
 import server/http { Request, SignedIn }
 import server/verbs { Verbs }
 import ./bills { Bill, Kind, Period }
+import ./daily
 import ./pages { Page }
 import ./prices { PriceList }
 import ./state { database, State }
@@ -60,6 +61,20 @@ data BillView { total: Int, charges: List<ChargeView> }
 
 fn bill_view(bill: Bill, prices: PriceList) -> BillView {
   claim result.total == bill.total and result.charges.sum(view => view.amount) == result.total
+
+  // Each line is shown as it is, with its class's name and the dates of just the days that it's
+  // for.
+  claim result.charges.size == bill.charges.size and every i, charge in bill.charges {
+    view = result.charges[i]
+    view.class == prices.classes[charge.class].name
+      and (view.kind, view.quantity, view.price)
+        == (charge.kind, Int(charge.quantity), Int(charge.price))
+      and view.amount == view.quantity * view.price
+      and every day: Int {
+        (view.from.day_number() <= day <= view.through.day_number())
+          == (daily.share(charge, day).size > 0)
+      }
+  }
 
   charges = bill.charges.map(charge => ChargeView {
     kind: charge.kind,

@@ -1,0 +1,58 @@
+// What's charged for a single day. A bill's line of rent may cover many days, and grows as more go
+// by, so claims about a bill's dates and classes are made a day at a time.
+import ./bills { Charge, Kind }
+import ./prices { Tier }
+import ./schedules { Next, Plan, Stay, idle_on, length }
+
+// One day's share of a line.
+pub spec data Item { kind: Kind, class: Int, quantity: Int, price: Int }
+
+pub spec fn share(charge: Charge, day: Int) -> [Item] {
+  Charge { kind, class, day: first, quantity, price } = charge
+  if kind is :rent {
+    if first <= day < first + quantity { [Item { kind, class, quantity: 1, price }] } else { [] }
+  } else {
+    if day == first and quantity > 0 { [Item { kind, class, quantity, price }] } else { [] }
+  }
+}
+
+// All that these lines charge for that day.
+pub spec fn billed(charges: [Charge], day: Int) -> [Item] {
+  charge = charges.last() else return []
+  billed(charges[..charges.size - 1], day) + share(charge, day)
+}
+
+pub spec fn rent_in(tier: Tier) -> Item {
+  Item { kind: :rent, class: tier.class, quantity: 1, price: tier.rent }
+}
+
+// The fees for leaving a class after that many days in it.
+pub spec fn fees(tier: Tier, days: Int, next: Next) -> [Item] {
+  if next is :ends(:still_idle) { return [] }
+  moves_up = next is :ends(:used) or (next is :moves_to(other) and other.rent >= tier.rent)
+  early = Item { ..rent_in(tier), kind: :early_leave, quantity: tier.min_days - days }
+  retrieval = Item { ..rent_in(tier), kind: :retrieval, price: tier.retrieval }
+  (if days < tier.min_days { [early] } else { [] })
+    + if moves_up and tier.retrieval > 0 { [retrieval] } else { [] }
+}
+
+// What a stay owes for its `nth` day. Its fees fall on its last.
+pub spec fn stay_owes(stay: Stay, next: Next, nth: Int) -> [Item] {
+  (if 1 <= nth <= stay.days { [rent_in(stay.tier)] } else { [] })
+    + if nth == stay.days { fees(stay.tier, stay.days, next) } else { [] }
+}
+
+pub spec fn schedule_owes(stays: [Stay], next: Next, nth: Int) -> [Item] {
+  stay = stays.last() else return []
+  before = stays[..stays.size - 1]
+  schedule_owes(before, :moves_to(stay.tier), nth) + stay_owes(stay, next, nth - length(before))
+}
+
+pub spec fn plan_owes(plan: Plan, day: Int) -> [Item] {
+  schedule_owes(plan.stays, :ends(plan.spell.ending), idle_on(plan.spell, day))
+}
+
+pub spec fn plans_owe(plans: [Plan], day: Int) -> [Item] {
+  plan = plans.last() else return []
+  plans_owe(plans[..plans.size - 1], day) + plan_owes(plan, day)
+}
