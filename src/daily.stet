@@ -56,3 +56,24 @@ pub spec fn plans_owe(plans: [Plan], day: Int) -> [Item] {
   plan = plans.last() else return []
   plans_owe(plans[..plans.size - 1], day) + plan_owes(plan, day)
 }
+
+// A schedule owes only for its own days, and in its own classes.
+pub proof fn schedule_is_contained(stays: [Stay], next: Next, nth: Int) {
+  require every stay in stays { stay.days > 0 }
+  claim 1 <= nth <= length(stays) or schedule_owes(stays, next, nth) == []
+  claim every item in schedule_owes(stays, next, nth) {
+    any stay in stays { stay.tier.class == item.class }
+  }
+
+  if stays.last() is some(stay) {
+    schedule_is_contained(stays[..stays.size - 1], :moves_to(stay.tier), nth)
+  }
+}
+
+// `at` may be past the end, if none does.
+pub proof fn one_plan_owes(plans: [Plan], day: Int, at: Int) {
+  require every i, plan in plans { i == at or plan_owes(plan, day) == [] }
+  claim plans_owe(plans, day) == if plans.get(at) is some(plan) { plan_owes(plan, day) } else { [] }
+
+  if plans.size > 0 { one_plan_owes(plans[..plans.size - 1], day, at) }
+}

@@ -38,6 +38,9 @@ data FileView {
 FileView is Json { writes_null = true }
 
 fn view(id: Str, file: File, contents: Contents, now: Moment) -> FileView {
+  claim result.class == file.prices.classes[file.tier(time.date(now)).class].name
+  claim result.instant == file.is_instant
+
   FileView {
     id,
     name: file.name,

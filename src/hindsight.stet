@@ -18,6 +18,7 @@ fn single_stay_cost(tier: Tier, spell: Spell) -> Int {
 // Of two classes that cost the same, this chooses the warmer.
 pub fn stays(tiers: Tiers, spell: Spell) -> List<Stay> {
   claim is_possible(result, tiers, spell.days)
+  claim every stay in result { stay.days > 0 }
   claim is_cheapest(result, tiers, spell)
 
   prove every other: [Stay] {

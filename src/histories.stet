@@ -1,10 +1,15 @@
 // A file's whole life under one price list, and what it's charged for that.
+part proofs/histories
+
 import time { Date }
 import ./bills { Bill }
+import ./daily { Item, billed, fees, plan_owes, plans_owe, rent_in, schedule_owes }
 import ./hindsight
 import ./policy
 import ./prices { PriceList, Tiers }
-import ./schedules { Plan, Spell, Spells, cost, is_possible, total_cost }
+import ./schedules {
+  Next, Plan, Spell, Spells, Stay, cost, covers, idle_on, is_possible, length, total_cost,
+}
 import ./usage { File }
 
 pub data History {
@@ -47,20 +52,47 @@ spec fn could_follow(history: History, plans: [Plan]) -> Bool {
 }
 
 fn History.actual_plans(self) -> List<Plan> {
-  claim could_follow(self, result)
+  claim could_follow(self, result) and has_no_empty_stay(result)
   claim every plan in result { policy.is_timely(plan.stays, @tiers_for(plan.spell)) }
 
   @spells.map(spell => Plan { spell, stays: policy.stays(@tiers_for(spell), spell.days) })
 }
 
+// What a file owes for one day of a spell: the rent of the class that the rule has it in, and on
+// the last day, any fees for leaving that class.
+pub spec fn spell_owes(spell: Spell, tiers: Tiers, day: Int) -> [Item] {
+  file = policy.standing(tiers, idle_on(spell, day))
+  [rent_in(file.tier)]
+    + if day == spell.last_day() {
+      fees(file.tier, file.days_there, :ends(spell.ending))
+    } else {
+      []
+    }
+}
+
+pub spec fn History.owes(self, day: Int) -> [Item] {
+  if day == @uploaded.day_number() { return [rent_in(@tiers[0])] }
+  spell = @spells.first_where(spell => covers(spell, day)) else return []
+  spell_owes(spell, @tiers_for(spell), day)
+}
+
 pub fn History.bill(self) -> Bill {
   claim result.total == @tiers[0].rent + total_cost(@actual_plans())
 
-  bills.itemize(@uploaded, @tiers[0], @actual_plans())
+  // Each day is charged just what the moving rule makes it owe.
+  claim every day: Int { billed(result.charges, day) == @owes(day) }
+
+  plans = @actual_plans()
+  bill = bills.itemize(@uploaded, @tiers[0], plans)
+  prove every day: Int { billed(bill.charges, day) == @owes(day) } by {
+    timely_plans_owe(self, plans, day)
+  }
+
+  bill
 }
 
 fn History.cheapest_plans(self) -> List<Plan> {
-  claim could_follow(self, result)
+  claim could_follow(self, result) and has_no_empty_stay(result)
   claim every other: [Plan] {
     if could_follow(self, other) { total_cost(result) <= total_cost(other) }
   }
@@ -72,8 +104,27 @@ pub type Comparison { pub readonly actual: Bill, pub readonly cheapest: Bill }
   // The hindsight cost never exceeds the actual cost.
   claim @cheapest.total <= @actual.total
 
+// Whether, on each day that the file needed instant access, it's charged only in classes that give
+// it.
+pub spec fn History.respects_marks(self, bill: Bill, day: Int) -> Bool {
+  every spell in @spells {
+    if spell.is_instant and covers(spell, day) {
+      every item in billed(bill.charges, day) {
+        any tier in @instant_tiers { tier.class == item.class }
+      }
+    }
+  }
+}
+
 pub fn History.compare(self) -> Comparison {
-  claim result.actual.total == @bill().total
+  claim result.actual == @bill()
+  claim every day: Int {
+    @respects_marks(result.actual, day) and @respects_marks(result.cheapest, day)
+  } by {
+    plans_respect_marks(self, @actual_plans(), day)
+    plans_respect_marks(self, @cheapest_plans(), day)
+  }
+
   claim result.cheapest.total == @tiers[0].rent + total_cost(@cheapest_plans())
 
   // No way of keeping the file would have cost less.
@@ -82,4 +133,75 @@ pub fn History.compare(self) -> Comparison {
   }
 
   Comparison { actual: @bill(), cheapest: bills.itemize(@uploaded, @tiers[0], @cheapest_plans()) }
+}
+
+// While a file is marked as instant, neither of its bills names a class with a delay, whatever the
+// prices.
+pub proof fn instant_days_have_no_delay(
+  file: File,
+  ended: List<Spell>,
+  today: Date,
+  prices: PriceList,
+  day: time.DayNumber,
+) {
+  require (file.is_instant
+      and file.last_used.day_number() < day <= (file.deleted else today).day_number())
+    or any spell in ended { spell.is_instant and covers(spell, day) }
+
+  claim if History(file, ended, today, prices) returns history and history.compare() returns both {
+    every item in billed(both.actual.charges, day) + billed(both.cheapest.charges, day) {
+      prices.classes[item.class].delay_hours == 0
+    }
+  }
+
+  if History(file, ended, today, prices) returns history and history.compare() returns both {
+    prove history.spells.has(file.last_spell(today))
+    prove any spell in history.spells { spell.is_instant and covers(spell, day) }
+    prove history.respects_marks(both.actual, day) and history.respects_marks(both.cheapest, day)
+    prove every tier in history.instant_tiers {
+      tier.class < prices.classes.size and prices.classes[tier.class].delay_hours == 0
+    }
+
+    prove every item in billed(both.actual.charges, day) {
+      prices.classes[item.class].delay_hours == 0
+    }
+
+    prove every item in billed(both.cheapest.charges, day) {
+      prices.classes[item.class].delay_hours == 0
+    }
+  }
+}
+
+// The class that's shown for a file is the one that it's billed in today. A file that has been used
+// today is back in the first class, but pays for the one that it began the day in.
+pub proof fn shown_class_is_billed(file: File, ended: List<Spell>, today: Date) {
+  require file.deleted is none and file.last_used.day_number() < today.day_number()
+  claim if History(file, ended, today, file.prices) returns history
+      and history.bill() returns bill {
+    billed(bill.charges, today.day_number()) == [rent_in(file.tier(today))]
+  }
+
+  if History(file, ended, today, file.prices) returns history {
+    own_spell_owes(history, file.last_spell(today), today.day_number())
+  }
+}
+
+// A file owes one day's rent for each day of its life, and nothing for any other.
+pub proof fn rent_is_owed_once(history: History, day: Int) {
+  spec items = history.owes(day)
+  spec last = history.spells.size - 1
+  spec is_alive = history.uploaded.day_number() <= day <= history.spells[last].last_day()
+  claim if is_alive { items.count(item => item.kind is :rent) == 1 } else { items == [] }
+
+  schedules.spells_are_apart(history.spells)
+  prove every spell in history.spells {
+    history.uploaded.day_number() <= spell.after.day_number()
+      and spell.last_day() <= history.spells[last].last_day()
+  }
+
+  prove is_alive or history.spells.first_where(spell => covers(spell, day)) is none
+  prove history.uploaded.day_number() <= history.spells[last].last_day()
+  if is_alive and day > history.uploaded.day_number() {
+    schedules.spells_have_no_gap(history.spells, day, last)
+  }
 }

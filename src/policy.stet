@@ -171,6 +171,7 @@ proof fn rule_moves(file: Standing, tiers: Tiers, to: Tier) {
 // Returns where the service keeps a file for that many days after a use.
 pub fn stays(tiers: Tiers, days: Days) -> List<Stay> {
   claim is_possible(result, tiers, days)
+  claim every stay in result { stay.days > 0 }
   claim is_timely(result, tiers)
 
   // No move is charged for, so a file that's left alone pays only rent.

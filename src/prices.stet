@@ -97,6 +97,7 @@ pub fn charged_kib(size: FileSize) -> Int {
 
 pub fn PriceList.tier(self, position: Size, size: FileSize) -> Tier {
   require position < @classes.size
+  claim result.class == position and result.delay_hours == @classes[position].delay_hours
 
   class = @classes[position]
   kib = charged_kib(size)

@@ -36,6 +36,7 @@ pub fn File.last_spell(self, today: Date) -> Spell {
 // Returns the class that the file is in.
 pub fn File.tier(self, today: Date) -> Tier {
   claim result.class < @prices.classes.size
+  claim result == policy.standing(@prices.tiers(@size, @is_instant), @last_spell(today).days).tier
   claim if @is_instant {
     @prices.classes[result.class].delay_hours == 0 and result.delay_hours == 0
   }
@@ -85,7 +86,9 @@ pub fn File.mark(edit self, is_instant: Bool, now: Moment) -> Spell? {
 
   // A file that becomes instant can be downloaded at once.
   claim if @is_instant and not old @is_instant {
-    @ready_at is none and (old self).awaited(now) is none
+    @ready_at is none
+      and (old self).awaited(now) is none
+      and (old self).tier(time.date(now)).delay_hours == 0
   }
 
   if is_instant == @is_instant { return none }
