@@ -151,7 +151,7 @@ spec fn amount_before(charge: Charge, day: Int) -> Int {
   if charge.day < day { exact_amount(charge) } else { 0 }
 }
 
-spec fn total_before(charges: [Charge], day: Int) -> Int {
+pub spec fn total_before(charges: [Charge], day: Int) -> Int {
   charges.sum(charge => amount_before(charge, day))
 }
 

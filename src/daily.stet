@@ -1,6 +1,6 @@
 // What's charged for a single day. A bill's line of rent may cover many days, and grows as more go
 // by, so claims about a bill's dates and classes are made a day at a time.
-import ./bills { Charge, Kind }
+import ./bills { Charge, Kind, total_before }
 import ./prices { Tier }
 import ./schedules { Next, Plan, Stay, idle_on, length }
 
@@ -76,4 +76,25 @@ pub proof fn one_plan_owes(plans: [Plan], day: Int, at: Int) {
   claim plans_owe(plans, day) == if plans.get(at) is some(plan) { plan_owes(plan, day) } else { [] }
 
   if plans.size > 0 { one_plan_owes(plans[..plans.size - 1], day, at) }
+}
+
+// Two bills that charge the same for each day of a period have the same total for it.
+pub proof fn days_add_up(one: [Charge], other: [Charge], first: Int, end: Int) {
+  require first <= end and every day in first..end { billed(one, day) == billed(other, day) }
+  claim total_before(one, end) - total_before(one, first)
+    == total_before(other, end) - total_before(other, first)
+  decreases end - first
+
+  if end > first {
+    days_add_up(one, other, first, end - 1)
+    items_add_up(one, end - 1)
+    items_add_up(other, end - 1)
+  }
+}
+
+proof fn items_add_up(charges: [Charge], day: Int) {
+  claim total_before(charges, day + 1) - total_before(charges, day)
+    == billed(charges, day).sum(item => item.quantity * item.price)
+
+  if charges.size > 0 { items_add_up(charges[..charges.size - 1], day) }
 }

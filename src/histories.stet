@@ -205,3 +205,35 @@ pub proof fn rent_is_owed_once(history: History, day: Int) {
     schedules.spells_have_no_gap(history.spells, day, last)
   }
 }
+
+spec fn History.last_day(self) -> Int { @spells[@spells.size - 1].last_day() }
+
+// Whether `later` is this history with nothing added or changed before the day `open`.
+pub spec fn History.leads_to(self, later: History, open: Int) -> Bool {
+  later.uploaded == @uploaded
+    and later.tiers == @tiers
+    and later.instant_tiers == @instant_tiers
+    and (@last_day() >= open or later.last_day() == @last_day())
+    and every spell in @spells {
+      spell.after.day_number() >= open or later.spells.has(spell) or any longer in later.spells {
+        longer.after == spell.after
+          and longer.is_instant == spell.is_instant
+          and min(spell.last_day(), longer.last_day()) >= open
+      }
+    }
+}
+
+pub proof fn past_days_owe_the_same(earlier: History, later: History, open: Int, day: Int) {
+  require earlier.leads_to(later, open) and day < open
+  claim later.owes(day) == earlier.owes(day)
+
+  rent_is_owed_once(earlier, day)
+  rent_is_owed_once(later, day)
+  prove every spell in later.spells {
+    if covers(spell, day) {
+      later.owes(day) == spell_owes(spell, later.tiers_for(spell), day)
+    }
+  } by {
+    own_spell_owes(later, spell, day)
+  }
+}

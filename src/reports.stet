@@ -104,7 +104,7 @@ fn Dates.period(self) -> Period {
 data FileBill is Json { id: Text, name: Text, size: Int, bill: format.Flat<BillView> }
 
 fn file_bill(state: State, id: Str, file: File, today: Date, period: Period) -> FileBill {
-  bill = state.history(id, file, today, file.prices).bill().within(period)
+  bill = state.bill(id, file, today, period)
   FileBill { id, name: file.name, size: file.size, bill: format.Flat(bill_view(bill, file.prices)) }
 }
 
@@ -114,10 +114,7 @@ fn bill_total(_: SignedIn<Text>, request: Request, dates: Dates) -> Summary {
     var summary = Summary()
     for row in state.files.all() {
       file = row.value()
-      summary.add(
-        state.history(row.key(), file, today, file.prices).bill().within(period),
-        file.prices,
-      )
+      summary.add(state.bill(row.key(), file, today, period), file.prices)
     }
 
     summary

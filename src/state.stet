@@ -1,9 +1,13 @@
 // The stored data, and the rules that every change to it follows.
+part past
+
 import system
 import time { Date }
 import server/attachments
 import server/saved_state { Tx }
 import server/store
+import ./bills { Bill, Period }
+import ./daily { billed }
 import ./histories { History }
 import ./prices { PriceList }
 import ./schedules { Spell }
@@ -51,7 +55,31 @@ pub fn State.kept(self, id: Str) -> (File, Contents)? {
 }
 
 pub fn State.history(self, id: Str, file: File, today: Date, prices: PriceList) -> History {
-  History(file, @spells.all().under(id).values(), today, prices)
+  claim result.uploaded == file.uploaded
+  claim result.spells.last() is some(spell) and file.has_last_spell(spell, today)
+  claim result.tiers == prices.tiers(file.size, false)
+  claim result.instant_tiers == prices.tiers(file.size, true)
+
+  // It has the spells that are saved for this file, and no other file's.
+  claim every day: Date {
+    if @spells.row((id, day)) is some(spell) { result.spells.has(spell) }
+  }
+
+  claim every spell in result.spells {
+    spell == result.spells.last()
+      or any key: (Text, Date) { key.0 == id and @spells.row(key) == spell }
+  }
+
+  ended = @spells.all().under(id).values()
+  prove every spell in ended {
+    any key: (Text, Date) { key.0 == id and @spells.row(key) == spell }
+  }
+
+  History(file, ended, today, prices)
+}
+
+pub fn State.bill(self, id: Str, file: File, today: Date, period: Period) -> Bill {
+  @history(id, file, today, file.prices).bill().within(period)
 }
 
 // Saves a file that has been used, along with the spell that the use ended, if any.
@@ -97,6 +125,10 @@ pub State is saved_state.Stored {
 
     kept_past = tx.keeps_rule("the past never changes", keeps_the_past(before, after))
     proved require kept_past
+
+    if not tx.skips_proof {
+      proved require every id: Text { file_keeps_its_past(before, after, id) }
+    }
   }
 }
 
@@ -109,7 +141,7 @@ fn is_instant_but_delayed(row: File?) -> Bool {
 }
 
 // Whether all that the change records is what happened on its own day.
-inline fn keeps_the_past(before: State, after: State) -> Bool {
+fn keeps_the_past(before: State, after: State) -> Bool {
   today = after.latest_day
   spells_stay = after.spells.all_changes(before.spells, ((id, day), was, _) => {
     was is none and before.files.get(id)?.last_used == day and after.files.get(id)?.last_used != day

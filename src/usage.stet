@@ -18,11 +18,16 @@ pub data File {
   deleted: Date? = none,
 }
 
+pub spec fn File.has_last_spell(self, spell: Spell, today: Date) -> Bool {
+  spell.after == @last_used
+    and spell.last_day() == (@deleted else today).day_number()
+    and spell.is_instant == @is_instant
+    and spell.ending == if @deleted is none { :still_idle } else { :deleted }
+}
+
 // Returns the spell that began at the last use, as it stands today.
 pub fn File.last_spell(self, today: Date) -> Spell {
-  claim result.after == @last_used and result.last_day() == (@deleted else today).day_number()
-  claim result.is_instant == @is_instant
-  claim result.ending == if @deleted is none { :still_idle } else { :deleted }
+  claim @has_last_spell(result, today)
 
   end = @deleted else today
   Spell {

@@ -1,0 +1,123 @@
+// Proofs that what was charged for a past day never changes.
+part of state
+
+// `State.rules` proves this of every change and every id, and the rest of this file shows what it
+// means for the bills.
+spec fn file_keeps_its_past(before: State, after: State, id: Text) -> Bool {
+  today = after.latest_day
+  was = before.files.row(id) else return (after.files.row(id)?.uploaded else today) == today
+  now = after.files.row(id) else return false
+  (now == was or only_today_differs(was, now, after.spells.row((id, was.last_used)), today))
+    and every day: Date {
+      if before.spells.row((id, day)) is some(spell) { after.spells.row((id, day)) == spell }
+    }
+}
+
+spec fn only_today_differs(was: File, now: File, ended: Spell?, today: Date) -> Bool {
+  was.deleted is none
+    and (now.deleted else today) == today
+    and now.size == was.size
+    and now.prices == was.prices
+    and now.uploaded == was.uploaded
+    and if now.last_used == was.last_used {
+      now.is_instant == was.is_instant or now.last_used == today
+    } else {
+      now.last_used == today
+        and ended is some(spell)
+        and spell.after == was.last_used
+        and spell.is_instant == was.is_instant
+        and spell.last_day() == today.day_number()
+    }
+}
+
+// A file's bill is worked out on the day `then`. Any change is made on that day or after it, and
+// the bill is worked out again on the day `later`. Each day before `then` has the same charges in
+// both.
+pub proof fn past_bills_never_change(
+  before: State,
+  after: State,
+  id: Text,
+  then: Date,
+  later: Date,
+  period: Period,
+) {
+  require file_keeps_its_past(before, after, id)
+  require period.last < then.day_number() and then <= after.latest_day <= later
+  claim if before.files.row(id) is some(was) {
+    after.files.row(id) is some(now)
+      and if before.bill(id, was, then, period) returns first
+          and after.bill(id, now, later, period) returns second {
+            second.total == first.total
+              and every day: Int { billed(second.charges, day) == billed(first.charges, day) }
+          }
+  }
+
+  if before.files.row(id) is some(was)
+      and after.files.row(id) is some(now)
+      and before.history(id, was, then, was.prices) returns earlier
+      and earlier.bill() returns first
+      and after.history(id, now, later, now.prices) returns next
+      and next.bill() returns second {
+    history_goes_on(before, after, id, was, now, then, later)
+    prove every day in period.first..period.last + 1 {
+      billed(first.charges, day) == billed(second.charges, day)
+    } by {
+      histories.past_days_owe_the_same(earlier, next, then.day_number(), day)
+    }
+
+    daily.days_add_up(first.charges, second.charges, period.first, period.last + 1)
+  }
+}
+
+// Nor does a new file add anything to a past day.
+pub proof fn new_files_have_no_past(
+  before: State,
+  after: State,
+  id: Text,
+  later: Date,
+  period: Period,
+) {
+  require file_keeps_its_past(before, after, id) and before.files.row(id) is none
+  require period.last < after.latest_day.day_number()
+  claim if after.files.row(id) is some(file) and after.bill(id, file, later, period) returns bill {
+    bill.total == 0
+  }
+
+  if after.files.row(id) is some(file)
+      and after.history(id, file, later, file.prices) returns history
+      and history.bill() returns whole {
+    prove every day in period.first..period.last + 1 { billed(whole.charges, day) == [] } by {
+      histories.rent_is_owed_once(history, day)
+      prove history.uploaded == after.latest_day
+    }
+
+    daily.days_add_up(whole.charges, [], period.first, period.last + 1)
+  }
+}
+
+proof fn history_goes_on(
+  before: State,
+  after: State,
+  id: Text,
+  was: File,
+  now: File,
+  then: Date,
+  later: Date,
+) {
+  require file_keeps_its_past(before, after, id) and then <= after.latest_day <= later
+  require before.files.row(id) == was and after.files.row(id) == now
+  claim if before.history(id, was, then, was.prices) returns earlier
+      and after.history(id, now, later, now.prices) returns next {
+    earlier.leads_to(next, then.day_number())
+  }
+
+  time.epoch_day_is_monotonic(after.latest_day, then)
+  time.epoch_day_is_monotonic(later, after.latest_day)
+  prove then.day_number() <= after.latest_day.day_number() <= later.day_number()
+  if before.history(id, was, then, was.prices) returns earlier
+      and after.history(id, now, later, now.prices) returns next {
+    prove every spell in earlier.spells { spell == earlier.spells.last() or next.spells.has(spell) }
+    prove next.spells.has(next.spells[next.spells.size - 1])
+    prove if after.spells.row((id, was.last_used)) is some(ended) { next.spells.has(ended) }
+  }
+}
