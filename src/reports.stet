@@ -17,9 +17,11 @@ import ./usage { File }
 pub fn add_routes(edit router: http.Router<Text>) {
   // A total reads every file's history.
   router.with(http.Options { slow: :finish }, group => {
-    group.read("GET /bill", bill_total)
-    group.read("GET /bill/files", bill_page)
-    group.read("GET /bill/files/:id", bill_file)
+    // A bill saves its date.
+    group.write("GET /bill", bill_total)
+    group.write("GET /bill/files", bill_page)
+    group.write("GET /bill/files/:id", bill_file)
+
     group.read("GET /hindsight", hindsight_total)
     group.read("GET /hindsight/files", hindsight_page)
     group.read("GET /hindsight/files/:id", hindsight_file)
@@ -38,12 +40,30 @@ pub fn add_routes(edit router: http.Router<Text>) {
 // Runs a report on the data as it is at one moment, and gives it today's date.
 fn report<T: Copy + Owned>(
   request: Request,
+  clock: Moment,
   make: pure fn(State, Date) -> T fails error.Error | TooLarge,
 ) -> T {
-  clock = Clock.now()
-  database.read(request, state => make(state, time.date(state.now(clock)))) catch TooLarge(_) {
+  database.read(request, state => make(state, state.today(clock))) catch TooLarge(_) {
     fail error.new(422, "The total is too large to send.", code: "total_too_large")
   }
+}
+
+// Saves today's date and returns the time, for a bill to be made by. Otherwise a clock that's set
+// back, or a download that's still being saved at midnight, could add to a day that has been
+// billed.
+fn close_past_days(owner: SignedIn<Text>) -> Moment {
+  clock = Clock.now()
+  if database.state().has_open_past_days(clock) {
+    database.change(owner, (state, tx) => {
+      tx.allow_when_full()
+      state.close_past_days(clock)
+    }) catch e {
+      // The owner can still read their bill when the disk has failed.
+      Log.line("couldn't save the date of a bill: {e}")
+    }
+  }
+
+  clock
 }
 
 // Rent is for the days from `from` through `through`. A fee falls on one day, which is both.
@@ -108,9 +128,9 @@ fn file_bill(state: State, id: Str, file: File, today: Date, period: Period) -> 
   FileBill { id, name: file.name, size: file.size, bill: format.Flat(bill_view(bill, file.prices)) }
 }
 
-fn bill_total(_: SignedIn<Text>, request: Request, dates: Dates) -> Summary {
+fn bill_total(owner: SignedIn<Text>, request: Request, dates: Dates) -> Summary {
   period = dates.period()
-  report(request, (state, today) => {
+  report(request, close_past_days(owner), (state, today) => {
     var summary = Summary()
     for row in state.files.all() {
       file = row.value()
@@ -122,13 +142,13 @@ fn bill_total(_: SignedIn<Text>, request: Request, dates: Dates) -> Summary {
 }
 
 fn bill_page(
-  _: SignedIn<Text>,
+  owner: SignedIn<Text>,
   request: Request,
   dates: Dates,
   wanted: pages.Wanted,
 ) -> Page<FileBill> {
   period = dates.period()
-  report(request, (state, today) => {
+  report(request, close_past_days(owner), (state, today) => {
     Page(
       state.files.all()
         .page(wanted.cursor, wanted.limit, (id, file) => file_bill(state, id, file, today, period))
@@ -136,12 +156,11 @@ fn bill_page(
   })
 }
 
-fn bill_file(_: SignedIn<Text>, request: Request, id: Str, dates: Dates) -> FileBill {
+fn bill_file(owner: SignedIn<Text>, request: Request, id: Str, dates: Dates) -> FileBill {
   period = dates.period()
-  report(
-    request,
-    (state, today) => file_bill(state, id, error.found(state.files.get(id)), today, period),
-  )
+  report(request, close_past_days(owner), (state, today) => {
+    file_bill(state, id, error.found(state.files.get(id)), today, period)
+  })
 }
 
 // A bill's lines of rent are its schedule.
@@ -173,7 +192,7 @@ fn file_comparison(
 }
 
 fn compare_total(request: Request, other: PriceList?) -> Totals {
-  report(request, (state, today) => {
+  report(request, Clock.now(), (state, today) => {
     var totals = Totals()
     for row in state.files.all() {
       file = row.value()
@@ -186,7 +205,7 @@ fn compare_total(request: Request, other: PriceList?) -> Totals {
 }
 
 fn compare_page(request: Request, wanted: pages.Wanted, other: PriceList?) -> Page<FileComparison> {
-  report(request, (state, today) => {
+  report(request, Clock.now(), (state, today) => {
     Page(state.files.all().page(wanted.cursor, wanted.limit, (id, file) => {
       file_comparison(state, id, file, today, other)
     }))
@@ -194,7 +213,7 @@ fn compare_page(request: Request, wanted: pages.Wanted, other: PriceList?) -> Pa
 }
 
 fn compare_file(request: Request, id: Str, other: PriceList?) -> FileComparison {
-  report(request, (state, today) => {
+  report(request, Clock.now(), (state, today) => {
     file_comparison(state, id, error.found(state.files.get(id)), today, other)
   })
 }

@@ -1,4 +1,5 @@
-import server/scenarios { anonymous, power_loss, start }
+import tasks
+import server/scenarios { anonymous, move_clock, power_loss, set_disk_fault, start, wait }
 import ./scenes { fetch, owner, pass_days, store_file, with_server }
 
 with scenarios
@@ -127,5 +128,48 @@ test "a replay moves files as the other prices would have, and changes nothing" 
     expect owner().get("/hindsight/files").body == before
     expect owner().post("/replay", `{"classes":[]}`).status() == 400
     expect anonymous().post("/replay", other).status() == 401
+  })
+}
+
+test "a day that has been billed stays closed, even if the clock is set back" {
+  with_server(() => {
+    id = store_file()
+    pass_days(51)
+    report = ["/bill", "/bill/files", "/bill/files/{id}"][each(0..3)]
+    through_yesterday = "{report}?through=2027-04-20"
+    before = owner().get(through_yesterday).body
+
+    power_loss()
+    move_clock(-10h)
+    start([])
+    expect fetch(id).status() == 200
+    expect owner().get(through_yesterday).body == before
+  })
+}
+
+test "a bill is sent even if its date can't be saved" {
+  with_server(() => {
+    _ = store_file()
+    pass_days(1)
+    set_disk_fault(each(:full, :error))
+    expect owner().get("/bill").int_at("total") == 40
+  })
+}
+
+test "a download that's still being saved at midnight is on the first bill after it" {
+  with_server(() => {
+    id = store_file()
+    pass_days(50)
+    move_clock(time.date(Clock.now()).start_of_day() + 24h - 200ms - Clock.now())
+    set_disk_fault(:slow(500ms))
+    (status, total) = tasks.all(
+      () => fetch(id).status(),
+      () => {
+        wait(300ms)
+        owner().get("/bill?through=2027-04-20").int_at("total")
+      },
+    )
+
+    expect status == 200 and total == 1520
   })
 }

@@ -25,7 +25,7 @@ pub type State {
   pub spells: store.Table<(Text, Date), Spell> = store.Table(),  // those that a use has ended
   pub prices: PriceList = prices.standard,                       // for new uploads
   pub skipped_days: SkippedDays = 0,
-  latest_day: Date = time.date(Moment.epoch()),  // of any change
+  latest_day: Date = time.date(Moment.epoch()),  // of any change or bill
 }
 
 pub State is store.Tables
@@ -41,10 +41,21 @@ pub const options = saved_state.Options {
 }
 
 // Returns the time that files are charged by. If the machine's clock is set back, this stays on the
-// day of the latest change until the clock catches up.
+// day of the latest change or bill until the clock catches up.
 pub fn State.now(self, clock: Moment) -> Moment {
   max(clock + 24h * @skipped_days, @latest_day.start_of_day())
 }
+
+pub fn State.today(self, clock: Moment) -> Date {
+  claim result >= @latest_day
+
+  time.date(@now(clock))
+}
+
+pub fn State.has_open_past_days(self, clock: Moment) -> Bool { @today(clock) > @latest_day }
+
+// After this, nothing can be charged to a day before today.
+pub fn State.close_past_days(edit self, clock: Moment) { @latest_day = @today(clock) }
 
 // Returns the file with that id, unless it has been deleted.
 pub fn State.kept(self, id: Str) -> (File, Contents)? {
@@ -91,9 +102,7 @@ pub fn State.save_use(edit self, id: Str, file: File, ended: Spell?) {
 pub State is saved_state.Stored {
   keeps_files = true
 
-  fn add_to_change(_before: State, edit after: State, edit tx: Tx) {
-    after.latest_day = time.date(after.now(tx.now))
-  }
+  fn add_to_change(_before: State, edit after: State, edit tx: Tx) { after.close_past_days(tx.now) }
 
   fn rules(before: State, after: State, edit tx: Tx) {
     // A new table won't compile until it's listed here.
