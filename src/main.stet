@@ -14,6 +14,11 @@ import ./skipping
 import ./state { database }
 
 fn add_routes(edit router: http.Router<Text>) {
+  // Only the owner can sign in, and every route but the health check needs that.
+  claim before http.Router.adds(_, route, _) {
+    route.entry is :credential or route.text == "GET /healthz"
+  }
+
   files.add_routes(edit router)
   pricing.add_routes(edit router)
   reports.add_routes(edit router)
