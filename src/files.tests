@@ -3,7 +3,7 @@ import server/scenarios {
   anonymous, becomes_true, kill, main_host, move_clock, power_loss, set_disk_fault, start,
   stored_rows,
 }
-import ./scenes { class_of, fetch, owner, pass_days, store_file, with_server }
+import ./scenes { class_of, fetch, owner, pass_days, set_instant, store_file, with_server }
 
 with scenarios
 
@@ -210,10 +210,6 @@ test "on a full disk, files can still be downloaded and deleted, and both are ch
     set_free_bytes(1_000_000_000)
     expect becomes_true(1m, () => owner().post("/files?name=a.txt", "abc", :text).status() == 201)
   })
-}
-
-fn set_instant(id: Str, is_instant: Bool) -> scenarios.Reply {
-  owner().patch("/files/{id}", json.object().put("instant", is_instant).finish())
 }
 
 test "a file can be marked as instant later, and unmarked, which counts as a use" {

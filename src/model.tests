@@ -1,9 +1,12 @@
 // A slow model, written from the rules in README.md, which lives through a file's life a day at a
 // time. It has no spells and no formulas, and calls none of the code that it checks.
+import json
 import time { Date }
+import server/scenarios { power_loss, start }
 import ./bills { Period }
 import ./histories { History }
 import ./prices { Class, PriceList }
+import ./scenes { class_of, fetch, owner, pass_days, set_instant, store_file, with_server }
 import ./schedules { Spell }
 import ./usage { File, NotReady }
 
@@ -19,6 +22,18 @@ type Model {
   ready_hour: Int = 0,
   charged: List<Int>,        // for each day so far
   cheapest: Map<Spot, Int>,  // the least that any schedule has paid to be in each spot
+}
+
+fn Model.new(prices: PriceList, size: Int, is_instant: Bool) -> Model {
+  kib = max((size + 1023) / 1024, 1)
+  first_rent = prices.classes[0].rent_per_kib_day * kib
+  Model {
+    classes: prices.classes,
+    kib,
+    is_instant,
+    charged: [first_rent],
+    cheapest: Map.of_pairs([(Spot { class: 0, days: 1 }, first_rent)]),
+  }
 }
 
 fn Model.rent(self, class: Int) -> Int { @classes[class].rent_per_kib_day * @kib }
@@ -144,16 +159,7 @@ test "each day's class and charge, and the cheapest cost, agree with the model" 
   is_deleted: Bool,
 ) {
   prices = price_list(lowest_rent, warmers)
-  kib = max((size + 1023) / 1024, 1)
-  first_rent = prices.classes[0].rent_per_kib_day * kib
-  var model = Model {
-    classes: prices.classes,
-    kib,
-    is_instant,
-    charged: [first_rent],
-    cheapest: Map.of_pairs([(Spot { class: 0, days: 1 }, first_rent)]),
-  }
-
+  var model = Model(prices, size, is_instant)
   uploaded = Date.from_day_number(0)
   var file = File { name: "a", size, prices, is_instant, uploaded, last_used: uploaded }
   var now = uploaded.start_of_day(), spells = List<Spell>()
@@ -191,4 +197,62 @@ test "each day's class and charge, and the cheapest cost, agree with the model" 
 
   expect found.actual.total == model.charged.sum()
   expect found.cheapest.total == model.cheapest.values().min()
+}
+
+// The proofs start from the uses that are saved, so this checks that the routes save the right
+// ones.
+test "the server agrees with the model, and its past bills stay word for word" (
+  lowest_rent: Small,
+  warmers: Warmers,
+  size: SmallSize,
+  is_instant: Bool,
+  steps: Steps,
+  is_deleted: Bool,
+) with scenarios {
+  set_time_limit(5m)
+  with_server(() => {
+    prices = price_list(lowest_rent, warmers)
+    var model = Model(prices, size, is_instant)
+    _ = owner().put("/prices", json.encode(prices))
+    id = owner().post("/files?name=a&instant={is_instant}", "x".repeat(size), :text).text_at("id")
+
+    // Another file, which costs nothing, is used on other days.
+    _ = owner().put("/prices", `{"classes":[{"name":"free","rent_per_kib_day":0}]}`)
+    other = store_file()
+
+    var past_bills = Map<Text, Text>()
+    for step in steps {
+      match step {
+        :idle(days) => {
+          for _ in 0..days { model.pass_midnight() }
+          pass_days(days)
+          expect fetch(other).status() == 200
+        }
+        :download => {
+          model.download()
+          expect fetch(id).status() == if model.hour() < model.ready_hour { 202 } else { 200 }
+        }
+        :toggle_mark => {
+          status = set_instant(id, not model.is_instant).status()
+          expect status == if model.toggle_mark() { 200 } else { 409 }
+        }
+      }
+
+      expect class_of(id) == prices.classes[model.spot.class].name
+      path = "/bill/files/{id}?through={time.date(Clock.now() - 24h)}"
+      if not past_bills.has(path) { past_bills[path] = owner().get(path).body }
+    }
+
+    if is_deleted {
+      model.leave(is_retrieved: false)
+      expect owner().delete("/files/{id}").status() == 204
+      pass_days(10)
+    }
+
+    power_loss()
+    start([])
+    for path, sent in past_bills { expect owner().get(path).body == sent }
+    expect owner().get("/bill").int_at("total") == model.charged.sum()
+    expect owner().get("/hindsight").int_at("cheapest.total") == model.cheapest.values().min()
+  })
 }

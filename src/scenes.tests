@@ -1,5 +1,6 @@
 // Helpers for the tests that run the real server on a simulated network, disk and clock. A scene
 // starts on 2027-03-01, just after 09:00 UTC.
+import json
 import server/scenarios { Reply, TestClient, as_user }
 import ./main
 
@@ -19,6 +20,10 @@ pub fn store_file(query: Str = "name=a.txt") -> Text {
 }
 
 pub fn fetch(id: Str) -> Reply { owner().get("/files/{id}/contents") }
+
+pub fn set_instant(id: Str, is_instant: Bool) -> Reply {
+  owner().patch("/files/{id}", json.object().put("instant", is_instant).finish())
+}
 
 pub fn class_of(id: Str) -> Text { owner().get("/files/{id}").text_at("class") }
 
