@@ -88,7 +88,7 @@ pub proof fn days_add_up(one: [Charge], other: [Charge], first: Int, end: Int) {
   if end > first {
     days_add_up(one, other, first, end - 1)
     items_add_up(one, end - 1)
-    items_add_up(other, end - 1)
+    items_add_up(other, end - 1)  // The last day adds the same to both.
   }
 }
 

@@ -155,7 +155,6 @@ pub proof fn instant_days_have_no_delay(
   }
 
   if History(file, ended, today, prices) returns history and history.compare() returns both {
-    prove history.spells.has(file.last_spell(today))
     prove any spell in history.spells { spell.is_instant and covers(spell, day) }
     prove history.respects_marks(both.actual, day) and history.respects_marks(both.cheapest, day)
     prove every tier in history.instant_tiers {
@@ -194,13 +193,7 @@ pub proof fn rent_is_owed_once(history: History, day: Int) {
   claim if is_alive { items.count(item => item.kind is :rent) == 1 } else { items == [] }
 
   schedules.spells_are_apart(history.spells)
-  prove every spell in history.spells {
-    history.uploaded.day_number() <= spell.after.day_number()
-      and spell.last_day() <= history.spells[last].last_day()
-  }
 
-  prove is_alive or history.spells.first_where(spell => covers(spell, day)) is none
-  prove history.uploaded.day_number() <= history.spells[last].last_day()
   if is_alive and day > history.uploaded.day_number() {
     schedules.spells_have_no_gap(history.spells, day, last)
   }

@@ -88,7 +88,6 @@ pub proof fn new_files_have_no_past(
       and history.bill() returns whole {
     prove every day in period.first..period.last + 1 { billed(whole.charges, day) == [] } by {
       histories.rent_is_owed_once(history, day)
-      prove history.uploaded == after.latest_day
     }
 
     daily.days_add_up(whole.charges, [], period.first, period.last + 1)
