@@ -90,6 +90,14 @@ pub fn State.history(self, id: Str, file: File, today: Date, prices: PriceList) 
 }
 
 pub fn State.bill(self, id: Str, file: File, today: Date, period: Period) -> Bill {
+  // It charges what the file owes at its own prices, for each day of the period and no other.
+  claim if @history(id, file, today, file.prices) returns history {
+    every day: Int {
+      billed(result.charges, day)
+        == if period.first <= day <= period.last { history.owes(day) } else { [] }
+    }
+  }
+
   @history(id, file, today, file.prices).bill().within(period)
 }
 
@@ -135,6 +143,7 @@ pub State is saved_state.Stored {
     kept_past = tx.keeps_rule("the past never changes", keeps_the_past(before, after))
     proved require kept_past
 
+    // The same rule, in the form that the proofs in past.stet start from.
     if not tx.skips_proof {
       proved require every id: Text { file_keeps_its_past(before, after, id) }
     }
