@@ -5,6 +5,7 @@
 - **Does a file move down during a minimum stay?** No, it waits for the stay to end. Those days are charged anyway, so leaving sooner would pay for them twice.
 - **Which schedules may hindsight choose from?** Those that the service could have followed: a file moves at midnight, and every use brings it back to the first class. Serving a file straight from a colder class isn't among them.
 - **Can the first class have fees?** No. Files are served from it, so it has rent and nothing else.
+- **When is a day past, if the clock can be wrong?** Once a change or a bill has saved a later date. A bill whose date can't be saved, as when the disk has failed, is still sent, and its latest days could then change if the clock were also set back. A clock that's wrongly ahead closes days too, and they can't be taken back.
 
 ## Rules that must always hold
 1. My bill is in whole units, and its lines add up to exactly its total, fees for leaving early included.
@@ -22,8 +23,8 @@
 - Moving down is free, a delete pays no retrieval fee, and an empty file is charged as 1 KiB.
 - Bills run through today. A fee for leaving early is charged only on leaving, so hindsight puts a file that's still idle in the coldest class that it may use, and may choose another once it's used again.
 - A replay keeps the days of use as they were, including the retries that a delay caused.
-- A download whose use can't be saved, as when the disk has failed, is refused.
-- If the clock is set back, the date stays at that of the latest change until the clock catches up.
+- On a full disk, downloads and deletes go on while the store's reserve lasts, and uploads and marks get 507. A download whose use can't be saved, as when the disk has failed, is refused.
+- If the clock is set back, the date stays at that of the latest change or bill until the clock catches up. The first bill of a day waits to save its date. Hindsight and replays save nothing.
 - A price list has 1 to 16 classes with different names, each with a lower rent than the last. Rent is at most 1,000,000, a fee 1,000,000,000, a minimum stay 3,650 days and a delay 720 hours.
 - The summary puts classes of the same name on one line, even from different price lists.
 - A name is 1 to 255 bytes and needn't be unique. The store holds up to a million files at once.
