@@ -62,7 +62,7 @@ Prices are whole units, for each KiB that a file has started. A new store has th
 
 **Classes**
 - On every day, a file is billed in just the class that the moving rule above gives. So it moves neither early nor late, sees out both waits, and goes to the coldest class that's due.
-- A file that's left alone pays only rent, and moving it never costs more than twice as much as leaving it in the first class. After a use, it stays there for a day longer than the delay of any class that it may be in.
+- A file that's left alone pays only rent, and moving it never costs more than twice as much as leaving it in the first class. After a use, it stays there for at least a day longer than the delay of any class that it may be in.
 - From the day after a file is marked as instant through the day that it's unmarked, no bill, hindsight or replay has it in a class with a delay. It can't be marked while it's in one, or on its way back.
 - The class that's shown for a file is the one that it's billed in today, unless it has been used today. It's then shown in the first class, and pays for the one that it began the day in.
 
