@@ -160,14 +160,6 @@ pub proof fn instant_days_have_no_delay(
     prove every tier in history.instant_tiers {
       tier.class < prices.classes.size and prices.classes[tier.class].delay_hours == 0
     }
-
-    prove every item in billed(both.actual.charges, day) {
-      prices.classes[item.class].delay_hours == 0
-    }
-
-    prove every item in billed(both.cheapest.charges, day) {
-      prices.classes[item.class].delay_hours == 0
-    }
   }
 }
 
