@@ -171,6 +171,22 @@ test "a clock that's set back doesn't take a file's history with it" {
   })
 }
 
+test "an archived file comes back in its usual time after a clock that was ahead is put right" {
+  with_server(() => {
+    id = store_file()
+    pass_days(1000)
+
+    // Either of these saves the wrong date, and the download also begins the retrieval by it.
+    _ = owner().get(["/bill", "/files/{id}/contents"][each(0..2)])
+    pass_days(-1000)
+    expect fetch(id).header("retry-after") == "43200"
+    move_clock(11h)
+    expect fetch(id).status() == 202
+    move_clock(1h)
+    expect fetch(id).status() == 200
+  })
+}
+
 test "when nothing can be saved, a download is refused unless today's use is on record" {
   with_server(() => {
     idle = store_file()
