@@ -187,6 +187,64 @@ test "an archived file comes back in its usual time after a clock that was ahead
   })
 }
 
+table Jump     | hours: Int {
+  still        | 0
+  hour_ahead   | 1
+  hour_back    | -1
+  day_ahead    | 25
+  day_back     | -25
+  months_ahead | 1500
+  months_back  | -1500
+  years_ahead  | 20_000
+  years_back   | -20_000
+}
+
+type Act = bill | ask | collect | mark_and_unmark | skip_month | restart
+type Delay = Int where 1 <= it <= 720
+
+// Asks for the file, waits for as long as the reply says, and then has to get it.
+fn collect(id: Str, longest_wait: Duration) {
+  var reply = fetch(id)
+  if reply.status() == 202 {
+    wait = 1s * (reply.header("retry-after").to_int() else panic("it's a number of seconds"))
+    expect 0s < wait <= longest_wait
+    move_clock(wait)
+    reply = fetch(id)
+  }
+
+  expect reply.status() == 200 and reply.body == "x".repeat(1024)
+}
+
+test "whatever the clock has done, a file comes back by the time that its owner is told" (
+  delay_hours: Delay,
+  steps: [(Jump, Act); 20],
+) {
+  set_time_limit(5m)
+  with_server(allows_skip: true, scene: () => {
+    hot = prices.Class { name: "hot", rent_per_kib_day: 9 }
+    tape = prices.Class { name: "tape", rent_per_kib_day: 0, delay_hours }
+    expect owner().put("/prices", json.encode(prices.PriceList { classes: [hot, tape] })).status()
+      == 200
+    id = store_file()
+    for (jump, act) in steps {
+      move_clock(1h * jump.hours)
+      match act {
+        :skip_month => expect owner().post("/skip", `{"days":30}`).status() == 200
+        :bill => expect owner().get("/bill").status() == 200
+        :ask => _ = fetch(id)
+        :collect => collect(id, 1h * delay_hours)
+        :mark_and_unmark => for is_instant in [true, false] { _ = set_instant(id, is_instant) }
+        :restart => {
+          kill()
+          start([])
+        }
+      }
+    }
+
+    collect(id, 1h * delay_hours)
+  })
+}
+
 test "when nothing can be saved, a download is refused unless today's use is on record" {
   with_server(() => {
     idle = store_file()

@@ -45,6 +45,13 @@ fn names_differ(classes: [Class]) -> Bool {
   classes.all(class => classes.count(other => other.name == class.name) == 1)
 }
 
+pub fn PriceList.longest_delay_hours(self) -> DelayHours {
+  claim every class in @classes { class.delay_hours <= result }
+  claim any class in @classes { class.delay_hours == result }
+
+  @classes.map(class => class.delay_hours).max() else panic("there's always a first class")
+}
+
 // What a new store charges.
 pub const standard = PriceList {
   classes: [

@@ -52,6 +52,21 @@ pub fn State.today(self, clock: Moment) -> Date {
   time.date(@now(clock))
 }
 
+// Whatever dates were saved before, a file that's asked for has arrived once its longest delay has
+// gone by on the machine's clock.
+pub proof fn retrievals_end(state: State, file: File, asked: Moment, later: Moment) {
+  require file.deleted is none and later >= asked + 1h * file.prices.longest_delay_hours()
+  claim once_used(file, state, asked).awaited(state.now(later)) is none
+}
+
+spec fn once_used(file: File, state: State, clock: Moment) -> File {
+  require file.deleted is none
+
+  var used = file
+  _ = used.use(state.now(clock))
+  used
+}
+
 pub fn State.has_open_past_days(self, clock: Moment) -> Bool { @today(clock) > @latest_day }
 
 // After this, nothing can be charged to a day before today.
