@@ -13,7 +13,7 @@
 3. A file that I marked as needing instant access never enters a class with a retrieval delay.
 4. An idle file moves down once the extra rent that I've paid would have covered bringing it back, and never sooner.
 5. What I was charged for a past day never changes, whatever I replay or reprice.
-6. A file that the service accepted comes back byte for byte until I delete it, and only to me.
+6. A file that the service accepted comes back byte for byte until I delete it, and only to me. I'm never told to wait longer than its longest delay.
 
 ## Other rules
 - A use is an upload, a request to download (even one that gets 202), or a change to the instant mark. Looking at a file's details isn't one, and several on one day cost the same as one.
@@ -25,6 +25,7 @@
 - A replay keeps the days of use as they were, including the retries that a delay caused.
 - On a full disk, downloads and deletes go on while the store's reserve lasts, and uploads and marks get 507. A download whose use can't be saved, as when the disk has failed, is refused.
 - If the clock is set back, the date stays at that of the latest change or bill until the clock catches up. The first bill of a day waits to save its date. Hindsight and replays save nothing.
+- A retrieval is timed by the clock, even while the date stands still. Setting the clock back can lengthen or reopen a recent one, but the file is still ready within its longest delay of the next download.
 - A price list has 1 to 16 classes with different names, each with a lower rent than the last. Rent is at most 1,000,000, a fee 1,000,000,000, a minimum stay 3,650 days and a delay 720 hours.
 - The summary puts classes of the same name on one line, even from different price lists.
 - A name is 1 to 255 bytes and needn't be unique. The store holds up to a million files at once.

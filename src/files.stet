@@ -9,7 +9,7 @@ import server/verbs { Verbs }
 import ./pages { Page }
 import ./prices { max_file_bytes }
 import ./state { database, Contents }
-import ./usage { File, Name, NotReady }
+import ./usage { File, Name, NotReady, Now }
 
 pub fn add_routes(edit router: http.Router<Text>) {
   router.with(http.Options { max_body: max_file_bytes, stream_body: true }, group => {
@@ -37,8 +37,8 @@ data FileView {
 
 FileView is Json { writes_null = true }
 
-fn view(id: Str, file: File, contents: Contents, now: Moment) -> FileView {
-  claim result.class == file.prices.classes[file.tier(time.date(now)).class].name
+fn view(id: Str, file: File, contents: Contents, now: Now) -> FileView {
+  claim result.class == file.prices.classes[file.tier(now.today).class].name
   claim result.instant == file.is_instant
 
   FileView {
@@ -47,7 +47,7 @@ fn view(id: Str, file: File, contents: Contents, now: Moment) -> FileView {
     size: file.size,
     sha256: contents.bytes.sha256,
     instant: file.is_instant,
-    class: file.prices.classes[file.tier(time.date(now)).class].name,
+    class: file.prices.classes[file.tier(now.today).class].name,
     uploaded: file.uploaded,
     last_used: file.last_used,
     ready_at: file.awaited(now),
@@ -73,8 +73,8 @@ fn upload(owner: SignedIn<Text>, edit out: http.Stream, request: Request, new: N
         size: bytes.blob.size,
         prices: state.prices,
         is_instant: new.instant,
-        uploaded: time.date(now),
-        last_used: time.date(now),
+        uploaded: now.today,
+        last_used: now.today,
       }
 
       contents = Contents { media_type, bytes }
@@ -117,7 +117,7 @@ fn download(owner: SignedIn<Text>, edit out: http.Stream, request: Request, id: 
   })
 
   if file.awaited(now) is some(ready_at) {
-    seconds = (ready_at - now).ms().ceil_div(1000)
+    seconds = (ready_at - now.clock).ms().ceil_div(1000)
     return out.send(
       http.json_of(202, view(id, file, contents, now)).header("retry-after", "{seconds}")
     )
@@ -160,7 +160,7 @@ fn delete(owner: SignedIn<Text>, request: Request, id: Str) -> Response {
   database.write(request, owner, (state, tx) => {
     tx.allow_when_full()
     (file, _) = error.found(state.kept(id))
-    state.files.put(id, File { ..file, deleted: time.date(state.now(tx.now)) })
+    state.files.put(id, File { ..file, deleted: state.today(tx.now) })
     state.contents.remove(id)
     http.empty(204)
   })

@@ -187,6 +187,19 @@ test "an archived file comes back in its usual time after a clock that was ahead
   })
 }
 
+test "a file that arrived on an earlier day stays ready when the clock is set back" {
+  with_server(() => {
+    id = store_file()
+    pass_days(1000)
+    expect fetch(id).status() == 202
+    pass_days(1)
+    _ = owner().get("/bill")
+    pass_days(-500)
+    expect owner().get("/files/{id}").json_at("ready_at") == "null"
+    expect fetch(id).status() == 200 and fetch(id).status() == 200
+  })
+}
+
 table Jump     | hours: Int {
   still        | 0
   hour_ahead   | 1

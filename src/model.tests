@@ -8,7 +8,7 @@ import ./histories { History }
 import ./prices { Class, PriceList }
 import ./scenes { class_of, fetch, owner, pass_days, set_instant, store_file, with_server }
 import ./schedules { Spell }
-import ./usage { File, NotReady }
+import ./usage { File, NotReady, Now }
 
 // A file's class, and for how many days it has been there.
 data Spot { class: Int, days: Int }
@@ -150,6 +150,8 @@ fn price_list(lowest_rent: Small, warmers: Warmers) -> PriceList {
   PriceList { classes: classes.reversed() }
 }
 
+fn now_at(clock: Moment) -> Now { Now { today: time.date(clock), clock } }
+
 test "each day's class and charge, and the cheapest cost, agree with the model" (
   lowest_rent: Small,
   warmers: Warmers,
@@ -172,16 +174,16 @@ test "each day's class and charge, and the cheapest cost, agree with the model" 
       }
       :download => {
         model.download()
-        if file.use(now) is some(ended) { spells.push(ended) }
+        if file.use(now_at(now)) is some(ended) { spells.push(ended) }
       }
       :toggle_mark => if model.toggle_mark() {
-        if file.mark(model.is_instant, now) is some(ended) { spells.push(ended) }
+        if file.mark(model.is_instant, now_at(now)) is some(ended) { spells.push(ended) }
       } else {
-        expect file.mark(true, now) fails NotReady {}
+        expect file.mark(true, now_at(now)) fails NotReady {}
       }
     }
 
-    expect (file.awaited(now) is not none) == (model.hour() < model.ready_hour)
+    expect (file.awaited(now_at(now)) is not none) == (model.hour() < model.ready_hour)
   }
 
   if is_deleted {

@@ -23,6 +23,6 @@ fn skip_days(owner: SignedIn<Text>, request: Request, wanted: Skip) -> Response 
   database.write(request, owner, (state, tx) => {
     state.skipped_days = SkippedDays.of(state.skipped_days + wanted.days)
       else fail error.conflict("A store can skip a million days in all.", code: "too_far")
-    http.json_of(200, Skipped { today: time.date(state.now(tx.now)) })
+    http.json_of(200, Skipped { today: state.today(tx.now) })
   })
 }

@@ -11,7 +11,7 @@ import ./daily { billed }
 import ./histories { History }
 import ./prices { PriceList }
 import ./schedules { Spell }
-import ./usage { File }
+import ./usage { File, Now }
 
 // What a download sends.
 pub data Contents { media_type: Text, bytes: attachments.File }
@@ -40,26 +40,27 @@ pub const options = saved_state.Options {
   },
 }
 
-// Returns the time that files are charged by. If the machine's clock is set back, this stays on the
-// day of the latest change or bill until the clock catches up.
-pub fn State.now(self, clock: Moment) -> Moment {
-  max(clock + 24h * @skipped_days, @latest_day.start_of_day())
+// If the machine's clock is set back, the date stays at that of the latest change or bill until the
+// clock catches up.
+pub fn State.now(self, clock: Moment) -> Now {
+  with_skips = clock + 24h * @skipped_days
+  Now { today: time.date(max(with_skips, @latest_day.start_of_day())), clock: with_skips }
 }
 
 pub fn State.today(self, clock: Moment) -> Date {
   claim result >= @latest_day
 
-  time.date(@now(clock))
+  @now(clock).today
 }
 
 // Whatever dates were saved before, a file that's asked for has arrived once its longest delay has
 // gone by on the machine's clock.
 pub proof fn retrievals_end(state: State, file: File, asked: Moment, later: Moment) {
   require file.deleted is none and later >= asked + 1h * file.prices.longest_delay_hours()
-  claim once_used(file, state, asked).awaited(state.now(later)) is none
+  claim if once_used(file, state, asked) returns used { used.awaited(state.now(later)) is none }
 }
 
-spec fn once_used(file: File, state: State, clock: Moment) -> File {
+fn once_used(file: File, state: State, clock: Moment) -> File {
   require file.deleted is none
 
   var used = file

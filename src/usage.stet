@@ -7,6 +7,10 @@ import ./schedules { Days, Spell }
 
 pub type Name = Text where 1 <= it.size <= 255
 
+// Files are charged by `today`, which never goes back, and so stands still while the clock is
+// behind it. Retrievals are timed by `clock`, which always runs, but may have been set back.
+pub data Now { today: Date, clock: Moment }
+
 pub data File {
   name: Name,
   size: FileSize,
@@ -14,7 +18,7 @@ pub data File {
   is_instant: Bool,
   uploaded: Date,
   last_used: Date,
-  ready_at: Moment? = none,  // when its latest delayed retrieval ends
+  ready_at: Moment? = none,  // when its latest delayed retrieval ends, by `Now.clock`
   deleted: Date? = none,
 }
 
@@ -41,6 +45,7 @@ pub fn File.last_spell(self, today: Date) -> Spell {
 // Returns the class that the file is in.
 pub fn File.tier(self, today: Date) -> Tier {
   claim result.class < @prices.classes.size
+  claim result.delay_hours == @prices.classes[result.class].delay_hours
   claim result == policy.standing(@prices.tiers(@size, @is_instant), @last_spell(today).days).tier
   claim if @is_instant {
     @prices.classes[result.class].delay_hours == 0 and result.delay_hours == 0
@@ -52,32 +57,48 @@ pub fn File.tier(self, today: Date) -> Tier {
 
 // Brings the file back to the first class. Returns the spell that this ends, or none if the file
 // has already been used today.
-pub fn File.use(edit self, now: Moment) -> Spell? {
+pub fn File.use(edit self, now: Now) -> Spell? {
   require @deleted is none
 
   // The use is recorded, and the spell that it ends keeps the mark that it had.
-  claim self == File { ..old self, last_used: time.date(now), ready_at: @ready_at }
-  claim (result is none) == (old @last_used == time.date(now))
+  claim self == File { ..old self, last_used: now.today, ready_at: @ready_at }
+  claim (result is none) == (old @last_used == now.today)
   claim if result is some(spell) {
-    spell == Spell { ..(old self).last_spell(time.date(now)), ending: :used }
+    spell == Spell { ..(old self).last_spell(now.today), ending: :used }
   }
 
   // A file that needs instant access is never made to wait.
-  claim if @is_instant { @ready_at == old @ready_at }
+  claim if @is_instant and old @ready_at is none { @ready_at is none }
 
-  today = time.date(now)
-  if today == @last_used { return none }
+  // A retrieval takes its class's delay, and asking again doesn't move its end.
+  claim if result is not none and (old self).tier(now.today).delay_hours > 0 {
+    (@awaited(now) else now.clock) == now.clock + 1h * (old self).tier(now.today).delay_hours
+  } else {
+    @awaited(now) == (old self).awaited(now)
+  }
 
-  ended = Spell { ..@last_spell(today), ending: :used }
-  delay_hours = @tier(today).delay_hours
-  if delay_hours > 0 { @ready_at = now + 1h * delay_hours }
-  @last_used = today
+  awaited = @awaited(now)
+  if now.today == @last_used {
+    if awaited is not none { @ready_at = awaited }  // It's sooner if the clock has been set back.
+    return none
+  }
+
+  ended = Spell { ..@last_spell(now.today), ending: :used }
+  delay_hours = @tier(now.today).delay_hours
+  @ready_at = if delay_hours > 0 { now.clock + 1h * delay_hours } else { awaited }
+  @last_used = now.today
   ended
 }
 
 // Returns when the file will be ready, if it's still being retrieved.
-pub fn File.awaited(self, now: Moment) -> Moment? {
-  if @ready_at is some(ready_at) and now < ready_at { ready_at } else { none }
+pub fn File.awaited(self, now: Now) -> Moment? {
+  planned = try @ready_at
+
+  // Setting the clock back doesn't undo an earlier day's arrival, or make a wait longer than the
+  // longest delay.
+  if @last_used < now.today and planned <= now.today.start_of_day() { return none }
+  ready_at = min(planned, now.clock + 1h * @prices.longest_delay_hours())
+  if now.clock < ready_at { ready_at } else { none }
 }
 
 // The file is in a class with a delay, or on its way back from one.
@@ -85,7 +106,7 @@ pub data NotReady {}
 
 // Sets whether the file needs instant access. A change is a use, so that a spell has one set of
 // classes throughout, and this returns the spell that it ends.
-pub fn File.mark(edit self, is_instant: Bool, now: Moment) -> Spell? {
+pub fn File.mark(edit self, is_instant: Bool, now: Now) -> Spell? {
   require @deleted is none
   claim if succeeds { @is_instant == is_instant } else { identical(self, old self) }
 
@@ -93,11 +114,11 @@ pub fn File.mark(edit self, is_instant: Bool, now: Moment) -> Spell? {
   claim if @is_instant and not old @is_instant {
     @ready_at is none
       and (old self).awaited(now) is none
-      and (old self).tier(time.date(now)).delay_hours == 0
+      and (old self).tier(now.today).delay_hours == 0
   }
 
   if is_instant == @is_instant { return none }
-  if is_instant and (@awaited(now) is not none or @tier(time.date(now)).delay_hours > 0) {
+  if is_instant and (@awaited(now) is not none or @tier(now.today).delay_hours > 0) {
     fail NotReady {}
   }
 
