@@ -57,20 +57,21 @@ Prices are whole units, for each KiB that a file has started. A new store has th
 **Charges**
 - A bill's lines add up to exactly its total, for a file and for the summary. A file's total is the exact cost of its schedule, fees included, and two adjoining periods add up to the two together.
 - Each line has the dates and the class that the schedule gives it, and the summary adds it to its own class and kind. A file pays rent once for each day of its life, and nothing for any other day.
-- The hindsight cost never exceeds the actual cost, for a file or in total, under any prices. It's the cost of a schedule that could have been followed, and no such schedule costs less.
-- Once the store has saved a later date, a day's charges never change, whether by more days going by or by anything that a route saves. That a bill saves its date is only tested, and NOTES.md says what happens if it can't.
+- The hindsight cost never exceeds the actual cost, for a file or in total, under any prices. It's the cost of the cheapest schedule that begins in the first class and comes back there at each use. That schedule pays every fee, but doesn't wait for retrievals, so the service couldn't always have followed it.
+- Once the store has saved a later date, a day's charges never change, whether by more days going by or by anything that a route saves. That's for one version of the program, since a change to the moving rule would change past bills. That a bill saves its date is only tested, and NOTES.md says what happens if it can't.
 
 **Classes**
 - On every day, a file is billed in just the class that the moving rule above gives. So it moves neither early nor late, sees out both waits, and goes to the coldest class that's due.
 - A file that's left alone pays only rent, and moving it never costs more than twice as much as leaving it in the first class. After a use, it stays there for at least a day longer than the delay of any class that it may be in.
-- From the day after a file is marked as instant through the day that it's unmarked, no bill, hindsight or replay has it in a class with a delay. It can't be marked while it's in one, or on its way back.
+- From the day after a file is marked as instant through the day that it's unmarked, no bill, hindsight or replay has it in a class with a delay. Marking fails while it's in one, or on its way back.
+- A file that's asked for has arrived once its longest delay has gone by on the clock, whatever dates were saved before. A retrieval is set to take its class's delay, and asking again doesn't move its end.
 - The class that's shown for a file is the one that it's billed in today, unless it has been used today. It's then shown in the first class, and pays for the one that it began the day in.
 
 **Every route**
 - None rewrites a file's past or its prices, replaces its contents, or drops them without a delete. None gives a new file the wrong prices or size, or gives an instant file a time to wait for.
 - All but `GET /healthz` need a signed-in caller.
 
-The proofs about charges and classes start from a file's saved uses, and end at the record that's sent as JSON. They cover the requests that don't panic, and rely on the store and the server library working as documented.
+The proofs about charges and classes start from a file's saved uses and marks, and end at the lines, totals and times that a route puts in its reply. They cover the requests that don't panic, and rely on the store and the server library working as documented.
 
 ## What's checked at run time
 - The rules about what a route may save are checked again on each change.
@@ -78,9 +79,10 @@ The proofs about charges and classes start from a file's saved uses, and end at 
 - Arithmetic is checked for overflow, and a total over 2^63 - 1 gets 422.
 
 ## What's only tested
-- That each download, mark and delete is saved, what a class's prices come to for a file's size, and how long a retrieval takes. These are compared with a day-by-day model, directly and through the server, and hindsight with a search of every schedule.
-- That each route reports on the files, dates and prices that were asked for, and that a total goes through every file.
+- That each download, delete and mark is saved, including a mark given at upload, that a mark is accepted or refused when it should be, what a class's prices come to for a file's size, and that a file isn't sent before it has arrived. These are compared with a day-by-day model, directly and through the server, and hindsight with a search of every schedule.
+- That each route reports on the files, dates and prices that were asked for, that it puts each figure in the right field, and that a total goes through every file.
 - That a billed day stays closed when the clock is set back, or a download is being saved at midnight.
+- That a download works after one `Retry-After`, however the clock was moved before it.
 - That only the owner's token signs in, and that a stranger's replies don't depend on what's stored.
 - That files come back byte for byte through crashes, power losses, retries and requests at the same time, and can be downloaded and deleted on a full disk.
 - The built server, with a 1 GiB file and a thousand small ones. With 100,000 files and 400,000 downloads, each total took about 0.25 s and the server used 150 MB.
