@@ -3,9 +3,13 @@
 ## Open questions
 - **What does "bringing it back" cost?** We count the retrieval fee, and also the fee for leaving early that the file would owe had it spent its idle days in the colder class. Counting the retrieval fee alone would move a file at once into a class with free retrieval and a long minimum stay, and charge that whole stay at every download.
 - **Does a file move down during a minimum stay?** No, it waits for the stay to end. Those days are charged anyway, so leaving sooner would pay for them twice.
-- **Which schedules may hindsight choose from?** Those that the service could have followed: a file moves at midnight, and every use brings it back to the first class. Serving a file straight from a colder class isn't among them.
+- **Which schedules may hindsight choose from?** Those in which a file moves at midnight, and every use brings it back to the first class. Serving a file straight from a colder class isn't among them.
+- **Should hindsight and replays wait for retrievals?** They don't. Either may have a file in a class with a delay on the day that it was downloaded at once, or marked as instant, which the service would have refused. Counting the waits would raise the cheapest cost, and a replay would have to move the uses.
+- **Should hindsight count a minimum stay that's still running?** It doesn't, as the bill doesn't. So it puts a file that's still idle in the coldest class, and overstates the saving on young files: 22 against 60 after three days, where a delete would then make it 60 against 60.
 - **Can the first class have fees?** No. Files are served from it, so it has rent and nothing else.
-- **When is a day past, if the clock can be wrong?** Once a change or a bill has saved a later date. A bill whose date can't be saved, as when the disk has failed, is still sent, and its latest days could then change if the clock were also set back. A clock that's wrongly ahead closes days too, and they can't be taken back.
+- **When is a day past, if the clock can be wrong?** Once a change or a bill has saved a later date. A bill whose date can't be saved, as when the disk has failed, is still sent, and its latest days could then change if the clock were also set back. A clock that's wrongly ahead closes days too, and they can't be taken back: one bill read ten years ahead charges those years, and nothing more until they've passed. The alternatives are to refuse such a bill, and to have the owner confirm a large jump.
+- **Should an unknown query parameter be refused?** It's ignored. So `Instant=true` stores a file that may be archived, `/bill?to=…` bills all dates, and `/hindsight?from=…` does too.
+- **Should a total have more than 30 s?** It reads every use, and gets 503 or 504 after that long, though the pages still work. With 16 classes, 250,000 files and 6 million uses, it took 11 to 20 s, and ran out of time on one busy core.
 
 ## Rules that must always hold
 1. My bill is in whole units, and its lines add up to exactly its total, fees for leaving early included.
@@ -18,10 +22,10 @@
 ## Other rules
 - A use is an upload, a request to download (even one that gets 202), or a change to the instant mark. Looking at a file's details isn't one, and several on one day cost the same as one.
 - A file can't be marked as instant while it's in a class with a delay or on its way back from one. That gets 409 `not_ready`.
-- After any use, a file stays in the first class for the longest delay among its classes, rounded up to days, and one day more. So a retrieved file can always be collected. If none of its classes has a delay, there's no such wait.
+- After any use, a file stays in the first class for the longest delay among its classes, rounded up to days, and one day more. So a retrieved file can be collected for at least a day. After that it may move down again. If none of its classes has a delay, there's no such wait.
 - A delayed retrieval is charged on the day that it's asked for, and the file counts as back in the first class from then.
 - Moving down is free, a delete pays no retrieval fee, and an empty file is charged as 1 KiB.
-- Bills run through today. A fee for leaving early is charged only on leaving, so hindsight puts a file that's still idle in the coldest class that it may use, and may choose another once it's used again.
+- Bills run through today, and a fee for leaving early is charged only on leaving. Hindsight may choose another class for an idle file's past days once it's used again.
 - A replay keeps the days of use as they were, including the retries that a delay caused.
 - On a full disk, downloads and deletes go on while the store's reserve lasts, and uploads and marks get 507. A download whose use can't be saved, as when the disk has failed, is refused.
 - If the clock is set back, the date stays at that of the latest change or bill until the clock catches up. The first bill of a day waits to save its date. Hindsight and replays save nothing.
