@@ -1,4 +1,4 @@
-import server/scenarios { Reply, anonymous }
+import server/scenarios { Reply, anonymous, served_routes, stored_rows }
 import ./scenes { fetch, owner, pass_days, store_file, with_server }
 
 with scenarios
@@ -65,4 +65,117 @@ test "a stranger gets 401 before the query is read, and the health check takes a
     expect anonymous().get("/healthz?x=1").status() == 200
     expect owner().get("/healthz?x=1").status() == 200
   })
+}
+
+test "a value with no name is refused" {
+  with_server(() => {
+    expect owner().post("/files?name=a&=true", "hello", :text).text_at("error") == "unknown_name"
+  })
+}
+
+test "HEAD takes the same query names as GET" {
+  with_server(() => {
+    for path in ["/files", "/hindsight/files"] {
+      expect owner().call("HEAD", "{path}?limit=1&cursor=", "").status() == 200
+      expect owner().call("HEAD", "{path}?from=2027-03-01", "").status() == 400
+    }
+  })
+}
+
+// The names that README.md gives each route. Any other route, even a new one, takes none.
+fn documented_names(route: Str) -> List<Text> {
+  match route {
+    "POST /files" => ["name", "instant"]
+    "GET /bill" | "GET /bill/files/:id" => ["from", "through"]
+    "GET /bill/files" => ["from", "through", "limit", "cursor"]
+    "GET /files" | "GET /hindsight/files" | "POST /replay/files" => ["limit", "cursor"]
+    else => []
+  }
+}
+
+table Word | value: Str {
+  name     | "a"
+  instant  | "true"
+  from     | "2027-03-01"
+  through  | "2027-03-10"
+  limit    | "1"
+  cursor   | ""
+}
+
+type OtherName = Text where it.size > 0
+type QueryName = word(Word) | capitals(Word) | other(OtherName)
+data Piece { name: QueryName, has_value: Bool, is_escaped: Bool, follows_empty_piece: Bool }
+
+fn Piece.decoded_name(self) -> Text {
+  match @name {
+    :word(word) => word.name
+    :capitals(word) => word.name.upper_ascii()
+    :other(name) => name
+  }
+}
+
+fn Piece.encoded(self) -> Text {
+  name = @decoded_name()
+  var text: Text = if @follows_empty_piece { "&" } else { "" }
+  text += if @is_escaped {
+    name.bytes.map(byte => "%{byte.hex(2)}").join("")
+  } else {
+    name.percent_encode()
+  }
+
+  if @has_value {
+    text += "={if @name is :word(word) { word.value } else { "1" }}"
+  }
+
+  text
+}
+
+// A body that the route would act on.
+fn good_body(route: Str) -> Text {
+  match route {
+    "POST /files" => "hello"
+    "PATCH /files/:id" => `{"instant":true}`
+    "POST /skip" => `{"days":1}`
+    _ if route.starts_with("P") => `{"classes":[{"name":"flat","rent_per_kib_day":7}]}`
+    else => ""
+  }
+}
+
+// Sends the query to every route, at a time when a use would cost a fee and a bill would save a new
+// date.
+fn check_every_route(pieces: [Piece]) {
+  query = pieces.map(piece => piece.encoded()).join("&")
+  with_server(allows_skip: true, scene: () => {
+    for (method, pattern) in served_routes() {
+      if pattern == "/healthz" { continue }
+      route = "{method} {pattern}"
+      target = "{pattern.replace(":id", store_file())}?{query}"
+      pass_days(50)
+
+      saved = stored_rows()
+      expect anonymous().call(method, target, good_body(route)).status() == 401
+      reply = owner().call(method, target, good_body(route))
+      names = pieces.map(piece => piece.decoded_name())
+      if names.first_where(name => not documented_names(route).has(name)) is some(unknown) {
+        expect refuses_name(reply, unknown)
+        expect stored_rows() == saved
+      } else {
+        expect not reply.contains("unknown_name")
+      }
+    }
+  })
+}
+
+test "each route takes its own query names, and no other route's" {
+  name = QueryName.word(each(Word.all))
+  check_every_route([
+    Piece { name, has_value: true, is_escaped: false, follows_empty_piece: false },
+  ])
+}
+
+test "every route refuses the first query name that it doesn't take, and saves nothing" (
+  pieces: List<Piece>,
+) {
+  set_time_limit(5m)
+  check_every_route(pieces)
 }
