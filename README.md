@@ -38,6 +38,8 @@ All but `GET /healthz` need the owner's token. Lists take `limit` (up to 200) an
 
 Add `/files` or `/files/ID` to `/bill`, `/hindsight` or `/replay` for each file's dated charges. Its lines of rent are its schedule.
 
+Every route but `/healthz` refuses a query name that it doesn't take, as it does an unknown JSON field: 400, `unknown_name`, and the first such name in `field`. Names are compared exactly, after percent-decoding. Write an `&` in a file's name as `%26`.
+
 ## How files are charged
 Prices are whole units, for each KiB that a file has started. A new store has these:
 
@@ -81,6 +83,7 @@ The proofs about charges and classes start from a file's saved uses and marks, a
 ## What's only tested
 - That each download, delete and mark is saved, including a mark given at upload, that a mark is accepted or refused when it should be, what a class's prices come to for a file's size, and that a file isn't sent before it has arrived. These are compared with a day-by-day model, directly and through the server, and hindsight with a search of every schedule.
 - That each route reports on the files, dates and prices that were asked for, that it puts each figure in the right field, and that a total goes through every file.
+- That each route refuses every query name but its own, and then saves nothing.
 - That a billed day stays closed when the clock is set back, or a download is being saved at midnight.
 - That a download works after one `Retry-After`, however the clock was moved before it.
 - That only the owner's token signs in, and that a stranger's replies don't depend on what's stored.

@@ -9,6 +9,7 @@ import server/http
 import server/saved_state
 import ./files
 import ./pricing
+import ./queries
 import ./reports
 import ./skipping
 import ./state { database }
@@ -47,6 +48,7 @@ fn main() {
         http.coded_errors,
         add_routes,
         store: database.upkeep(),
+        order: queries.KnownNamesOnly {},
       )
     })
   }
