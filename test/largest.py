@@ -4,51 +4,16 @@
 FILES and ROUNDS set the size of the history: each round downloads a tenth of the files.
 """
 import hashlib
-import http.client
 import json
 import os
 import shutil
-import subprocess
-import threading
 import time
-from concurrent.futures import ThreadPoolExecutor
 
-TOKEN = "a-token-for-this-script"
+from harness import DEAREST, call, in_parallel, local, send, start
+
 FILES = int(os.environ.get("FILES", 1000))
 ROUNDS = int(os.environ.get("ROUNDS", 20))
 MIB = 1 << 20
-local = threading.local()
-
-DEAREST = {"classes": [{"name": "first", "rent_per_kib_day": 1_000_000}] + [
-    {"name": f"class {i}", "rent_per_kib_day": 1_000_000 >> i, "retrieval_per_kib": i * 8_000_000,
-     "retrieval_per_file": 1_000_000_000, "min_days": i * 10}
-    for i in range(1, 16)]}
-
-
-def start():
-    settings = dict(os.environ, OWNER_TOKEN=TOKEN, ALLOW_SKIP="true")
-    with open("server.log", "a") as log:
-        server = subprocess.Popen([os.environ["PROGRAM"]], env=settings, stdout=subprocess.PIPE, stderr=log)
-    assert server.stdout.readline(), "the server didn't start"
-    local.connection = None
-    return server
-
-
-def send(method, path, body=None, headers={}):
-    if getattr(local, "connection", None) is None:
-        local.connection = http.client.HTTPConnection("127.0.0.1", int(os.environ["PORT"]), timeout=120)
-    local.connection.request(method, path, body, {"authorization": f"Bearer {TOKEN}", **headers})
-    return local.connection.getresponse()
-
-
-def call(method, path, body=None, status=200):
-    if isinstance(body, dict):
-        reply = send(method, path, json.dumps(body), {"content-type": "application/json"})
-    else:
-        reply = send(method, path, body)
-    contents = reply.read()
-    assert reply.status == status, (method, path, reply.status, contents)
-    return json.loads(contents) if reply.getheader("content-type") == "application/json" else contents
 
 
 def timed(method, path, body=None):
@@ -56,13 +21,6 @@ def timed(method, path, body=None):
     reply = call(method, path, body)
     print(f"{method} {path}: {time.monotonic() - began:.2f} s")
     return reply
-
-
-def in_parallel(work, items):
-    with ThreadPoolExecutor(16) as pool:
-        results = list(pool.map(work, items))
-    local.connection = None  # It may have been closed as idle.
-    return results
 
 
 def check_largest_file():
