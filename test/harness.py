@@ -24,9 +24,13 @@ def start():
     return server
 
 
+def connect():
+    return http.client.HTTPConnection("127.0.0.1", int(os.environ["PORT"]), timeout=120)
+
+
 def send(method, path, body=None, headers={}):
     if getattr(local, "connection", None) is None:
-        local.connection = http.client.HTTPConnection("127.0.0.1", int(os.environ["PORT"]), timeout=120)
+        local.connection = connect()
     local.connection.request(method, path, body, {"authorization": f"Bearer {TOKEN}", **headers})
     return local.connection.getresponse()
 
