@@ -173,3 +173,23 @@ test "a download that's still being saved at midnight is on the first bill after
     expect status == 200 and total == 1520
   })
 }
+
+type Seconds = Int where 1 <= it <= 590
+
+// A slow disk keeps the bill from finishing before the pause. The other totals have no such wait,
+// so test/held_up.py pauses the built server for them.
+test "a total that's held up for less than ten minutes is still sent" (seconds: Seconds) {
+  with_server(() => {
+    _ = two_files()
+    set_disk_fault(:slow(1s))
+    (bill, _) = tasks.all(
+      () => owner().with_timeout(11m).get("/bill"),
+      () => {
+        wait(500ms)
+        scenarios.main_host().pause(1s * seconds)
+      },
+    )
+
+    expect bill.status() == 200 and bill.int_at("total") == 2680
+  })
+}

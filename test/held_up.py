@@ -1,7 +1,8 @@
 #!/usr/bin/env python3
-"""Pauses the built server partway through a total, which must then give its usual figures.
+"""Pauses the built server partway through each total, which must then give its usual figures.
 
-FILES and ROUNDS set the size of the history: each round downloads every file.
+FILES and ROUNDS set the size of the history: each round downloads every file. PAUSE_SECONDS is how long
+the pause lasts, which may be anything under ten minutes.
 """
 import json
 import os
@@ -13,8 +14,8 @@ from harness import DEAREST, TOKEN, call, connect, in_parallel, start
 
 FILES = int(os.environ.get("FILES", 1000))
 ROUNDS = int(os.environ.get("ROUNDS", 30))
-PAUSE_SECONDS = 32
-TOTALS = [("GET", "/hindsight", None)]
+PAUSE_SECONDS = int(os.environ.get("PAUSE_SECONDS", 32))
+TOTALS = [("GET", "/bill", None), ("GET", "/hindsight", None), ("POST", "/replay", DEAREST)]
 
 
 def build_history():
@@ -57,7 +58,7 @@ def check_held_up(server):
     statuses = [reply.status for reply in replies]
     assert statuses == [200] * len(TOTALS), statuses
 
-    # Midnight may have passed before the totals began, or after.
+    # If midnight has passed, a total may have been made on either side of it.
     figures = [json.load(reply) for reply in replies]
     after = in_parallel(lambda total: call(*total), TOTALS)
     for sent, earlier, later in zip(figures, before, after):
