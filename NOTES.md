@@ -8,7 +8,6 @@
 - **Should hindsight count a minimum stay that's still running?** It doesn't, as the bill doesn't. So it puts a file that's still idle in the coldest class, and overstates the saving on young files: 22 against 60 after three days, where a delete would then make it 60 against 60.
 - **Can the first class have fees?** No. Files are served from it, so it has rent and nothing else.
 - **When is a day past, if the clock can be wrong?** Once a change or a bill has saved a later date. A bill whose date can't be saved, as when the disk has failed, is still sent, and its latest days could then change if the clock were also set back. A clock that's wrongly ahead closes days too, and they can't be taken back: one bill read ten years ahead charges those years, and nothing more until they've passed. The alternatives are to refuse such a bill, and to have the owner confirm a large jump.
-- **Should a total have more than 30 s?** It reads every use, and gets 503 or 504 after that long, though the pages still work. With 16 classes, 250,000 files and 6 million uses, it took 11 to 20 s, and ran out of time on one busy core.
 
 ## Rules that must always hold
 1. My bill is in whole units, and its lines add up to exactly its total, fees for leaving early included.
@@ -20,7 +19,7 @@
 7. A request with a query name that its route doesn't take is refused, and changes nothing: no file, use, charge, price or date.
 
 ## Other rules
-- An unknown query name is refused after an unknown path (404), a wrong method (405) and a stranger (401), and before anything else about the request. In a name, as in a value, `+` is a space. An empty piece, as in `&&`, is no name, but `=5` is refused, with no `field`.
+- An unknown query name is refused after an unknown path (404), a wrong method (405) and a stranger (401), and before an unknown id, a bad value or a bad body. In a name, as in a value, `+` is a space. An empty piece, as in `&&`, is no name, but `=5` is refused, with no `field`.
 - A use is an upload, a request to download (even one that gets 202), or a change to the instant mark. Looking at a file's details isn't one, and several on one day cost the same as one.
 - A file can't be marked as instant while it's in a class with a delay or on its way back from one. That gets 409 `not_ready`.
 - After any use, a file stays in the first class for the longest delay among its classes, rounded up to days, and one day more. So a retrieved file can be collected for at least a day. After that it may move down again. If none of its classes has a delay, there's no such wait.
@@ -32,5 +31,6 @@
 - If the clock is set back, the date stays at that of the latest change or bill until the clock catches up. The first bill of a day waits to save its date. Hindsight and replays save nothing.
 - A retrieval is timed by the clock, even while the date stands still. Setting the clock back can lengthen or reopen a recent one, but the file is still ready within its longest delay of the next download.
 - A price list has 1 to 16 classes with different names, each with a lower rent than the last. Rent is at most 1,000,000, a fee 1,000,000,000, a minimum stay 3,650 days and a delay 720 hours.
+- Four totals are worked out at once. Any more wait their turn, which counts toward their ten minutes. A total stops if its caller hangs up, and gets 503 as soon as the server is told to stop.
 - The summary puts classes of the same name on one line, even from different price lists.
 - A name is 1 to 255 bytes and needn't be unique. The store holds up to a million files at once.

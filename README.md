@@ -38,6 +38,8 @@ All but `GET /healthz` need the owner's token. Lists take `limit` (up to 200) an
 
 Add `/files` or `/files/ID` to `/bill`, `/hindsight` or `/replay` for each file's dated charges. Its lines of rent are its schedule.
 
+The totals of `/bill`, `/hindsight` and `/replay` read every file, so each has ten minutes, and gets 503 or 504 after that. Meanwhile other requests are answered, and the server can be stopped.
+
 Every route but `/healthz` refuses a query name that it doesn't take, as it does an unknown JSON field: 400, `unknown_name`, and the first such name in `field`. Names are compared exactly, after percent-decoding. Write an `&` in a file's name as `%26`.
 
 ## How files are charged
@@ -88,4 +90,5 @@ The proofs about charges and classes start from a file's saved uses and marks, a
 - That a download works after one `Retry-After`, however the clock was moved before it.
 - That only the owner's token signs in, and that a stranger's replies don't depend on what's stored.
 - That files come back byte for byte through crashes, power losses, retries and requests at the same time, and can be downloaded and deleted on a full disk.
-- The built server, with a 1 GiB file and a thousand small ones. With 100,000 files and 400,000 downloads, each total took about 0.25 s and the server used 150 MB.
+- That a total that's held up is still sent, and that totals hold up neither other requests nor a stop.
+- The built server, with a 1 GiB file and a thousand small ones. In a trial with a million files, 16 classes and 7 million downloads, each total took about 9 s, or 45 to 72 s on one busy core, and the server used about 1 GB.

@@ -8,6 +8,7 @@ import server/config
 import server/http
 import server/saved_state
 import ./files
+import ./long_reads
 import ./pricing
 import ./queries
 import ./reports
@@ -38,7 +39,8 @@ fn main() {
   // Check the settings first, since opening the data may upgrade it, and that can't be undone.
   http_config.validate(host)
   with saved_state.Store = database.open(options: state.options),
-      settings.Given = settings.give(may_skip) {
+      settings.Given = settings.give(may_skip),
+      long_reads.Turns = long_reads.new_turns() {
     cores.each(config.core_count(port), _ => {
       http.serve(
         host,

@@ -8,6 +8,7 @@ import server/http { Request, SignedIn }
 import server/verbs { Verbs }
 import ./bills { Bill, Kind, Period }
 import ./daily
+import ./long_reads
 import ./pages { Page }
 import ./prices { PriceList }
 import ./state { database, State }
@@ -16,18 +17,21 @@ import ./usage { File }
 
 pub fn add_routes(edit router: http.Router<Text>) {
   // A total reads every file's history.
-  router.with(http.Options { slow: :finish }, group => {
-    // A bill saves its date.
-    group.write("GET /bill", bill_total)
-    group.write("GET /bill/files", bill_page)
-    group.write("GET /bill/files/:id", bill_file)
-
+  router.with(long_reads.options, group => {
+    group.write("GET /bill", bill_total)  // A bill saves its date.
     group.read("GET /hindsight", hindsight_total)
-    group.read("GET /hindsight/files", hindsight_page)
-    group.read("GET /hindsight/files/:id", hindsight_file)
 
     // allow(mass-assignment): these prices are never saved.
     group.read("POST /replay", replay_total)
+  })
+
+  // These read only some files, but each may have a long history.
+  router.with(http.Options { slow: :finish }, group => {
+    group.write("GET /bill/files", bill_page)
+    group.write("GET /bill/files/:id", bill_file)
+
+    group.read("GET /hindsight/files", hindsight_page)
+    group.read("GET /hindsight/files/:id", hindsight_file)
 
     // allow(mass-assignment): these prices are never saved.
     group.read("POST /replay/files", replay_page)
@@ -46,6 +50,15 @@ fn report<T: Copy + Owned>(
   database.read(request, state => make(state, state.today(clock))) catch TooLarge(_) {
     fail error.new(422, "The total is too large to send.", code: "total_too_large")
   }
+}
+
+// The same, for a report that reads every file.
+fn report_on_all<T: Copy + Owned>(
+  request: Request,
+  clock: Moment,
+  make: pure fn(State, Date) -> T fails error.Error | TooLarge,
+) -> T {
+  long_reads.run(() => report(request, clock, make))
 }
 
 // Saves today's date and returns the time, for a bill to be made by. Otherwise a clock that's set
@@ -130,7 +143,7 @@ fn file_bill(state: State, id: Str, file: File, today: Date, period: Period) -> 
 
 fn bill_total(owner: SignedIn<Text>, request: Request, dates: Dates) -> Summary {
   period = dates.period()
-  report(request, close_past_days(owner), (state, today) => {
+  report_on_all(request, close_past_days(owner), (state, today) => {
     var summary = Summary()
     for row in state.files.all() {
       file = row.value()
@@ -192,7 +205,7 @@ fn file_comparison(
 }
 
 fn compare_total(request: Request, other: PriceList?) -> Totals {
-  report(request, Clock.now(), (state, today) => {
+  report_on_all(request, Clock.now(), (state, today) => {
     var totals = Totals()
     for row in state.files.all() {
       file = row.value()

@@ -1,5 +1,6 @@
 #!/usr/bin/env python3
 """Pauses the built server partway through each total, which must then give its usual figures.
+Then checks that it answers other requests, and can be stopped, while many totals are running.
 
 FILES and ROUNDS set the size of the history: each round downloads every file. PAUSE_SECONDS is how long
 the pause lasts, which may be anything under ten minutes.
@@ -65,11 +66,23 @@ def check_held_up(server):
         assert sent in (earlier, later), (sent, earlier)
 
 
+def check_busy(server):
+    connections = [begin(*total) for total in TOTALS * 100]
+    for path in "/healthz", "/files?limit=200", "/bill/files", "/hindsight/files":
+        call("GET", path)
+
+    # Waiting for the totals would mean a slow stop, and an exit with 143 if a bill was cut off.
+    server.terminate()
+    assert server.wait(30) == 0
+    assert {connection.getresponse().status for connection in connections} - {200} == {503}
+
+
 def main():
     server = start()
     try:
         build_history()
         check_held_up(server)
+        check_busy(server)
     finally:
         server.kill()
         server.wait()
