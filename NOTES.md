@@ -14,7 +14,7 @@
 2. The cheapest cost in hindsight is never more than I was charged, and no schedule beats it.
 3. A file that I marked as needing instant access never enters a class with a retrieval delay.
 4. An idle file moves down once the extra rent that I've paid would have covered bringing it back, and never sooner.
-5. What I was charged for a past day never changes, whatever I replay or reprice.
+5. What I was charged for a past day never changes, whatever I replay or reprice, and even when I upgrade the program.
 6. A file that the service accepted comes back byte for byte until I delete it, and only to me. I'm never told to wait longer than its longest delay.
 7. A request with a query name that its route doesn't take is refused, and changes nothing: no file, use, charge, price or date.
 

@@ -62,7 +62,7 @@ Prices are whole units, for each KiB that a file has started. A new store has th
 - A bill's lines add up to exactly its total, for a file and for the summary. A file's total is the exact cost of its schedule, fees included, and two adjoining periods add up to the two together.
 - Each line has the dates and the class that the schedule gives it, and the summary adds it to its own class and kind. A file pays rent once for each day of its life, and nothing for any other day.
 - The hindsight cost never exceeds the actual cost, for a file or in total, under any prices. It's the cost of the cheapest schedule that begins in the first class and comes back there at each use. That schedule pays every fee, but doesn't wait for retrievals, so the service couldn't always have followed it.
-- Once the store has saved a later date, a day's charges never change, whether by more days going by or by anything that a route saves. That's for one version of the program, since a change to the moving rule would change past bills. That a bill saves its date is only tested, and NOTES.md says what happens if it can't.
+- Once the store has saved a later date, a day's charges never change, whether by more days going by or by anything that a route saves. That's for one version of the program. That an upgrade keeps them, and that a bill saves its date, are only tested, and NOTES.md says what happens if it can't.
 
 **Classes**
 - On every day, a file is billed in just the class that the moving rule above gives. So it moves neither early nor late, sees out both waits, and goes to the coldest class that's due.
@@ -86,6 +86,7 @@ The proofs about charges and classes start from a file's saved uses and marks, a
 - That each download, delete and mark is saved, including a mark given at upload, that a mark is accepted or refused when it should be, what a class's prices come to for a file's size, and that a file isn't sent before it has arrived. These are compared with a day-by-day model, directly and through the server, and hindsight with a search of every schedule.
 - That each route reports on the files, dates and prices that were asked for, that it puts each figure in the right field, and that a total goes through every file.
 - That each route refuses every query name but its own, and then saves nothing.
+- That an upgrade keeps past charges. test/old_stores has a store that an earlier version wrote, with 20 files under four price lists, and the bills that it sent. Every version has to open it and send the same bills. A change that affects none of those files would get by.
 - That a billed day stays closed when the clock is set back, or a download is being saved at midnight.
 - That a download works after one `Retry-After`, however the clock was moved before it.
 - That only the owner's token signs in, and that a stranger's replies don't depend on what's stored.

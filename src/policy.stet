@@ -3,6 +3,7 @@
 //
 // Moves aren't saved, but worked out from the file's prices and uses. So a change to this rule
 // would change past bills, unless files that were uploaded before it keep the old one.
+// upgrades.tests holds every version to the bills that an earlier one sent.
 import ./prices { Tier, Tiers }
 import ./schedules { Days, Ending, Stay, cost, is_possible, length, rent }
 

@@ -6,8 +6,13 @@ import ./main
 
 const token = "a-token-for-the-scenes"
 
-pub fn with_server(scene: fn(), allows_skip: Bool = false) {
-  scenarios.run(main.main, settings: ["OWNER_TOKEN={token}", "ALLOW_SKIP={allows_skip}"], scene)
+pub fn with_server(scene: fn(), allows_skip: Bool = false, autostart: Bool = true) {
+  scenarios.run(
+    main.main,
+    autostart,
+    settings: ["OWNER_TOKEN={token}", "ALLOW_SKIP={allows_skip}"],
+    scene,
+  )
 }
 
 pub fn owner() -> TestClient {

@@ -1,0 +1,2 @@
+
+2379553328 28692 107 2 2449

@@ -1,0 +1,3 @@
+½™)×AJ9ÃjªL9Q^j_
+JxH~¤õŒV§T
+FsÆ+„
