@@ -74,6 +74,7 @@ Prices are whole units, for each KiB that a file has started. A new store has th
 **Every route**
 - None rewrites a file's past or its prices, replaces its contents, or drops them without a delete. None gives a new file the wrong prices or size, or gives an instant file a time to wait for.
 - All but `GET /healthz` need a signed-in caller.
+- A file's details have its own id, name, size, checksum, mark and dates, and its entry in a bill, hindsight or a replay has its id, name and size. That a route looks up the right file is only tested.
 
 The proofs about charges and classes start from a file's saved uses and marks, and end at the lines, totals and times that a route puts in its reply. They cover the requests that don't panic, and rely on the store and the server library working as documented.
 
@@ -84,7 +85,7 @@ The proofs about charges and classes start from a file's saved uses and marks, a
 
 ## What's only tested
 - That each download, delete and mark is saved, including a mark given at upload, that a mark is accepted or refused when it should be, what a class's prices come to for a file's size, and that a file isn't sent before it has arrived. These are compared with a day-by-day model, directly and through the server, and hindsight with a search of every schedule.
-- That each route reports on the files, dates and prices that were asked for, that it puts each figure in the right field, and that a total goes through every file.
+- That each route reports on the files, dates and prices that were asked for, that it puts each amount in the right field, and that a total goes through every file.
 - That each route refuses every query name but its own, and then saves nothing.
 - That an upgrade keeps past charges. test/old_stores has a store that an earlier version wrote, with 20 files under four price lists, and the bills that it sent. Every version has to open it and send the same bills. A change that affects none of those files would get by.
 - That a billed day stays closed when the clock is set back, or a download is being saved at midnight.

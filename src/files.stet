@@ -38,8 +38,11 @@ data FileView {
 FileView is Json { writes_null = true }
 
 fn view(id: Str, file: File, contents: Contents, now: Now) -> FileView {
+  claim result.id == id and result.name == file.name and result.size == file.size
+  claim result.sha256 == contents.bytes.sha256
+  claim result.uploaded == file.uploaded and result.last_used == file.last_used
   claim result.class == file.prices.classes[file.tier(now.today).class].name
-  claim result.instant == file.is_instant
+  claim result.instant == file.is_instant and result.ready_at == file.awaited(now)
 
   FileView {
     id,

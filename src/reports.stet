@@ -137,6 +137,8 @@ fn Dates.period(self) -> Period {
 data FileBill is Json { id: Text, name: Text, size: Int, bill: format.Flat<BillView> }
 
 fn file_bill(state: State, id: Str, file: File, today: Date, period: Period) -> FileBill {
+  claim result.id == id and result.name == file.name and result.size == file.size
+
   bill = state.bill(id, file, today, period)
   FileBill { id, name: file.name, size: file.size, bill: format.Flat(bill_view(bill, file.prices)) }
 }
@@ -193,6 +195,8 @@ fn file_comparison(
   today: Date,
   other: PriceList?,
 ) -> FileComparison {
+  claim result.id == id and result.name == file.name and result.size == file.size
+
   prices = other else file.prices
   comparison = state.history(id, file, today, prices).compare()
   FileComparison {

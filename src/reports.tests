@@ -45,6 +45,36 @@ test "the bill is itemized by file, and adds up by class" {
   })
 }
 
+fn describes(reply: scenarios.Reply, at: Str, id: Str, name: Str, size: Int) -> Bool {
+  reply.text_at("{at}id") == id
+    and reply.text_at("{at}name") == name
+    and reply.int_at("{at}size") == size
+}
+
+test "each reply describes the file that it's about, even once it's deleted" {
+  with_server(() => {
+    _ = store_file("name=other")
+    id = owner().post("/files?name=hello.txt", "hello", :text).text_at("id")
+    pass_days(50)
+    _ = fetch(id)
+    pass_days(1)
+
+    for (reply, at) in [(owner().get("/files/{id}"), ""), (owner().get("/files"), "files.1.")] {
+      expect describes(reply, at, id, "hello.txt", 5)
+      expect reply.text_at("{at}uploaded") == "2027-03-01"
+      expect reply.text_at("{at}last_used") == "2027-04-20"
+    }
+
+    if each(false, true) { expect owner().delete("/files/{id}").status() == 204 }
+    prices = owner().get("/prices").body
+    for (path, at) in [("files/{id}", ""), ("files", "files.1.")] {
+      expect describes(owner().get("/bill/{path}"), at, id, "hello.txt", 5)
+      expect describes(owner().get("/hindsight/{path}"), at, id, "hello.txt", 5)
+      expect describes(owner().post("/replay/{path}", prices), at, id, "hello.txt", 5)
+    }
+  })
+}
+
 test "each month has its own bill" {
   with_server(() => {
     _ = two_files()
