@@ -1,13 +1,7 @@
 # Notes
 
 ## Open questions
-- **What does "bringing it back" cost?** We count the retrieval fee, and also the fee for leaving early that the file would owe had it spent its idle days in the colder class. Counting the retrieval fee alone would move a file at once into a class with free retrieval and a long minimum stay, and charge that whole stay at every download.
-- **Does a file move down during a minimum stay?** No, it waits for the stay to end. Those days are charged anyway, so leaving sooner would pay for them twice.
-- **Which schedules may hindsight choose from?** Those in which a file moves at midnight, and every use brings it back to the first class. Serving a file straight from a colder class isn't among them.
-- **Should hindsight and replays wait for retrievals?** They don't. Either may have a file in a class with a delay on the day that it was downloaded at once, or marked as instant, which the service would have refused. Counting the waits would raise the cheapest cost, and a replay would have to move the uses.
-- **Should hindsight count a minimum stay that's still running?** It doesn't, as the bill doesn't. So it puts a file that's still idle in the coldest class, and overstates the saving on young files: 22 against 60 after three days, where a delete would then make it 60 against 60.
-- **Can the first class have fees?** No. Files are served from it, so it has rent and nothing else.
-- **When is a day past, if the clock can be wrong?** Once a change or a bill has saved a later date. A bill whose date can't be saved, as when the disk has failed, is still sent, and its latest days could then change if the clock were also set back. A clock that's wrongly ahead closes days too, and they can't be taken back: one bill read ten years ahead charges those years, and nothing more until they've passed. The alternatives are to refuse such a bill, and to have the owner confirm a large jump.
+None.
 
 ## Rules that must always hold
 1. My bill is in whole units, and its lines add up to exactly its total, fees for leaving early included.
@@ -21,13 +15,19 @@
 ## Other rules
 - An unknown query name is refused after an unknown path (404), a wrong method (405) and a stranger (401), and before an unknown id, a bad value or a bad body. In a name, as in a value, `+` is a space. An empty piece, as in `&&`, is no name, but `=5` is refused, with no `field`.
 - A use is an upload, a request to download (even one that gets 202), or a change to the instant mark. Looking at a file's details isn't one, and several on one day cost the same as one.
+- Bringing a file back costs the retrieval fee, and the fee for leaving early that it would owe had it spent its idle days in the colder class. It doesn't move down during a minimum stay.
+- The first class has rent and nothing else, since files are served from it.
 - A file can't be marked as instant while it's in a class with a delay or on its way back from one. That gets 409 `not_ready`.
 - After any use, a file stays in the first class for the longest delay among its classes, rounded up to days, and one day more. So a retrieved file can be collected for at least a day. After that it may move down again. If none of its classes has a delay, there's no such wait.
 - A delayed retrieval is charged on the day that it's asked for, and the file counts as back in the first class from then.
 - Moving down is free, a delete pays no retrieval fee, and an empty file is charged as 1 KiB.
 - Bills run through today, and a fee for leaving early is charged only on leaving. Hindsight may choose another class for an idle file's past days once it's used again.
+- Hindsight chooses among the schedules in which a file moves at midnight, and every use brings it back to the first class. It never serves a file straight from a colder one.
+- Hindsight doesn't count a minimum stay that's still running, as the bill doesn't. So it puts a file that's still idle in the coldest class.
+- Hindsight and replays don't wait for retrievals. Either may have a file in a class with a delay on the day that it was downloaded at once, or marked as instant.
 - A replay keeps the days of use as they were, including the retries that a delay caused.
-- On a full disk, downloads and deletes go on while the store's reserve lasts, and uploads and marks get 507. A download whose use can't be saved, as when the disk has failed, is refused.
+- On a full disk, downloads and deletes use the store's reserve, so downloads last only as long as that does. Uploads and marks get 507. A download whose use can't be saved, as when the disk has failed, is refused.
+- A day is past once a change or a bill has saved a later date, even by a clock that's wrongly ahead. No jump needs confirming. A bill whose date can't be saved, as when the disk has failed, is still sent, and its latest days could then change if the clock were also set back.
 - If the clock is set back, the date stays at that of the latest change or bill until the clock catches up. The first bill of a day waits to save its date. Hindsight and replays save nothing.
 - A retrieval is timed by the clock, even while the date stands still. Setting the clock back can lengthen or reopen a recent one, but the file is still ready within its longest delay of the next download.
 - A price list has 1 to 16 classes with different names, each with a lower rent than the last. Rent is at most 1,000,000, a fee 1,000,000,000, a minimum stay 3,650 days and a delay 720 hours.

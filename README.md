@@ -57,12 +57,17 @@ Prices are whole units, for each KiB that a file has started. A new store has th
 - If it leaves a class before `min_days`, even by being deleted, it pays the rent for the days that are left.
 - At midnight, it moves to the coldest class for which the extra rent paid since its last use covers that class's retrieval fee, and the fee for leaving early had it spent those days there. It first sees out any minimum stay, and the time that a delayed retrieval needs.
 
+## Warnings
+- **The service trusts the machine's clock.** Days that are billed or saved while it's wrongly ahead stay charged, even once it's put right. One bill that's read ten years ahead charges all ten years, and nothing more until they've passed.
+- **Marking or unmarking a file is a use.** It pays the fees for leaving its class, as a download does, and starts the file again in the first class.
+- **Hindsight overstates the saving on young files,** because it leaves out minimum stays that are still running. After three days it shows 22 against a bill of 60 for a small file, but deleting the file then would make it 60 against 60.
+
 ## What's proved
 **Charges**
 - A bill's lines add up to exactly its total, for a file and for the summary. A file's total is the exact cost of its schedule, fees included, and two adjoining periods add up to the two together.
 - Each line has the dates and the class that the schedule gives it, and the summary adds it to its own class and kind. A file pays rent once for each day of its life, and nothing for any other day.
 - The hindsight cost never exceeds the actual cost, for a file or in total, under any prices. It's the cost of the cheapest schedule that begins in the first class and comes back there at each use. That schedule pays every fee, but doesn't wait for retrievals, so the service couldn't always have followed it.
-- Once the store has saved a later date, a day's charges never change, whether by more days going by or by anything that a route saves. That's for one version of the program. That an upgrade keeps them, and that a bill saves its date, are only tested, and NOTES.md says what happens if it can't.
+- Once the store has saved a later date, a day's charges never change, whether by more days going by or by anything that a route saves. That's for one version of the program. That an upgrade keeps them, and that a bill saves its date, are only tested, and NOTES.md says what happens if that date can't be saved.
 
 **Classes**
 - On every day, a file is billed in just the class that the moving rule above gives. So it moves neither early nor late, sees out both waits, and goes to the coldest class that's due.
