@@ -7,10 +7,13 @@ None.
 1. My bill is in whole units, and its lines add up to exactly its total, fees for leaving early included.
 2. The cheapest cost in hindsight is never more than I was charged, and no schedule beats it.
 3. A file that I marked as needing instant access never enters a class with a retrieval delay.
-4. An idle file moves down once the extra rent that I've paid would have covered bringing it back, and never sooner.
+4. An idle file moves down once the extra rent that I've paid would have covered bringing it back, and never sooner unless one of my rules sends it.
 5. What I was charged for a past day never changes, whatever I replay or reprice, and even when I upgrade the program.
 6. A file that the service accepted comes back byte for byte until I delete it, and only to me. I'm never told to wait longer than its longest delay.
-7. A request with a query name that its route doesn't take is refused, and changes nothing: no file, use, charge, price or date.
+7. A request with a query name that its route doesn't take is refused, and changes nothing: no file, use, charge, price, rule or date.
+8. A file moves down early only when a rule in force sends it, and then as soon as it may.
+9. Setting or removing rules never changes a charge for today or earlier.
+10. A replay that changes nothing gives exactly my bill.
 
 ## Other rules
 - An unknown query name is refused after an unknown path (404), a wrong method (405) and a stranger (401), and before an unknown id, a bad value or a bad body. In a name, as in a value, `+` is a space. An empty piece, as in `&&`, is no name, but `=5` is refused, with no `field`.
@@ -26,7 +29,12 @@ None.
 - Hindsight doesn't count a minimum stay that's still running, as the bill doesn't. So it puts a file that's still idle in the coldest class.
 - Hindsight and replays don't wait for retrievals. Either may have a file in a class with a delay on the day that it was downloaded at once, or marked as instant.
 - A replay keeps the days of use as they were, including the retries that a delay caused.
-- On a full disk, downloads and deletes use the store's reserve, so downloads last only as long as that does. Uploads and marks get 507. A download whose use can't be saved, as when the disk has failed, is refused.
+- A mark is a use, so it counts in `waits` if a replay has the file in a class with a delay that day. A delete doesn't.
+- A list of rules is dated as a use is, so while the clock is behind, it's first in force at the midnight that ends the latest saved date.
+- A rule that's removed while a file sees out a minimum stay, or the days that follow a use, doesn't move it afterwards.
+- A rule's class is checked only when its list is sent. A rule that names a first class, or repeats another, is accepted.
+- In a replay's body, `classes` and `rules` may be left out, but not null.
+- On a full disk, downloads and deletes use the store's reserve, so downloads last only as long as that does. Uploads, marks and new rules get 507. A download whose use can't be saved, as when the disk has failed, is refused.
 - A day is past once a change or a bill has saved a later date, even by a clock that's wrongly ahead. No jump needs confirming. A bill whose date can't be saved, as when the disk has failed, is still sent, and its latest days could then change if the clock were also set back.
 - If the clock is set back, the date stays at that of the latest change or bill until the clock catches up. The first bill of a day waits to save its date. Hindsight and replays save nothing.
 - A retrieval is timed by the clock, even while the date stands still. Setting the clock back can lengthen or reopen a recent one, but the file is still ready within its longest delay of the next download.
