@@ -12,6 +12,7 @@ import ./long_reads
 import ./pricing
 import ./queries
 import ./reports
+import ./ruling
 import ./skipping
 import ./state { database }
 
@@ -24,6 +25,7 @@ fn add_routes(edit router: http.Router<Text>) {
   files.add_routes(edit router)
   pricing.add_routes(edit router)
   reports.add_routes(edit router)
+  ruling.add_routes(edit router)
   skipping.add_routes(edit router)
   router.health("/healthz", () => true)
 }

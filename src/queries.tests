@@ -135,6 +135,7 @@ fn good_body(route: Str) -> Text {
   match route {
     "POST /files" => "hello"
     "PATCH /files/:id" => `{"instant":true}`
+    "PUT /rules" => `{"rules":[{"class":"cool","idle_days":3650}]}`
     "POST /skip" => `{"days":1}`
     _ if route.starts_with("P") => `{"classes":[{"name":"flat","rent_per_kib_day":7}]}`
     else => ""

@@ -33,3 +33,15 @@ pub fn set_instant(id: Str, is_instant: Bool) -> Reply {
 pub fn class_of(id: Str) -> Text { owner().get("/files/{id}").text_at("class") }
 
 pub fn pass_days(days: Int) { scenarios.move_clock(24h * days) }
+
+// Returns a rule as JSON, without the fields that aren't given.
+pub fn rule(class: Str, idle_days: Int, prefix: Str? = none, min_size: Int? = none) -> Text {
+  var fields = json.object().put("class", class).put("idle_days", idle_days)
+  if prefix is some(text) { fields = fields.put("prefix", text) }
+  if min_size is some(size) { fields = fields.put("min_size", size) }
+  fields.finish()
+}
+
+pub fn list_of(rules: [Text]) -> Text { "\{\"rules\":[{rules.join(",")}]}" }
+
+pub fn set_rules(rules: [Text]) { expect owner().put("/rules", list_of(rules)).status() == 200 }

@@ -9,7 +9,8 @@ import server/store
 import ./bills { Bill, Period }
 import ./daily { billed }
 import ./histories { History }
-import ./prices { PriceList }
+import ./prices { ClassName, PriceList }
+import ./rules { Rules }
 import ./schedules { Spell }
 import ./usage { File, Now }
 
@@ -24,6 +25,11 @@ pub type State {
   pub contents: store.Table<Text, Contents> = store.Table(),     // of those that aren't deleted
   pub spells: store.Table<(Text, Date), Spell> = store.Table(),  // those that a use has ended
   pub prices: PriceList = prices.standard,                       // for new uploads
+
+  // The last list of rules that was set on each day. The moves that they made are worked out from
+  // these.
+  rule_lists: store.Table<Date, Frozen<Rules>> = store.Table(),
+
   pub skipped_days: SkippedDays = 0,
   latest_day: Date = time.date(Moment.epoch()),  // of any change or bill
 }
@@ -81,6 +87,26 @@ pub fn State.kept(self, id: Str) -> (File, Contents)? {
   (file, contents)
 }
 
+pub fn State.latest_rules(self) -> Rules {
+  @rule_lists.all().reversed().first()?.value().value else []
+}
+
+// The rules are in force from tonight. A list that's sent again isn't saved again, since working
+// out a file's class reads each one.
+pub fn State.set_rules(edit self, rules: Rules, clock: Moment) {
+  if rules != @latest_rules() { @rule_lists.put(@today(clock), Frozen.of(rules)) }
+}
+
+// Returns those of the names that aren't in any file's prices, even a deleted one's.
+pub fn State.classes_no_file_has(self, take names: List<ClassName>) -> List<ClassName> {
+  for row in @files.all() {
+    row.read(file => names.retain(name => not file.prices.has_class(name)))
+    if names.is_empty() { break }
+  }
+
+  names
+}
+
 pub fn State.history(self, id: Str, file: File, today: Date, prices: PriceList) -> History {
   claim result.uploaded == file.uploaded
   claim result.spells.last() is some(spell) and file.has_last_spell(spell, today)
@@ -130,7 +156,8 @@ pub State is saved_state.Stored {
 
   fn rules(before: State, after: State, edit tx: Tx) {
     // A new table won't compile until it's listed here.
-    State { files, contents, spells: _, prices: _, skipped_days: _, latest_day: _ } = after
+    State { files, contents, spells: _, prices: _, rule_lists: _, skipped_days: _, latest_day: _ } =
+      after
 
     are_fixed = contents.all_changes(before.contents, (_, was, now) => was is none or now is none)
     kept_fixed = tx.keeps_rule("a file's contents are never replaced", are_fixed)
