@@ -4,10 +4,11 @@ import json { Json }
 import time { Date }
 import server/attachments
 import server/http { Created, Reply, Request, Response, SignedIn }
-import server/rules
+import server/rules as store_rules
 import server/verbs { Verbs }
 import ./pages { Page }
 import ./prices { max_file_bytes }
+import ./rules { Timeline }
 import ./state { database, Contents }
 import ./usage { File, Name, NotReady, Now }
 
@@ -37,11 +38,11 @@ data FileView {
 
 FileView is Json { writes_null = true }
 
-fn view(id: Str, file: File, contents: Contents, now: Now) -> FileView {
+fn view(id: Str, file: File, contents: Contents, now: Now, timeline: Timeline) -> FileView {
   claim result.id == id and result.name == file.name and result.size == file.size
   claim result.sha256 == contents.bytes.sha256
   claim result.uploaded == file.uploaded and result.last_used == file.last_used
-  claim result.class == file.prices.classes[file.tier(now.today).class].name
+  claim result.class == file.prices.classes[file.tier(now.today, timeline).class].name
   claim result.instant == file.is_instant and result.ready_at == file.awaited(now)
 
   FileView {
@@ -50,7 +51,7 @@ fn view(id: Str, file: File, contents: Contents, now: Now) -> FileView {
     size: file.size,
     sha256: contents.bytes.sha256,
     instant: file.is_instant,
-    class: file.prices.classes[file.tier(now.today).class].name,
+    class: file.prices.classes[file.tier(now.today, timeline).class].name,
     uploaded: file.uploaded,
     last_used: file.last_used,
     ready_at: file.awaited(now),
@@ -63,7 +64,7 @@ fn upload(owner: SignedIn<Text>, edit out: http.Stream, request: Request, new: N
   media_type = request.header("content-type") else "application/octet-stream"
   attachments.receive(
     request,
-    rules.caller(owner),
+    store_rules.caller(owner),
     database.upload_folder(),
     max_file_bytes,
     edit out,
@@ -84,7 +85,7 @@ fn upload(owner: SignedIn<Text>, edit out: http.Stream, request: Request, new: N
       id = tx.new_id()
       state.files.insert(id, file)
       state.contents.insert(id, contents)
-      Created(view(id, file, contents, now)).respond()
+      Created(view(id, file, contents, now, state.timeline())).respond()
     },
   )
 }
@@ -92,9 +93,10 @@ fn upload(owner: SignedIn<Text>, edit out: http.Stream, request: Request, new: N
 fn list(_: SignedIn<Text>, request: Request, wanted: pages.Wanted) -> Page<FileView> {
   clock = Clock.now()
   database.read(request, state => {
+    timeline = state.timeline()
     Page(state.contents.all().page(wanted.cursor, wanted.limit, (id, _) => {
       (file, contents) = try state.kept(id)
-      view(id, file, contents, state.now(clock))
+      view(id, file, contents, state.now(clock), timeline)
     }))
   })
 }
@@ -103,26 +105,26 @@ fn show(_: SignedIn<Text>, request: Request, id: Str) -> FileView {
   clock = Clock.now()
   database.read(request, state => {
     (file, contents) = error.found(state.kept(id))
-    view(id, file, contents, state.now(clock))
+    view(id, file, contents, state.now(clock), state.timeline())
   })
 }
 
 // Sends the file, or 202 while it's being retrieved from a class with a delay.
 fn download(owner: SignedIn<Text>, edit out: http.Stream, request: Request, id: Str) {
-  (file, contents, now) = database.change(owner, (state, tx) => {
+  (file, contents, now, timeline) = database.change(owner, (state, tx) => {
     tx.allow_when_full()  // The store keeps a reserve for such changes.
     (found, kept) = error.found(state.kept(id))
-    at = state.now(tx.now)
+    (at, lists) = (state.now(tx.now), state.timeline())
     var used = found
-    ended = used.use(at)
+    ended = used.use(at, lists)
     state.save_use(id, used, ended)
-    (used, kept, at)
+    (used, kept, at, lists)
   })
 
   if file.awaited(now) is some(ready_at) {
     seconds = (ready_at - now.clock).ms().ceil_div(1000)
     return out.send(
-      http.json_of(202, view(id, file, contents, now)).header("retry-after", "{seconds}")
+      http.json_of(202, view(id, file, contents, now, timeline)).header("retry-after", "{seconds}")
     )
   }
 
@@ -145,9 +147,9 @@ data Mark is Json { instant: Bool }
 fn mark(owner: SignedIn<Text>, request: Request, id: Str, wanted: Mark) -> Response {
   database.write(request, owner, (state, tx) => {
     (found, contents) = error.found(state.kept(id))
-    now = state.now(tx.now)
+    (now, timeline) = (state.now(tx.now), state.timeline())
     var file = found
-    ended = file.mark(wanted.instant, now) catch NotReady(_) {
+    ended = file.mark(wanted.instant, now, timeline) catch NotReady(_) {
       fail error.conflict(
         "Download the file, and mark it once it has been retrieved.",
         code: "not_ready",
@@ -155,7 +157,7 @@ fn mark(owner: SignedIn<Text>, request: Request, id: Str, wanted: Mark) -> Respo
     }
 
     state.save_use(id, file, ended)
-    http.json_of(200, view(id, file, contents, now))
+    http.json_of(200, view(id, file, contents, now, timeline))
   })
 }
 

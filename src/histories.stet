@@ -1,12 +1,13 @@
-// A file's whole life under one price list, and what it's charged for that.
+// A file's whole life under one price list and the owner's rules, and what it's charged for that.
 part proofs/histories
 
 import time { Date }
 import ./bills { Bill }
 import ./daily { Item, billed, fees, plan_owes, plans_owe, rent_in, schedule_owes }
 import ./hindsight
-import ./policy
+import ./policy { Course }
 import ./prices { PriceList, Tiers }
+import ./rules { FileRules, Timeline }
 import ./schedules {
   Next, Plan, Spell, Spells, Stay, cost, covers, idle_on, is_possible, length, total_cost,
 }
@@ -17,14 +18,22 @@ pub data History {
   spells: Spells,
   tiers: Tiers,
   instant_tiers: Tiers,  // for the spells in which it needs instant access
+  rules: FileRules,
 } where spells[0].after == uploaded
 
 // `ended` is the spells before the file's last.
-pub fn History.new(file: File, take ended: List<Spell>, today: Date, prices: PriceList) -> History {
+pub fn History.new(
+  file: File,
+  take ended: List<Spell>,
+  today: Date,
+  prices: PriceList,
+  timeline: Timeline,
+) -> History {
   claim every tier in result.instant_tiers { prices.classes[tier.class].delay_hours == 0 }
   claim result.uploaded == file.uploaded and result.spells == old ended + [file.last_spell(today)]
   claim result.tiers == prices.tiers(file.size, false)
   claim result.instant_tiers == prices.tiers(file.size, true)
+  claim result.rules == file.rules(prices, timeline)
 
   ended.push(file.last_spell(today))
   History {
@@ -32,11 +41,16 @@ pub fn History.new(file: File, take ended: List<Spell>, today: Date, prices: Pri
     spells: ended,
     tiers: prices.tiers(file.size, is_instant: false),
     instant_tiers: prices.tiers(file.size, is_instant: true),
+    rules: file.rules(prices, timeline),
   }
 }
 
 fn History.tiers_for(self, spell: Spell) -> read Tiers {
   if spell.is_instant { @instant_tiers } else { @tiers }
+}
+
+fn History.course(self, spell: Spell) -> Course {
+  Course { tiers: @tiers_for(spell), rules: @rules, used: spell.after.day_number() }
 }
 
 // Whether there's a plan for each spell, and it keeps to the classes that the file may then be in.
@@ -53,15 +67,15 @@ spec fn could_follow(history: History, plans: [Plan]) -> Bool {
 
 fn History.actual_plans(self) -> List<Plan> {
   claim could_follow(self, result) and has_no_empty_stay(result)
-  claim every plan in result { policy.is_timely(plan.stays, @tiers_for(plan.spell)) }
+  claim every plan in result { policy.is_timely(plan.stays, @course(plan.spell)) }
 
-  @spells.map(spell => Plan { spell, stays: policy.stays(@tiers_for(spell), spell.days) })
+  @spells.map(spell => Plan { spell, stays: policy.stays(@course(spell), spell.days) })
 }
 
-// What a file owes for one day of a spell: the rent of the class that the rule has it in, and on
+// What a file owes for one day of a spell: the rent of the class that the policy has it in, and on
 // the last day, any fees for leaving that class.
-pub spec fn spell_owes(spell: Spell, tiers: Tiers, day: Int) -> [Item] {
-  file = policy.standing(tiers, idle_on(spell, day))
+pub spec fn spell_owes(spell: Spell, course: Course, day: Int) -> [Item] {
+  file = policy.standing(course, idle_on(spell, day))
   [rent_in(file.tier)]
     + if day == spell.last_day() {
       fees(file.tier, file.days_there, :ends(spell.ending))
@@ -73,13 +87,13 @@ pub spec fn spell_owes(spell: Spell, tiers: Tiers, day: Int) -> [Item] {
 pub spec fn History.owes(self, day: Int) -> [Item] {
   if day == @uploaded.day_number() { return [rent_in(@tiers[0])] }
   spell = @spells.first_where(spell => covers(spell, day)) else return []
-  spell_owes(spell, @tiers_for(spell), day)
+  spell_owes(spell, @course(spell), day)
 }
 
 pub fn History.bill(self) -> Bill {
   claim result.total == @tiers[0].rent + total_cost(@actual_plans())
 
-  // Each day is charged just what the moving rule makes it owe.
+  // Each day is charged just what the policy makes it owe.
   claim every day: Int { billed(result.charges, day) == @owes(day) }
 
   plans = @actual_plans()
@@ -136,25 +150,28 @@ pub fn History.compare(self) -> Comparison {
 }
 
 // While a file is marked as instant, neither of its bills names a class with a delay, whatever the
-// prices.
+// prices and the rules.
 pub proof fn instant_days_have_no_delay(
   file: File,
   ended: List<Spell>,
   today: Date,
   prices: PriceList,
+  timeline: Timeline,
   day: time.DayNumber,
 ) {
   require (file.is_instant
       and file.last_used.day_number() < day <= (file.deleted else today).day_number())
     or any spell in ended { spell.is_instant and covers(spell, day) }
 
-  claim if History(file, ended, today, prices) returns history and history.compare() returns both {
+  claim if History(file, ended, today, prices, timeline) returns history
+      and history.compare() returns both {
     every item in billed(both.actual.charges, day) + billed(both.cheapest.charges, day) {
       prices.classes[item.class].delay_hours == 0
     }
   }
 
-  if History(file, ended, today, prices) returns history and history.compare() returns both {
+  if History(file, ended, today, prices, timeline) returns history
+      and history.compare() returns both {
     prove any spell in history.spells { spell.is_instant and covers(spell, day) }
     prove history.respects_marks(both.actual, day) and history.respects_marks(both.cheapest, day)
     prove every tier in history.instant_tiers {
@@ -165,14 +182,19 @@ pub proof fn instant_days_have_no_delay(
 
 // The class that's shown for a file is the one that it's billed in today. A file that has been used
 // today is back in the first class, but pays for the one that it began the day in.
-pub proof fn shown_class_is_billed(file: File, ended: List<Spell>, today: Date) {
+pub proof fn shown_class_is_billed(
+  file: File,
+  ended: List<Spell>,
+  today: Date,
+  timeline: Timeline,
+) {
   require file.deleted is none and file.last_used.day_number() < today.day_number()
-  claim if History(file, ended, today, file.prices) returns history
+  claim if History(file, ended, today, file.prices, timeline) returns history
       and history.bill() returns bill {
-    billed(bill.charges, today.day_number()) == [rent_in(file.tier(today))]
+    billed(bill.charges, today.day_number()) == [rent_in(file.tier(today, timeline))]
   }
 
-  if History(file, ended, today, file.prices) returns history {
+  if History(file, ended, today, file.prices, timeline) returns history {
     own_spell_owes(history, file.last_spell(today), today.day_number())
   }
 }
@@ -216,7 +238,7 @@ pub proof fn past_days_owe_the_same(earlier: History, later: History, open: Int,
   rent_is_owed_once(later, day)
   prove every spell in later.spells {
     if covers(spell, day) {
-      later.owes(day) == spell_owes(spell, later.tiers_for(spell), day)
+      later.owes(day) == spell_owes(spell, later.course(spell), day)
     }
   } by {
     own_spell_owes(later, spell, day)

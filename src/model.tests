@@ -170,16 +170,16 @@ test "each day's class and charge, and the cheapest cost, agree with the model" 
       :idle(days) => for _ in 0..days {
         now += 24h
         model.pass_midnight()
-        expect file.tier(time.date(now)).class == model.spot.class
+        expect file.tier(time.date(now), []).class == model.spot.class
       }
       :download => {
         model.download()
-        if file.use(now_at(now)) is some(ended) { spells.push(ended) }
+        if file.use(now_at(now), []) is some(ended) { spells.push(ended) }
       }
       :toggle_mark => if model.toggle_mark() {
-        if file.mark(model.is_instant, now_at(now)) is some(ended) { spells.push(ended) }
+        if file.mark(model.is_instant, now_at(now), []) is some(ended) { spells.push(ended) }
       } else {
-        expect file.mark(true, now_at(now)) fails NotReady {}
+        expect file.mark(true, now_at(now), []) fails NotReady {}
       }
     }
 
@@ -192,7 +192,7 @@ test "each day's class and charge, and the cheapest cost, agree with the model" 
     now += 240h
   }
 
-  found = History(file, spells, time.date(now), prices).compare()
+  found = History(file, spells, time.date(now), prices, []).compare()
   for day, charged in model.charged {
     expect found.actual.within(Period { first: day, last: day }).total == charged
   }

@@ -16,6 +16,7 @@ spec fn file_keeps_its_past(before: State, after: State, id: Text) -> Bool {
 spec fn only_today_differs(was: File, now: File, ended: Spell?, today: Date) -> Bool {
   was.deleted is none
     and (now.deleted else today) == today
+    and now.name == was.name
     and now.size == was.size
     and now.prices == was.prices
     and now.uploaded == was.uploaded
@@ -45,8 +46,8 @@ pub proof fn past_bills_never_change(
   require period.last < then.day_number() and then <= after.latest_day <= later
   claim if before.files.row(id) is some(was) {
     after.files.row(id) is some(now)
-      and if before.bill(id, was, then, period) returns first
-          and after.bill(id, now, later, period) returns second {
+      and if before.bill(id, was, then, before.timeline(), period) returns first
+          and after.bill(id, now, later, after.timeline(), period) returns second {
             second.total == first.total
               and every day: Int { billed(second.charges, day) == billed(first.charges, day) }
           }
@@ -54,9 +55,9 @@ pub proof fn past_bills_never_change(
 
   if before.files.row(id) is some(was)
       and after.files.row(id) is some(now)
-      and before.history(id, was, then, was.prices) returns earlier
+      and before.history(id, was, then, was.prices, before.timeline()) returns earlier
       and earlier.bill() returns first
-      and after.history(id, now, later, now.prices) returns next
+      and after.history(id, now, later, now.prices, after.timeline()) returns next
       and next.bill() returns second {
     history_goes_on(before, after, id, was, now, then, later)
     prove every day in period.first..period.last + 1 {
@@ -79,12 +80,13 @@ pub proof fn new_files_have_no_past(
 ) {
   require file_keeps_its_past(before, after, id) and before.files.row(id) is none
   require period.last < after.latest_day.day_number()
-  claim if after.files.row(id) is some(file) and after.bill(id, file, later, period) returns bill {
+  claim if after.files.row(id) is some(file)
+      and after.bill(id, file, later, after.timeline(), period) returns bill {
     bill.total == 0
   }
 
   if after.files.row(id) is some(file)
-      and after.history(id, file, later, file.prices) returns history
+      and after.history(id, file, later, file.prices, after.timeline()) returns history
       and history.bill() returns whole {
     prove every day in period.first..period.last + 1 { billed(whole.charges, day) == [] } by {
       histories.rent_is_owed_once(history, day)
@@ -105,16 +107,16 @@ proof fn history_goes_on(
 ) {
   require file_keeps_its_past(before, after, id) and then <= after.latest_day <= later
   require before.files.row(id) == was and after.files.row(id) == now
-  claim if before.history(id, was, then, was.prices) returns earlier
-      and after.history(id, now, later, now.prices) returns next {
+  claim if before.history(id, was, then, was.prices, before.timeline()) returns earlier
+      and after.history(id, now, later, now.prices, after.timeline()) returns next {
     earlier.leads_to(next, then.day_number())
   }
 
   time.epoch_day_is_monotonic(after.latest_day, then)
   time.epoch_day_is_monotonic(later, after.latest_day)
   prove then.day_number() <= after.latest_day.day_number() <= later.day_number()
-  if before.history(id, was, then, was.prices) returns earlier
-      and after.history(id, now, later, now.prices) returns next {
+  if before.history(id, was, then, was.prices, before.timeline()) returns earlier
+      and after.history(id, now, later, now.prices, after.timeline()) returns next {
     prove every spell in earlier.spells { spell == earlier.spells.last() or next.spells.has(spell) }
     prove next.spells.has(next.spells[next.spells.size - 1])
     prove if after.spells.row((id, was.last_used)) is some(ended) { next.spells.has(ended) }

@@ -1,11 +1,22 @@
 // When an idle file moves down. It can't know when the file will next be used, so it goes on paying
-// the higher rent until the extra that it has paid would have covered bringing the file back.
+// the higher rent until the extra that it has paid would have covered bringing the file back, or
+// one of the owner's rules sends it sooner.
 //
-// Moves aren't saved, but worked out from the file's prices and uses. So a change to this rule
-// would change past bills, unless files that were uploaded before it keep the old one.
-// upgrades.tests holds every version to the bills that an earlier one sent.
+// Moves aren't saved, but worked out from the file's prices and uses, and the rules that were in
+// force. So a change to this policy would change past bills, unless files that were uploaded before
+// it keep the old one. upgrades.tests holds every version to the bills that earlier ones sent.
+import time
 import ./prices { Tier, Tiers }
+import ./rules { FileRules, Rules, is_in_force }
 import ./schedules { Days, Ending, Stay, cost, is_possible, length, rent }
+
+// All that decides where a file goes after a use on the day `used`.
+pub data Course { tiers: read Tiers, rules: FileRules, used: time.DayNumber }
+
+// Whether one of the owner's rules sends the file to `tier` after that many idle days.
+spec fn is_sent(course: Course, tier: Tier, idle: Int) -> Bool {
+  course.rules.make_due(tier.class, course.used + idle, idle)
+}
 
 // Whether `paid`, the rent for `idle` days, is so much more than `colder` would have charged for
 // them that the extra covers retrieving the file from there, and leaving early.
@@ -18,16 +29,16 @@ spec fn covers_return(paid: Int, idle: Int, colder: Tier) -> Bool {
 pub spec data Standing { tier: Tier, days_there: Int, idle: Int, paid: Int }
 
 // Whether the file may move to `colder` tonight.
-spec fn is_due(file: Standing, colder: Tier, held: Int) -> Bool {
+spec fn is_due(file: Standing, colder: Tier, course: Course) -> Bool {
   colder.rent < file.tier.rent
-    and file.idle >= held
+    and file.idle >= collection_days(course.tiers)
     and file.days_there >= file.tier.min_days
-    and covers_return(file.paid, file.idle, colder)
+    and (covers_return(file.paid, file.idle, colder) or is_sent(course, colder, file.idle))
 }
 
-// This is the rule: each midnight, a file moves to the coldest class that's due, if there is one.
-spec fn next_day(file: Standing, tiers: Tiers) -> Standing {
-  due = tiers.last_where(tier => is_due(file, tier, collection_days(tiers)))
+// This is the policy: each midnight, a file moves to the coldest class that's due, if there is one.
+spec fn next_day(file: Standing, course: Course) -> Standing {
+  due = course.tiers.last_where(tier => is_due(file, tier, course))
   tier = due else file.tier
   Standing {
     tier,
@@ -37,24 +48,31 @@ spec fn next_day(file: Standing, tiers: Tiers) -> Standing {
   }
 }
 
-// Where the rule has a file that many days after a use. Nothing that happens later comes into it.
-pub spec fn standing(tiers: Tiers, idle: Int) -> Standing {
-  claim tiers.has(result.tier) and result.idle == max(idle, 0)
+// Where the policy has a file that many days after a use.
+pub spec fn standing(course: Course, idle: Int) -> Standing {
+  claim course.tiers.has(result.tier) and result.idle == max(idle, 0)
 
   if idle <= 0 {
-    return Standing { tier: tiers[0], days_there: 0, idle: 0, paid: 0 }
+    return Standing { tier: course.tiers[0], days_there: 0, idle: 0, paid: 0 }
   }
 
-  next_day(standing(tiers, idle - 1), tiers)
+  next_day(standing(course, idle - 1), course)
+}
+
+// Whether the file moves after that many idle days, though the extra rent doesn't yet cover it.
+spec fn moves_early(course: Course, idle: Int) -> Bool {
+  (today, tomorrow) = (standing(course, idle), standing(course, idle + 1))
+  tomorrow.tier != today.tier and not covers_return(today.paid, idle, tomorrow.tier)
 }
 
 // However late in the day a retrieval begins, the file isn't sent down again until a day after it
 // has arrived.
-pub proof fn is_there_to_collect(tiers: Tiers, from: Tier, idle: Int) {
-  require tiers.has(from) and from.delay_hours > 0 and (idle - 1) * 24 < from.delay_hours + 24
-  claim standing(tiers, idle).tier == tiers[0]
+pub proof fn is_there_to_collect(course: Course, from: Tier, idle: Int) {
+  require course.tiers.has(from) and from.delay_hours > 0
+  require (idle - 1) * 24 < from.delay_hours + 24
+  claim standing(course, idle).tier == course.tiers[0]
 
-  if idle > 0 { is_there_to_collect(tiers, from, idle - 1) }
+  if idle > 0 { is_there_to_collect(course, from, idle - 1) }
 }
 
 // A file that entered `tier` after `since` idle days, for which it had paid `paid`.
@@ -104,96 +122,142 @@ fn collection_days(tiers: [Tier]) -> Days {
 
 data Move { to: Tier, after_idle: Int }
 
-// Returns the first move that falls due, and of several on one day, that to the coldest class.
-fn next_move(place: Place, tiers: [Tier], held: Days) -> Move? {
-  claim if result is some(move) {
-    tiers.has(move.to) and is_due(still_there(place, move.after_idle), move.to, held)
+// Whether the move is before one to `tier` after that many idle days, or with it and no warmer.
+spec fn is_no_later(move: Move?, tier: Tier, idle: Int) -> Bool {
+  move is some(first)
+    and (first.after_idle < idle or (first.after_idle == idle and first.to.rent <= tier.rent))
+}
+
+// Returns the first of the moves, and of several on one day, that to the coldest class.
+fn first_of(moves: [Move]) -> Move? { moves.min_by(move => (move.after_idle, move.to.rent)) }
+
+// Returns the first move to one of `colder` that this list of rules makes due, with from `start` to
+// fewer than `end` idle days.
+fn first_move_by(list: Rules, file: FileRules, colder: [Tier], start: Int, end: Int) -> Move? {
+  first_of(list.filter_map(rule => {
+    after_idle = max(start, rule.idle_days)
+    if after_idle >= end { return none }
+    class = try file.class_of(rule)
+    Move { to: try colder.first_where(tier => tier.class == class), after_idle }
+  }))
+}
+
+// The same, for whichever lists are in force at the time. It reads only those.
+fn first_rule_move(course: Course, colder: [Tier], start: Int, end: Int) -> Move? {
+  timeline = course.rules.timeline
+  set_by_start = timeline.partition_point(setting => setting.day <= course.used + start)
+  for at in max(set_by_start - 1, 0)..timeline.size {
+    since = max(start, timeline[at].day - course.used)
+    if since >= end { break }
+    until = if timeline.get(at + 1) is some(next) { min(end, next.day - course.used) } else { end }
+    move = first_move_by(timeline[at].rules.value, course.rules, colder, since, until)
+    if move is not none { return move }
   }
 
-  claim every tier in tiers {
-    every idle: Int {
-      if is_due(still_there(place, idle), tier, held) {
-        result is some(move)
-          and (move.after_idle < idle or (move.after_idle == idle and move.to.rent <= tier.rent))
-      }
+  none
+}
+
+// Returns the first move that falls due, if there's one after fewer than `days` idle days.
+fn next_move(place: Place, course: Course, held: Days, days: Days) -> Move? {
+  proved require held == collection_days(course.tiers)
+  claim if result is some(move) {
+    course.tiers.has(move.to)
+      and move.after_idle < days
+      and is_due(still_there(place, move.after_idle), move.to, course)
+  }
+
+  claim every tier in course.tiers {
+    every idle in 0..days {
+      if is_due(still_there(place, idle), tier, course) { is_no_later(result, tier, idle) }
     }
   }
 
   earliest = max(held, place.since + place.tier.min_days)
-  tiers
-    .filter(tier => tier.rent < place.tier.rent)
-    .map(tier => Move { to: tier, after_idle: max(earliest, break_even(place, tier)) })
-    .min_by(move => (move.after_idle, move.to.rent))
+  colder = course.tiers.filter(tier => tier.rent < place.tier.rent)
+  paid_for = try first_of(colder.map(tier => Move {
+    to: tier,
+    after_idle: max(earliest, break_even(place, tier)),
+  }))
+
+  sent = first_rule_move(course, colder, earliest, min(paid_for.after_idle + 1, days))
+  if sent is some(move) { return first_of([move, paid_for]) }
+  if paid_for.after_idle < days { paid_for } else { none }
 }
 
-// Whether the schedule has the file where the rule does, on every day.
-pub spec fn is_timely(stays: [Stay], tiers: Tiers) -> Bool {
+// Whether the schedule has the file where the policy does, on every day.
+pub spec fn is_timely(stays: [Stay], course: Course) -> Bool {
   stay = stays.last() else return true
   before = stays[..stays.size - 1]
   since = length(before)
-  is_timely(before, tiers) and stay.days > 0 and every idle in since + 1..=since + stay.days {
-    standing(tiers, idle).tier == stay.tier and standing(tiers, idle).days_there == idle - since
+  is_timely(before, course) and stay.days > 0 and every idle in since + 1..=since + stay.days {
+    standing(course, idle).tier == stay.tier and standing(course, idle).days_there == idle - since
   }
 }
 
-// Whether the rule goes on from this place, on the night after that many idle days.
-spec fn is_on_course(place: Place, tiers: Tiers, idle: Int) -> Bool {
-  standing(tiers, idle + 1) == next_day(still_there(place, idle), tiers)
+// Whether the policy goes on from this place, on the night after that many idle days.
+spec fn is_on_course(place: Place, course: Course, idle: Int) -> Bool {
+  standing(course, idle + 1) == next_day(still_there(place, idle), course)
 }
 
-// The rule leaves a file where it is for as long as no move is due.
-proof fn rule_waits(place: Place, tiers: Tiers, until: Int) {
-  require is_on_course(place, tiers, place.since) and until >= place.since
+// The policy leaves a file where it is for as long as no move is due.
+proof fn policy_waits(place: Place, course: Course, until: Int) {
+  require is_on_course(place, course, place.since) and until >= place.since
   require every idle in place.since..until {
-    every tier in tiers {
-      not is_due(still_there(place, idle), tier, collection_days(tiers))
-    }
+    every tier in course.tiers { not is_due(still_there(place, idle), tier, course) }
   }
 
-  claim is_on_course(place, tiers, until)
-  claim every idle in place.since + 1..=until { standing(tiers, idle) == still_there(place, idle) }
+  claim is_on_course(place, course, until)
+  claim every idle in place.since + 1..=until { standing(course, idle) == still_there(place, idle) }
   decreases until
 
-  if until > place.since { rule_waits(place, tiers, until - 1) }
+  if until > place.since { policy_waits(place, course, until - 1) }
 }
 
 // A file that has moved to the coldest class that's due has no further to go that night.
-proof fn rule_moves(file: Standing, tiers: Tiers, to: Tier) {
-  require tiers.has(to) and is_due(file, to, collection_days(tiers))
-  require every tier in tiers {
-    if is_due(file, tier, collection_days(tiers)) { to.rent <= tier.rent }
+proof fn policy_moves(file: Standing, course: Course, to: Tier) {
+  require course.tiers.has(to) and is_due(file, to, course)
+  require every tier in course.tiers {
+    if is_due(file, tier, course) { to.rent <= tier.rent }
   }
 
-  claim next_day(file, tiers) == next_day(Standing { ..file, tier: to, days_there: 0 }, tiers)
+  claim next_day(file, course) == next_day(Standing { ..file, tier: to, days_there: 0 }, course)
 
-  prices.rents_differ(tiers)
+  prices.rents_differ(course.tiers)
 }
 
 // Returns where the service keeps a file for that many days after a use.
-pub fn stays(tiers: Tiers, days: Days) -> List<Stay> {
-  claim is_possible(result, tiers, days)
+pub fn stays(course: Course, days: Days) -> List<Stay> {
+  claim is_possible(result, course.tiers, days)
   claim every stay in result { stay.days > 0 }
-  claim is_timely(result, tiers)
+  claim is_timely(result, course)
 
   // No move is charged for, so a file that's left alone pays only rent.
   claim cost(result, :ends(:still_idle)) == rent(result)
 
-  // However unlucky the next use is, moving never costs more than twice as much as staying put.
-  claim every ending: Ending { cost(result, :ends(ending)) <= 2 * tiers[0].rent * days }
+  // Until a rule moves the file early, moving never costs more than twice as much as staying put,
+  // however unlucky the next use is.
+  claim if every idle in 0..days { not moves_early(course, idle) } {
+    every ending: Ending {
+      cost(result, :ends(ending)) <= 2 * course.tiers[0].rent * days
+    }
+  }
 
+  tiers = course.tiers
   held = collection_days(tiers)
   var done = List<Stay>(), place = Place { tier: tiers[0], since: 0, paid: 0 }
-  while next_move(place, tiers, held) is some(move) and move.after_idle < days {
+  while next_move(place, course, held, days) is some(move) {
     invariant place.since == length(done) and place.paid == rent(done)
-    invariant place.tier == tiers[0] or covers_return(place.paid, place.since, place.tier)
-    invariant is_timely(done, tiers) and is_on_course(place, tiers, place.since)
+    invariant place.tier == tiers[0]
+      or covers_return(place.paid, place.since, place.tier)
+      or (place.since < days and moves_early(course, place.since))
+    invariant is_timely(done, course) and is_on_course(place, course, place.since)
     invariant place.tier.rent <= tiers[0].rent and place.paid <= tiers[0].rent * place.since
     invariant every tier: Tier {
       if tier.rent <= place.tier.rent { cost(done, :moves_to(tier)) == place.paid }
     }
 
-    proof rule_waits(place, tiers, move.after_idle)
-    proof rule_moves(still_there(place, move.after_idle), tiers, move.to)
+    proof policy_waits(place, course, move.after_idle)
+    proof policy_moves(still_there(place, move.after_idle), course, move.to)
     stay = Stay { tier: place.tier, days: move.after_idle - place.since }
     if stay.days > 0 { done.push(stay) }
     paid = place.paid + stay.tier.rent * stay.days
@@ -201,7 +265,7 @@ pub fn stays(tiers: Tiers, days: Days) -> List<Stay> {
   }
 
   if days > place.since {
-    proof rule_waits(place, tiers, days)
+    proof policy_waits(place, course, days)
     done.push(Stay { tier: place.tier, days: days - place.since })
   }
 

@@ -1,8 +1,13 @@
 import ./prices { Class, PriceList, standard }
+import ./rules { Timeline }
+
+const no_rules: Timeline = []
 
 // Returns each stay's class and length, for a file of 1 KiB.
 fn outline(prices: PriceList, days: Days, is_instant: Bool = false) -> List<(Int, Int)> {
-  stays(prices.tiers(1024, is_instant), days).map(stay => (Int(stay.tier.class), Int(stay.days)))
+  tiers = prices.tiers(1024, is_instant)
+  rules = FileRules { timeline: no_rules, name: "a", size: 1024, prices }
+  stays(Course { tiers, rules, used: 0 }, days).map(stay => (Int(stay.tier.class), Int(stay.days)))
 }
 
 fn hot_and(colder: Class) -> PriceList {

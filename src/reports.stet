@@ -11,6 +11,7 @@ import ./daily
 import ./long_reads
 import ./pages { Page }
 import ./prices { PriceList }
+import ./rules { Timeline }
 import ./state { database, State }
 import ./summaries { Summary, TooLarge, Totals }
 import ./usage { File }
@@ -41,13 +42,16 @@ pub fn add_routes(edit router: http.Router<Text>) {
   })
 }
 
-// Runs a report on the data as it is at one moment, and gives it today's date.
+// Runs a report on the data as it is at one moment, and gives it today's date and the rules.
 fn report<T: Copy + Owned>(
   request: Request,
   clock: Moment,
-  make: pure fn(State, Date) -> T fails error.Error | TooLarge,
+  make: pure fn(State, Date, Timeline) -> T fails error.Error | TooLarge,
 ) -> T {
-  database.read(request, state => make(state, state.today(clock))) catch TooLarge(_) {
+  database.read(
+    request,
+    state => make(state, state.today(clock), state.timeline()),
+  ) catch TooLarge(_) {
     fail error.new(422, "The total is too large to send.", code: "total_too_large")
   }
 }
@@ -56,7 +60,7 @@ fn report<T: Copy + Owned>(
 fn report_on_all<T: Copy + Owned>(
   request: Request,
   clock: Moment,
-  make: pure fn(State, Date) -> T fails error.Error | TooLarge,
+  make: pure fn(State, Date, Timeline) -> T fails error.Error | TooLarge,
 ) -> T {
   long_reads.run(() => report(request, clock, make))
 }
@@ -136,20 +140,27 @@ fn Dates.period(self) -> Period {
 
 data FileBill is Json { id: Text, name: Text, size: Int, bill: format.Flat<BillView> }
 
-fn file_bill(state: State, id: Str, file: File, today: Date, period: Period) -> FileBill {
+fn file_bill(
+  state: State,
+  id: Str,
+  file: File,
+  today: Date,
+  timeline: Timeline,
+  period: Period,
+) -> FileBill {
   claim result.id == id and result.name == file.name and result.size == file.size
 
-  bill = state.bill(id, file, today, period)
+  bill = state.bill(id, file, today, timeline, period)
   FileBill { id, name: file.name, size: file.size, bill: format.Flat(bill_view(bill, file.prices)) }
 }
 
 fn bill_total(owner: SignedIn<Text>, request: Request, dates: Dates) -> Summary {
   period = dates.period()
-  report_on_all(request, close_past_days(owner), (state, today) => {
+  report_on_all(request, close_past_days(owner), (state, today, timeline) => {
     var summary = Summary()
     for row in state.files.all() {
       file = row.value()
-      summary.add(state.bill(row.key(), file, today, period), file.prices)
+      summary.add(state.bill(row.key(), file, today, timeline, period), file.prices)
     }
 
     summary
@@ -163,18 +174,21 @@ fn bill_page(
   wanted: pages.Wanted,
 ) -> Page<FileBill> {
   period = dates.period()
-  report(request, close_past_days(owner), (state, today) => {
+  report(request, close_past_days(owner), (state, today, timeline) => {
     Page(
-      state.files.all()
-        .page(wanted.cursor, wanted.limit, (id, file) => file_bill(state, id, file, today, period))
+      state.files.all().page(
+        wanted.cursor,
+        wanted.limit,
+        (id, file) => file_bill(state, id, file, today, timeline, period),
+      )
     )
   })
 }
 
 fn bill_file(owner: SignedIn<Text>, request: Request, id: Str, dates: Dates) -> FileBill {
   period = dates.period()
-  report(request, close_past_days(owner), (state, today) => {
-    file_bill(state, id, error.found(state.files.get(id)), today, period)
+  report(request, close_past_days(owner), (state, today, timeline) => {
+    file_bill(state, id, error.found(state.files.get(id)), today, timeline, period)
   })
 }
 
@@ -193,12 +207,13 @@ fn file_comparison(
   id: Str,
   file: File,
   today: Date,
+  timeline: Timeline,
   other: PriceList?,
 ) -> FileComparison {
   claim result.id == id and result.name == file.name and result.size == file.size
 
   prices = other else file.prices
-  comparison = state.history(id, file, today, prices).compare()
+  comparison = state.history(id, file, today, prices, timeline).compare()
   FileComparison {
     id,
     name: file.name,
@@ -209,12 +224,12 @@ fn file_comparison(
 }
 
 fn compare_total(request: Request, other: PriceList?) -> Totals {
-  report_on_all(request, Clock.now(), (state, today) => {
+  report_on_all(request, Clock.now(), (state, today, timeline) => {
     var totals = Totals()
     for row in state.files.all() {
       file = row.value()
       prices = other else file.prices
-      totals.add(state.history(row.key(), file, today, prices).compare(), prices)
+      totals.add(state.history(row.key(), file, today, prices, timeline).compare(), prices)
     }
 
     totals
@@ -222,16 +237,16 @@ fn compare_total(request: Request, other: PriceList?) -> Totals {
 }
 
 fn compare_page(request: Request, wanted: pages.Wanted, other: PriceList?) -> Page<FileComparison> {
-  report(request, Clock.now(), (state, today) => {
+  report(request, Clock.now(), (state, today, timeline) => {
     Page(state.files.all().page(wanted.cursor, wanted.limit, (id, file) => {
-      file_comparison(state, id, file, today, other)
+      file_comparison(state, id, file, today, timeline, other)
     }))
   })
 }
 
 fn compare_file(request: Request, id: Str, other: PriceList?) -> FileComparison {
-  report(request, Clock.now(), (state, today) => {
-    file_comparison(state, id, error.found(state.files.get(id)), today, other)
+  report(request, Clock.now(), (state, today, timeline) => {
+    file_comparison(state, id, error.found(state.files.get(id)), today, timeline, other)
   })
 }
 

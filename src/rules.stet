@@ -1,6 +1,7 @@
 // The owner's rules for sending files down early.
 import json { Json }
-import ./prices { ClassName, FileSize }
+import time
+import ./prices { ClassName, FileSize, PriceList }
 
 pub type IdleDays = Int where 0 <= it <= 3650
 pub type Prefix = Text where it.size <= 255
@@ -15,3 +16,43 @@ pub data Rule is Json {
 pub type Rules = List<Rule> where it.size <= 20, "must have at most 20 rules"
 
 pub data RuleList is Json { rules: Rules }
+
+// A list of rules, and the day on which it was set.
+pub data Setting { day: time.DayNumber, rules: Frozen<Rules> }
+
+// The last list of each day on which one was set, oldest first.
+pub type Timeline = List<Setting> where every i in 1..it.size { it[i - 1].day < it[i].day }
+
+// Whether this is the last list that was set before the midnight that ends `day`.
+pub spec fn is_in_force(timeline: Timeline, setting: Setting, day: Int) -> Bool {
+  setting.day <= day and every other in timeline { other.day <= setting.day or other.day > day }
+}
+
+// The rules over time, with all that they ask about one file.
+pub data FileRules { timeline: read Timeline, name: Str, size: FileSize, prices: read PriceList }
+
+// Whether the rule is for this file, and for the class at that position in its prices.
+pub spec fn FileRules.is_for(self, rule: Rule, class: Int) -> Bool {
+  @size >= rule.min_size
+    and rule.prefix.bytes.is_prefix_of(@name.bytes)
+    and @prices.classes.get(class) is some(found)
+    and found.name == rule.class
+}
+
+// Whether a rule makes that class due at the midnight that ends `day`, which is `idle` days after
+// the file's last use.
+pub spec fn FileRules.make_due(self, class: Int, day: Int, idle: Int) -> Bool {
+  any setting in @timeline {
+    is_in_force(@timeline, setting, day)
+      and any rule in setting.rules { idle >= rule.idle_days and @is_for(rule, class) }
+  }
+}
+
+// Returns the position of the rule's class in the file's prices, or none if it passes the file
+// over.
+pub fn FileRules.class_of(self, rule: Rule) -> Size? {
+  claim every class: Int { @is_for(rule, class) == (result == class) }
+
+  if @size < rule.min_size or not @name.starts_with(rule.prefix) { return none }
+  @prices.classes.find_where(class => class.name == rule.class)
+}

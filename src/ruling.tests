@@ -1,5 +1,12 @@
-import server/scenarios { Reply, anonymous, power_loss, start, stored_rows }
-import ./scenes { list_of, owner, pass_days, rule, set_rules, store_file, with_server }
+import json
+import tasks
+import time
+import server/scenarios {
+  move_clock, set_disk_fault, wait, Reply, anonymous, power_loss, start, stored_rows,
+}
+import ./scenes {
+  class_of, fetch, set_instant, list_of, owner, pass_days, rule, set_rules, store_file, with_server,
+}
 
 with scenarios
 
@@ -84,5 +91,156 @@ test "a rule may name a class of the current prices or of any file's, even a del
     expect owner().delete("/files/{store_file()}").status() == 204
     _ = owner().put("/prices", `{"classes":[{"name":"flat","rent_per_kib_day":7}]}`)
     set_rules([rule("tape", 1), rule("flat", 2), rule("cold", 3)])
+  })
+}
+
+fn bill_of(id: Str) -> Int { owner().get("/bill/files/{id}").int_at("total") }
+
+// Returns the class of each of a file's lines of rent, and its first day, counted from March 1.
+fn moves(id: Str) -> List<(Text, Int)> {
+  bill = owner().get("/bill/files/{id}")
+  List
+    .filled_by(bill.int_at("charges.size"), i => "charges.{i}")
+    .filter(line => bill.text_at("{line}.kind") == "rent")
+    .map(
+      line => (
+        bill.text_at("{line}.class"),
+        time.days_between(date("2027-03-01"), date(bill.text_at("{line}.from"))),
+      )
+    )
+}
+
+fn date(text: Str) -> time.Date { json.decode<time.Date>(json.quote(text)) }
+
+test "a rule sends a file down early, and leaving costs the usual fees" {
+  with_server(() => {
+    set_rules([rule("cold", 7)])
+    id = store_file(size: 5)
+    pass_days(50)
+    power_loss()
+    start([])
+    expect class_of(id) == "cold" and owner().get("/bill").int_at("total") == 332
+    expect moves(id) == [("hot", 0), ("cold", 8)]
+
+    expect fetch(id).status() == 200
+    bill = owner().get("/bill")
+    expect bill.int_at("total") == 1720
+    expect [0, 1, 2, 3].map(i => bill.int_at("lines.{i}.amount")) == [160, 172, 188, 1200]
+    hindsight = owner().get("/hindsight")
+    expect hindsight.int_at("actual.total") == 1720 and hindsight.int_at("cheapest.total") == 920
+  })
+}
+
+test "a new rule reaches a stored file once its minimum stay is over, and leaves its past alone" {
+  with_server(() => {
+    id = store_file(size: 5)
+    pass_days(50)
+    set_rules([rule("archive", 7)])
+    expect class_of(id) == "cool" and bill_of(id) == 920
+
+    pass_days(50)
+    expect bill_of(id) == 1150 and moves(id) == [("hot", 0), ("cool", 41), ("archive", 71)]
+    expect owner().get("/bill?through=2027-04-20").int_at("total") == 920
+    expect owner().get("/files").text_at("files.0.class") == "archive"
+    expect set_instant(id, true).status() == 409 and fetch(id).status() == 202
+  })
+}
+
+test "a rule goes by a file's name and size, and never archives an instant one" {
+  with_server(() => {
+    rules = [rule("archive", 0, prefix: "logs/"), rule("cold", 5, min_size: 1025)]
+    set_rules(if each(false, true) { rules.reversed() } else { copy rules[..] })
+    ids = [
+      store_file("name=logs/a", 5),
+      store_file("name=Logs/a", 5),
+      store_file("name=logs/b&instant=true", 1025),
+      store_file("name=logs/c", 1025),
+      store_file("name=d", 1024),
+    ]
+
+    pass_days(10)
+    expect ids.map(id => bill_of(id)) == [68, 220, 280, 136, 220]
+    expect moves(ids[0]) == [("hot", 0), ("archive", 3)] and moves(ids[3]) == moves(ids[0])
+    expect moves(ids[2]) == [("hot", 0), ("cold", 6)]
+  })
+}
+
+test "only a day's last list counts, and removing a rule leaves files where they are" {
+  with_server(() => {
+    set_rules([rule("cold", 7)])
+    a = store_file("name=a", 5)
+    pass_days(1)
+    b = store_file("name=b", 5)
+    pass_days(7)
+    set_rules([rule("archive", 0)])
+    set_rules([])
+
+    pass_days(992)
+    expect moves(a) == [("hot", 0), ("cold", 8), ("archive", 964)]
+    expect moves(b)[..2] == [("hot", 1), ("cool", 42)]
+    expect bill_of(a) == 4021 and bill_of(b) == 4020
+  })
+}
+
+test "a rule is passed over for a file whose prices lack its class" {
+  with_server(() => {
+    standard = owner().get("/prices").body
+    _ = owner().put("/prices", hot_and_tape)
+    a = store_file("name=a", 5)
+    _ = owner().put("/prices", standard)
+    b = store_file("name=b", 5)
+    set_rules([rule("tape", 1), rule("cold", 3)])
+
+    pass_days(10)
+    expect bill_of(a) == 18 and moves(a) == [("hot", 0), ("tape", 2)]
+    expect bill_of(b) == 108 and moves(b) == [("hot", 0), ("cold", 4)]
+  })
+}
+
+test "rules that are set while the clock is behind change no day that has been billed" {
+  with_server(() => {
+    id = store_file()
+    pass_days(20)
+    expect bill_of(id) == 420
+    pass_days(-15)
+    set_rules([rule("cold", 0)])
+    expect bill_of(id) == 420
+    pass_days(16)
+    expect moves(id) == [("hot", 0), ("cold", 21)]
+  })
+}
+
+test "rules that are still being saved at midnight are on the first bill after it" {
+  with_server(() => {
+    id = store_file()
+    pass_days(5)
+    move_clock(time.date(Clock.now()).start_of_day() + 24h - 200ms - Clock.now())
+    set_disk_fault(:slow(500ms))
+    (_, total) = tasks.all(
+      () => set_rules([rule("cold", 0)]),
+      () => {
+        wait(300ms)
+        bill_of(id)
+      },
+    )
+
+    expect total == 124 and bill_of(id) == 124
+  })
+}
+
+test "of lists that are set at the same time, the one that's shown is the one in force" {
+  with_server(() => {
+    id = store_file()
+    pass_days(5)
+    simulate(only: [], () => {
+      _ = tasks.all(
+        () => set_rules([rule("cool", 1)]),
+        () => set_rules([rule("cold", 1)]),
+        () => { expect bill_of(id) == 120 },
+      )
+    })
+
+    pass_days(1)
+    expect class_of(id) == owner().get("/rules").text_at("rules.0.class")
   })
 }

@@ -19,9 +19,9 @@ pub fn owner() -> TestClient {
   as_user("owner").with_header("authorization", "Bearer {token}")
 }
 
-// Uploads a file of 1 KiB, and returns its id.
-pub fn store_file(query: Str = "name=a.txt") -> Text {
-  owner().post("/files?{query}", "x".repeat(1024), :text).text_at("id")
+// Uploads a file, and returns its id.
+pub fn store_file(query: Str = "name=a.txt", size: Int = 1024) -> Text {
+  owner().post("/files?{query}", "x".repeat(size), :text).text_at("id")
 }
 
 pub fn fetch(id: Str) -> Reply { owner().get("/files/{id}/contents") }

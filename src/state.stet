@@ -10,7 +10,7 @@ import ./bills { Bill, Period }
 import ./daily { billed }
 import ./histories { History }
 import ./prices { ClassName, PriceList }
-import ./rules { Rules }
+import ./rules { Rules, Setting, Timeline }
 import ./schedules { Spell }
 import ./usage { File, Now }
 
@@ -70,7 +70,7 @@ fn once_used(file: File, state: State, clock: Moment) -> File {
   require file.deleted is none
 
   var used = file
-  _ = used.use(state.now(clock))
+  _ = used.use(state.now(clock), state.timeline())
   used
 }
 
@@ -85,6 +85,10 @@ pub fn State.kept(self, id: Str) -> (File, Contents)? {
   file = @files.get(id) else panic("contents belong to a file")
   if file.deleted is not none { panic("a deleted file has no contents") }
   (file, contents)
+}
+
+pub fn State.timeline(self) -> Timeline {
+  @rule_lists.all().to_list().map(((day, rules)) => Setting { day: day.day_number(), rules })
 }
 
 pub fn State.latest_rules(self) -> Rules {
@@ -107,11 +111,19 @@ pub fn State.classes_no_file_has(self, take names: List<ClassName>) -> List<Clas
   names
 }
 
-pub fn State.history(self, id: Str, file: File, today: Date, prices: PriceList) -> History {
+pub fn State.history(
+  self,
+  id: Str,
+  file: File,
+  today: Date,
+  prices: PriceList,
+  timeline: Timeline,
+) -> History {
   claim result.uploaded == file.uploaded
   claim result.spells.last() is some(spell) and file.has_last_spell(spell, today)
   claim result.tiers == prices.tiers(file.size, false)
   claim result.instant_tiers == prices.tiers(file.size, true)
+  claim result.rules == file.rules(prices, timeline)
 
   // It has the spells that are saved for this file, and no other file's.
   claim every day: Date {
@@ -128,19 +140,26 @@ pub fn State.history(self, id: Str, file: File, today: Date, prices: PriceList) 
     any key: (Text, Date) { key.0 == id and @spells.row(key) == spell }
   }
 
-  History(file, ended, today, prices)
+  History(file, ended, today, prices, timeline)
 }
 
-pub fn State.bill(self, id: Str, file: File, today: Date, period: Period) -> Bill {
+pub fn State.bill(
+  self,
+  id: Str,
+  file: File,
+  today: Date,
+  timeline: Timeline,
+  period: Period,
+) -> Bill {
   // It charges what the file owes at its own prices, for each day of the period and no other.
-  claim if @history(id, file, today, file.prices) returns history {
+  claim if @history(id, file, today, file.prices, timeline) returns history {
     every day: Int {
       billed(result.charges, day)
         == if period.first <= day <= period.last { history.owes(day) } else { [] }
     }
   }
 
-  @history(id, file, today, file.prices).bill().within(period)
+  @history(id, file, today, file.prices, timeline).bill().within(period)
 }
 
 // Saves a file that has been used, along with the spell that the use ended, if any.
@@ -214,13 +233,15 @@ fn keeps_the_past(before: State, after: State) -> Bool {
     continues(earlier, file, after.spells.get((id, earlier.last_used)), today)
   })
 
-  spells_stay and files_go_on and today >= before.latest_day
+  rules_stay = after.rule_lists.all_changes(before.rule_lists, (day, _, _) => day == today)
+  spells_stay and files_go_on and rules_stay and today >= before.latest_day
 }
 
 // Whether `file` differs from `earlier` only in what happened today. `ended` is the saved spell
 // that began at the earlier one's last use.
 fn continues(earlier: File, file: File, ended: Spell?, today: Date) -> Bool {
-  has_same_terms = file.size == earlier.size
+  has_same_terms = file.name == earlier.name
+    and file.size == earlier.size
     and file.prices == earlier.prices
     and file.uploaded == earlier.uploaded
   has_same_spells = if file.last_used == earlier.last_used {

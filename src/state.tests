@@ -1,5 +1,6 @@
 // These tests break the rules in `State.rules` on purpose. The routes never do, so nothing else
 // would notice if a rule were weakened.
+import ./rules { Rule }
 
 const first_day = Date.from_day_number(100)
 const used_day = Date.from_day_number(110)
@@ -18,6 +19,8 @@ const stored = File {
   last_used: used_day,
 }
 
+fn cold_at_once() -> Frozen<Rules> { Frozen.of([Rule { class: "cold", idle_days: 0 }]) }
+
 // Returns whether the rules allow this edit today, of a file that has been used once.
 fn is_allowed(make_edit: fn(edit State)) -> Bool {
   var before = State { latest_day: today }
@@ -28,6 +31,7 @@ fn is_allowed(make_edit: fn(edit State)) -> Bool {
   })
 
   before.spells.insert(("a", first_day), first_spell)
+  before.rule_lists.put(used_day, cold_at_once())
 
   var after = copy before, tx = saved_state.fake_tx("owner", today.start_of_day())
   make_edit(edit after)
@@ -55,6 +59,7 @@ test "a use is saved with the spell that it ends" {
 
 test "the past never changes" {
   expect not may_become(File { ..stored, prices: cheaper })
+  expect not may_become(File { ..stored, name: "b" })
   expect not may_become(File { ..stored, size: 2 })
   expect not may_become(File { ..stored, uploaded: used_day })
   expect not may_become(File { ..stored, is_instant: true })
@@ -64,6 +69,13 @@ test "the past never changes" {
     state.files.remove("a")
     state.contents.remove("a")
   })
+}
+
+test "only today's list of rules can be set" {
+  expect is_allowed(state => state.rule_lists.put(today, cold_at_once()))
+  expect not is_allowed(state => state.rule_lists.put(first_day, cold_at_once()))
+  expect not is_allowed(state => state.rule_lists.put(used_day, Frozen.of([])))
+  expect not is_allowed(state => state.rule_lists.remove(used_day))
 }
 
 test "a file has the same contents until it's deleted" {

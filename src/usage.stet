@@ -1,8 +1,10 @@
 // What's remembered about a file, even once it's deleted: its prices, and the days when it was
-// used. Its class and its charges are worked out from those, so nothing has to run at midnight.
+// used. Its class and its charges are worked out from those and the owner's rules, so nothing has
+// to run at midnight.
 import time { Date }
-import ./policy
-import ./prices { FileSize, PriceList, Tier }
+import ./policy { Course }
+import ./prices { FileSize, PriceList, Tier, Tiers }
+import ./rules { FileRules, Timeline }
 import ./schedules { Days, Spell }
 
 pub type Name = Text where 1 <= it.size <= 255
@@ -42,22 +44,34 @@ pub fn File.last_spell(self, today: Date) -> Spell {
   }
 }
 
+// `prices` is the file's own, except in a replay.
+pub fn File.rules(self, prices: PriceList, timeline: Timeline) -> FileRules {
+  FileRules { timeline, name: @name, size: @size, prices }
+}
+
 // Returns the class that the file is in.
-pub fn File.tier(self, today: Date) -> Tier {
+pub fn File.tier(self, today: Date, timeline: Timeline) -> Tier {
   claim result.class < @prices.classes.size
   claim result.delay_hours == @prices.classes[result.class].delay_hours
-  claim result == policy.standing(@prices.tiers(@size, @is_instant), @last_spell(today).days).tier
+  claim if @prices.tiers(@size, @is_instant) returns own {
+    result == policy.standing(@course(own, timeline), @last_spell(today).days).tier
+  }
+
   claim if @is_instant {
     @prices.classes[result.class].delay_hours == 0 and result.delay_hours == 0
   }
 
   tiers = @prices.tiers(@size, @is_instant)
-  policy.stays(tiers, @last_spell(today).days).last()?.tier else tiers[0]
+  policy.stays(@course(tiers, timeline), @last_spell(today).days).last()?.tier else tiers[0]
+}
+
+fn File.course(self, tiers: Tiers, timeline: Timeline) -> Course {
+  Course { tiers, rules: @rules(@prices, timeline), used: @last_used.day_number() }
 }
 
 // Brings the file back to the first class. Returns the spell that this ends, or none if the file
 // has already been used today.
-pub fn File.use(edit self, now: Now) -> Spell? {
+pub fn File.use(edit self, now: Now, timeline: Timeline) -> Spell? {
   require @deleted is none
 
   // The use is recorded, and the spell that it ends keeps the mark that it had.
@@ -71,8 +85,9 @@ pub fn File.use(edit self, now: Now) -> Spell? {
   claim if @is_instant and old @ready_at is none { @ready_at is none }
 
   // A retrieval takes its class's delay, and asking again doesn't move its end.
-  claim if result is not none and (old self).tier(now.today).delay_hours > 0 {
-    (@awaited(now) else now.clock) == now.clock + 1h * (old self).tier(now.today).delay_hours
+  claim if result is not none and (old self).tier(now.today, timeline).delay_hours > 0 {
+    (@awaited(now) else now.clock)
+      == now.clock + 1h * (old self).tier(now.today, timeline).delay_hours
   } else {
     @awaited(now) == (old self).awaited(now)
   }
@@ -84,7 +99,7 @@ pub fn File.use(edit self, now: Now) -> Spell? {
   }
 
   ended = Spell { ..@last_spell(now.today), ending: :used }
-  delay_hours = @tier(now.today).delay_hours
+  delay_hours = @tier(now.today, timeline).delay_hours
   @ready_at = if delay_hours > 0 { now.clock + 1h * delay_hours } else { awaited }
   @last_used = now.today
   ended
@@ -106,7 +121,7 @@ pub data NotReady {}
 
 // Sets whether the file needs instant access. A change is a use, so that a spell has one set of
 // classes throughout, and this returns the spell that it ends.
-pub fn File.mark(edit self, is_instant: Bool, now: Now) -> Spell? {
+pub fn File.mark(edit self, is_instant: Bool, now: Now, timeline: Timeline) -> Spell? {
   require @deleted is none
   claim if succeeds { @is_instant == is_instant } else { identical(self, old self) }
 
@@ -114,15 +129,15 @@ pub fn File.mark(edit self, is_instant: Bool, now: Now) -> Spell? {
   claim if @is_instant and not old @is_instant {
     @ready_at is none
       and (old self).awaited(now) is none
-      and (old self).tier(now.today).delay_hours == 0
+      and (old self).tier(now.today, timeline).delay_hours == 0
   }
 
   if is_instant == @is_instant { return none }
-  if is_instant and (@awaited(now) is not none or @tier(now.today).delay_hours > 0) {
+  if is_instant and (@awaited(now) is not none or @tier(now.today, timeline).delay_hours > 0) {
     fail NotReady {}
   }
 
-  ended = @use(now)
+  ended = @use(now, timeline)
   @is_instant = is_instant
   @ready_at = none  // Otherwise, setting the clock back could make an instant file wait.
   ended

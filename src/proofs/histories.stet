@@ -26,18 +26,18 @@ proof fn own_plan_owes(history: History, plans: [Plan], day: Int) {
   daily.one_plan_owes(plans, day, own)
 }
 
-proof fn timely_schedule_owes(stays: [Stay], tiers: Tiers, next: Next, idle: Int) {
-  require policy.is_timely(stays, tiers) and 1 <= idle <= length(stays)
+proof fn timely_schedule_owes(stays: [Stay], course: Course, next: Next, idle: Int) {
+  require policy.is_timely(stays, course) and 1 <= idle <= length(stays)
   require every stay in stays { stay.days > 0 }
 
-  spec file = policy.standing(tiers, idle)
+  spec file = policy.standing(course, idle)
   claim schedule_owes(stays, next, idle)
     == [rent_in(file.tier)]
       + if idle == length(stays) { fees(file.tier, file.days_there, next) } else { [] }
 
   (before, last) = (stays[..stays.size - 1], stays[stays.size - 1])
   if idle <= length(before) {
-    timely_schedule_owes(before, tiers, :moves_to(last.tier), idle)
+    timely_schedule_owes(before, course, :moves_to(last.tier), idle)
   } else {
     daily.schedule_is_contained(before, :moves_to(last.tier), idle)
   }
@@ -45,14 +45,14 @@ proof fn timely_schedule_owes(stays: [Stay], tiers: Tiers, next: Next, idle: Int
 
 proof fn timely_plans_owe(history: History, plans: [Plan], day: Int) {
   require could_follow(history, plans) and has_no_empty_stay(plans)
-  require every plan in plans { policy.is_timely(plan.stays, history.tiers_for(plan.spell)) }
+  require every plan in plans { policy.is_timely(plan.stays, history.course(plan.spell)) }
   claim plans_owe(plans, day)
     == if day == history.uploaded.day_number() { [] } else { history.owes(day) }
 
   own_plan_owes(history, plans, day)
   if history.spells.find_where(spell => covers(spell, day)) is some(at) {
     Plan { spell, stays } = plans[at]
-    timely_schedule_owes(stays, history.tiers_for(spell), :ends(spell.ending), idle_on(spell, day))
+    timely_schedule_owes(stays, history.course(spell), :ends(spell.ending), idle_on(spell, day))
   }
 }
 
@@ -72,7 +72,7 @@ proof fn plans_respect_marks(history: History, plans: [Plan], day: Int) {
 
 proof fn own_spell_owes(history: History, spell: Spell, day: Int) {
   require history.spells.has(spell) and covers(spell, day)
-  claim history.owes(day) == spell_owes(spell, history.tiers_for(spell), day)
+  claim history.owes(day) == spell_owes(spell, history.course(spell), day)
 
   schedules.spells_are_apart(history.spells)
 }
