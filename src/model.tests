@@ -6,6 +6,7 @@ import server/scenarios { power_loss, start }
 import ./bills { Period }
 import ./histories { History }
 import ./prices { Class, PriceList }
+import ./rules { Rule, RuleList, Rules, Setting }
 import ./scenes { class_of, fetch, owner, pass_days, set_instant, store_file, with_server }
 import ./schedules { Spell }
 import ./usage { File, NotReady, Now }
@@ -15,8 +16,10 @@ data Spot { class: Int, days: Int }
 
 type Model {
   classes: List<Class>,
+  size: Int,
   kib: Int,
   is_instant: Bool,
+  rules: List<Rule> = [],
   spot: Spot = Spot { class: 0, days: 1 },
   idle_rents: List<Int> = [],  // what each day since the last use has cost
   ready_hour: Int = 0,
@@ -29,6 +32,7 @@ fn Model.new(prices: PriceList, size: Int, is_instant: Bool) -> Model {
   first_rent = prices.classes[0].rent_per_kib_day * kib
   Model {
     classes: prices.classes,
+    size,
     kib,
     is_instant,
     charged: [first_rent],
@@ -46,6 +50,17 @@ fn Model.leaving_fees(self, spot: Spot, is_retrieved: Bool) -> Int {
   max(class.min_days - spot.days, 0) * @rent(spot.class) + if is_retrieved { retrieval } else { 0 }
 }
 
+const file_name = "logs/a"
+
+fn Model.is_sent_to(self, class: Int) -> Bool {
+  @rules.any(rule => {
+    rule.class == @classes[class].name
+      and @idle_rents.size >= rule.idle_days
+      and file_name.first_bytes(rule.prefix.size) == rule.prefix
+      and @size >= rule.min_size
+  })
+}
+
 fn Model.may_move_down(self, colder: Int) -> Bool {
   idle = @idle_rents.size
   for class, terms in @classes {
@@ -55,9 +70,10 @@ fn Model.may_move_down(self, colder: Int) -> Bool {
   }
 
   extra_rent = @idle_rents.sum(paid => paid - @rent(colder))
+  is_paid_for = extra_rent >= @leaving_fees(Spot { class: colder, days: idle }, is_retrieved: true)
   @may_enter(colder)
     and @spot.days >= @classes[@spot.class].min_days
-    and extra_rent >= @leaving_fees(Spot { class: colder, days: idle }, is_retrieved: true)
+    and (is_paid_for or @is_sent_to(colder))
 }
 
 fn Model.pass_midnight(edit self) {
@@ -127,9 +143,34 @@ table Delay  | hours: Int {
 
 data Warmer { dearer_by: Small, per_kib: Small, per_file: Small, min_days: Small, delay: Delay }
 type Warmers = List<Warmer> where it.size <= 4
-type Step = idle(Small) | download | toggle_mark
+type Step = idle(Small) | download | toggle_mark | set_rules(Sketches, then_idle: Small)
 type Steps = List<Step> where it.size <= 12
 type SmallSize = Int where 0 <= it <= 3000
+
+// Most rules are for the file, and the rest only just miss it.
+table Filter  | prefix: Str | size_over: Int? {
+  everything  | ""          | none
+  folder      | "logs/"     | none
+  whole_name  | "logs/a"    | none
+  same_size   | ""          | 0
+  both        | "l"         | 0
+  other_case  | "Logs/"     | none
+  longer_name | "logs/ab"   | none
+  larger      | "logs/"     | 1
+}
+
+data Sketch { class: Small, idle_days: Small, filter: Filter }
+type Sketches = List<Sketch> where it.size <= 3
+
+// A rule may name any of the file's classes, or one that only another file has.
+fn rules_for(sketches: Sketches, prices: PriceList, size: SmallSize) -> Rules {
+  sketches.map(sketch => Rule {
+    class: prices.classes.get(sketch.class % (prices.classes.size + 1))?.name else "free",
+    idle_days: sketch.idle_days,
+    prefix: sketch.filter.prefix,
+    min_size: sketch.filter.size_over.map(over => size + over) else 0,
+  })
+}
 
 fn price_list(lowest_rent: Small, warmers: Warmers) -> PriceList {
   var classes = List<Class>(), rent: Int = lowest_rent
@@ -163,23 +204,30 @@ test "each day's class and charge, and the cheapest cost, agree with the model" 
   prices = price_list(lowest_rent, warmers)
   var model = Model(prices, size, is_instant)
   uploaded = Date.from_day_number(0)
-  var file = File { name: "a", size, prices, is_instant, uploaded, last_used: uploaded }
-  var now = uploaded.start_of_day(), spells = List<Spell>()
+  var file = File { name: file_name, size, prices, is_instant, uploaded, last_used: uploaded }
+  var now = uploaded.start_of_day(), spells = List<Spell>(), timeline = List<Setting>()
   for step in steps {
+    if step is :set_rules(sketches, _) {
+      model.rules = rules_for(sketches, prices, size)
+      day = time.date(now).day_number()
+      timeline.retain(setting => setting.day != day)
+      timeline.push(Setting { day, rules: Frozen.of(model.rules) })
+    }
+
     match step {
-      :idle(days) => for _ in 0..days {
+      :idle(days) | :set_rules(_, days) => for _ in 0..days {
         now += 24h
         model.pass_midnight()
-        expect file.tier(time.date(now), []).class == model.spot.class
+        expect file.tier(time.date(now), timeline).class == model.spot.class
       }
       :download => {
         model.download()
-        if file.use(now_at(now), []) is some(ended) { spells.push(ended) }
+        if file.use(now_at(now), timeline) is some(ended) { spells.push(ended) }
       }
       :toggle_mark => if model.toggle_mark() {
-        if file.mark(model.is_instant, now_at(now), []) is some(ended) { spells.push(ended) }
+        if file.mark(model.is_instant, now_at(now), timeline) is some(ended) { spells.push(ended) }
       } else {
-        expect file.mark(true, now_at(now), []) fails NotReady {}
+        expect file.mark(true, now_at(now), timeline) fails NotReady {}
       }
     }
 
@@ -192,7 +240,7 @@ test "each day's class and charge, and the cheapest cost, agree with the model" 
     now += 240h
   }
 
-  found = History(file, spells, time.date(now), prices, []).compare()
+  found = History(file, spells, time.date(now), prices, timeline).compare()
   for day, charged in model.charged {
     expect found.actual.within(Period { first: day, last: day }).total == charged
   }
@@ -216,7 +264,9 @@ test "the server agrees with the model, and its past bills stay word for word" (
     prices = price_list(lowest_rent, warmers)
     var model = Model(prices, size, is_instant)
     _ = owner().put("/prices", json.encode(prices))
-    id = owner().post("/files?name=a&instant={is_instant}", "x".repeat(size), :text).text_at("id")
+    id = owner()
+      .post("/files?name={file_name}&instant={is_instant}", "x".repeat(size), :text)
+      .text_at("id")
 
     // Another file, which costs nothing, is used on other days.
     _ = owner().put("/prices", `{"classes":[{"name":"free","rent_per_kib_day":0}]}`)
@@ -224,8 +274,14 @@ test "the server agrees with the model, and its past bills stay word for word" (
 
     var past_bills = Map<Text, Text>()
     for step in steps {
+      if step is :set_rules(sketches, _) {
+        model.rules = rules_for(sketches, prices, size)
+        expect owner().put("/rules", json.encode(RuleList { rules: model.rules })).status() == 200
+        expect owner().get("/bill").int_at("total") == model.charged.sum()
+      }
+
       match step {
-        :idle(days) => {
+        :idle(days) | :set_rules(_, days) => {
           for _ in 0..days { model.pass_midnight() }
           pass_days(days)
           expect fetch(other).status() == 200
