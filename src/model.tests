@@ -311,6 +311,7 @@ test "the server agrees with the model, and its past bills stay word for word" (
     start([])
     for path, sent in past_bills { expect owner().get(path).body == sent }
     expect owner().get("/bill").int_at("total") == model.charged.sum()
+    expect owner().post("/replay", `{}`).json_at("actual") == owner().get("/bill").body
     expect owner().get("/hindsight").int_at("cheapest.total") == model.cheapest.values().min()
   })
 }

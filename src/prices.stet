@@ -45,7 +45,7 @@ fn names_differ(classes: [Class]) -> Bool {
   classes.all(class => classes.count(other => other.name == class.name) == 1)
 }
 
-pub fn PriceList.has_class(self, name: Str) -> Bool { @classes.any(class => class.name == name) }
+pub fn has_class(classes: [Class], name: Str) -> Bool { classes.any(class => class.name == name) }
 
 pub fn PriceList.longest_delay_hours(self) -> DelayHours {
   claim every class in @classes { class.delay_hours <= result }

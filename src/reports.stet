@@ -11,7 +11,9 @@ import ./daily
 import ./long_reads
 import ./pages { Page }
 import ./prices { PriceList }
+import ./replays { Replay, Trial }
 import ./rules { Timeline }
+import ./ruling
 import ./state { database, State }
 import ./summaries { Summary, TooLarge, Totals }
 import ./usage { File }
@@ -22,7 +24,7 @@ pub fn add_routes(edit router: http.Router<Text>) {
     group.write("GET /bill", bill_total)  // A bill saves its date.
     group.read("GET /hindsight", hindsight_total)
 
-    // allow(mass-assignment): these prices are never saved.
+    // allow(mass-assignment): these prices and rules are never saved.
     group.read("POST /replay", replay_total)
   })
 
@@ -34,24 +36,21 @@ pub fn add_routes(edit router: http.Router<Text>) {
     group.read("GET /hindsight/files", hindsight_page)
     group.read("GET /hindsight/files/:id", hindsight_file)
 
-    // allow(mass-assignment): these prices are never saved.
+    // allow(mass-assignment): these prices and rules are never saved.
     group.read("POST /replay/files", replay_page)
 
-    // allow(mass-assignment): these prices are never saved.
+    // allow(mass-assignment): these prices and rules are never saved.
     group.read("POST /replay/files/:id", replay_file)
   })
 }
 
-// Runs a report on the data as it is at one moment, and gives it today's date and the rules.
+// Runs a report on the data as it is at one moment, and gives it today's date.
 fn report<T: Copy + Owned>(
   request: Request,
   clock: Moment,
-  make: pure fn(State, Date, Timeline) -> T fails error.Error | TooLarge,
+  make: pure fn(State, Date) -> T fails error.Error | TooLarge,
 ) -> T {
-  database.read(
-    request,
-    state => make(state, state.today(clock), state.timeline()),
-  ) catch TooLarge(_) {
+  database.read(request, state => make(state, state.today(clock))) catch TooLarge(_) {
     fail error.new(422, "The total is too large to send.", code: "total_too_large")
   }
 }
@@ -60,7 +59,7 @@ fn report<T: Copy + Owned>(
 fn report_on_all<T: Copy + Owned>(
   request: Request,
   clock: Moment,
-  make: pure fn(State, Date, Timeline) -> T fails error.Error | TooLarge,
+  make: pure fn(State, Date) -> T fails error.Error | TooLarge,
 ) -> T {
   long_reads.run(() => report(request, clock, make))
 }
@@ -156,7 +155,8 @@ fn file_bill(
 
 fn bill_total(owner: SignedIn<Text>, request: Request, dates: Dates) -> Summary {
   period = dates.period()
-  report_on_all(request, close_past_days(owner), (state, today, timeline) => {
+  report_on_all(request, close_past_days(owner), (state, today) => {
+    timeline = state.timeline()
     var summary = Summary()
     for row in state.files.all() {
       file = row.value()
@@ -174,7 +174,8 @@ fn bill_page(
   wanted: pages.Wanted,
 ) -> Page<FileBill> {
   period = dates.period()
-  report(request, close_past_days(owner), (state, today, timeline) => {
+  report(request, close_past_days(owner), (state, today) => {
+    timeline = state.timeline()
     Page(
       state.files.all().page(
         wanted.cursor,
@@ -187,8 +188,8 @@ fn bill_page(
 
 fn bill_file(owner: SignedIn<Text>, request: Request, id: Str, dates: Dates) -> FileBill {
   period = dates.period()
-  report(request, close_past_days(owner), (state, today, timeline) => {
-    file_bill(state, id, error.found(state.files.get(id)), today, timeline, period)
+  report(request, close_past_days(owner), (state, today) => {
+    file_bill(state, id, error.found(state.files.get(id)), today, state.timeline(), period)
   })
 }
 
@@ -201,19 +202,11 @@ data FileComparison is Json {
   cheapest: BillView,
 }
 
-// Here and below, `other` is the prices to replay, or none for each file's own.
-fn file_comparison(
-  state: State,
-  id: Str,
-  file: File,
-  today: Date,
-  timeline: Timeline,
-  other: PriceList?,
-) -> FileComparison {
+fn file_comparison(state: State, id: Str, file: File, today: Date, trial: Trial) -> FileComparison {
   claim result.id == id and result.name == file.name and result.size == file.size
 
-  prices = other else file.prices
-  comparison = state.history(id, file, today, prices, timeline).compare()
+  prices = trial.prices(file)
+  comparison = trial.compare(state, id, file, today)
   FileComparison {
     id,
     name: file.name,
@@ -223,60 +216,58 @@ fn file_comparison(
   }
 }
 
-fn compare_total(request: Request, other: PriceList?) -> Totals {
-  report_on_all(request, Clock.now(), (state, today, timeline) => {
+fn check_replay(request: Request, replay: Replay) {
+  if replay.rules is some(rules) { ruling.check_classes(request, rules, replay.classes) }
+}
+
+fn replay_total(_: SignedIn<Text>, request: Request, replay: Replay) -> Totals {
+  check_replay(request, replay)
+  report_on_all(request, Clock.now(), (state, today) => {
+    trial = Trial(replay, state)
     var totals = Totals()
     for row in state.files.all() {
       file = row.value()
-      prices = other else file.prices
-      totals.add(state.history(row.key(), file, today, prices, timeline).compare(), prices)
+      totals.add(trial.compare(state, row.key(), file, today), trial.prices(file))
     }
 
     totals
   })
 }
 
-fn compare_page(request: Request, wanted: pages.Wanted, other: PriceList?) -> Page<FileComparison> {
-  report(request, Clock.now(), (state, today, timeline) => {
-    Page(state.files.all().page(wanted.cursor, wanted.limit, (id, file) => {
-      file_comparison(state, id, file, today, timeline, other)
-    }))
-  })
-}
-
-fn compare_file(request: Request, id: Str, other: PriceList?) -> FileComparison {
-  report(request, Clock.now(), (state, today, timeline) => {
-    file_comparison(state, id, error.found(state.files.get(id)), today, timeline, other)
-  })
-}
-
-fn hindsight_total(_: SignedIn<Text>, request: Request) -> Totals { compare_total(request, none) }
-
-fn hindsight_page(
-  _: SignedIn<Text>,
-  request: Request,
-  wanted: pages.Wanted,
-) -> Page<FileComparison> {
-  compare_page(request, wanted, none)
-}
-
-fn hindsight_file(_: SignedIn<Text>, request: Request, id: Str) -> FileComparison {
-  compare_file(request, id, none)
-}
-
-fn replay_total(_: SignedIn<Text>, request: Request, prices: PriceList) -> Totals {
-  compare_total(request, prices)
-}
-
 fn replay_page(
   _: SignedIn<Text>,
   request: Request,
   wanted: pages.Wanted,
-  prices: PriceList,
+  replay: Replay,
 ) -> Page<FileComparison> {
-  compare_page(request, wanted, prices)
+  check_replay(request, replay)
+  report(request, Clock.now(), (state, today) => {
+    trial = Trial(replay, state)
+    Page(state.files.all().page(wanted.cursor, wanted.limit, (id, file) => {
+      file_comparison(state, id, file, today, trial)
+    }))
+  })
 }
 
-fn replay_file(_: SignedIn<Text>, request: Request, id: Str, prices: PriceList) -> FileComparison {
-  compare_file(request, id, prices)
+fn replay_file(_: SignedIn<Text>, request: Request, id: Str, replay: Replay) -> FileComparison {
+  check_replay(request, replay)
+  report(request, Clock.now(), (state, today) => {
+    file_comparison(state, id, error.found(state.files.get(id)), today, Trial(replay, state))
+  })
+}
+
+fn hindsight_total(owner: SignedIn<Text>, request: Request) -> Totals {
+  replay_total(owner, request, Replay {})
+}
+
+fn hindsight_page(
+  owner: SignedIn<Text>,
+  request: Request,
+  wanted: pages.Wanted,
+) -> Page<FileComparison> {
+  replay_page(owner, request, wanted, Replay {})
+}
+
+fn hindsight_file(owner: SignedIn<Text>, request: Request, id: Str) -> FileComparison {
+  replay_file(owner, request, id, Replay {})
 }

@@ -1,6 +1,7 @@
 // The owner's rules for sending files down early.
 import json { Json }
 import time
+import ./bills { all_time }
 import ./prices { ClassName, FileSize, PriceList }
 
 pub type IdleDays = Int where 0 <= it <= 3650
@@ -26,6 +27,14 @@ pub type Timeline = List<Setting> where every i in 1..it.size { it[i - 1].day < 
 // Whether this is the last list that was set before the midnight that ends `day`.
 pub spec fn is_in_force(timeline: Timeline, setting: Setting, day: Int) -> Bool {
   setting.day <= day and every other in timeline { other.day <= setting.day or other.day > day }
+}
+
+// Returns a timeline in which this list alone was always in force.
+pub fn always(rules: Rules) -> Timeline {
+  claim result.size == 1 and result[0].rules == rules
+  claim every day: time.DayNumber { is_in_force(result, result[0], day) }
+
+  [Setting { day: all_time.first, rules: Frozen.of(rules) }]
 }
 
 // The rules over time, with all that they ask about one file.

@@ -2,7 +2,7 @@
 import error
 import server/http { Request, Response, SignedIn }
 import server/verbs { Verbs }
-import ./long_reads
+import ./prices { Classes }
 import ./rules { RuleList, Rules }
 import ./state { database }
 
@@ -10,7 +10,7 @@ pub fn add_routes(edit router: http.Router<Text>) {
   router.read("GET /rules", show)
 
   // Checking a rule's class may read every file.
-  router.with(long_reads.options, group => {
+  router.with(http.Options { slow: :finish }, group => {
     // allow(mass-assignment): the owner is meant to set all of each rule.
     group.write("PUT /rules", set)
   })
@@ -21,21 +21,24 @@ fn show(_: SignedIn<Text>, request: Request) -> RuleList {
 }
 
 fn set(owner: SignedIn<Text>, request: Request, new: RuleList) -> Response {
-  check_classes(request, new.rules)
+  check_classes(request, new.rules, none)
   database.write(request, owner, (state, tx) => {
     state.set_rules(new.rules, tx.now)
     http.json_of(200, new)
   })
 }
 
-// Refuses a rule whose class is in neither the current prices nor any file's. That's too slow to do
-// inside a change, and needn't be, since a rule is passed over wherever its class is missing.
-fn check_classes(request: Request, rules: Rules) {
-  prices = database.state().prices
-  names = rules.map(rule => rule.class).filter(name => not prices.has_class(name))
-  if names.is_empty() { return }
+// Refuses a rule whose class isn't among those `given`, or if none are, in the current prices or
+// any file's. That's too slow to do inside a change, and needn't be, since a rule is passed over
+// wherever its class is missing.
+pub fn check_classes(request: Request, rules: Rules, given: Classes?) {
+  names = rules.map(rule => rule.class)
+  unknown = if given is some(classes) {
+    names.filter(name => not prices.has_class(classes, name))
+  } else {
+    database.read(request, state => state.unknown_classes(names))
+  }
 
-  unknown = long_reads.run(() => database.read(request, state => state.classes_no_file_has(names)))
   if rules.find_where(rule => unknown.has(rule.class)) is some(at) {
     fail error.with_field(error.bad_request("isn't a known class"), "rules[{at}].class")
   }

@@ -5,7 +5,8 @@ import server/scenarios {
   move_clock, set_disk_fault, wait, Reply, anonymous, power_loss, start, stored_rows,
 }
 import ./scenes {
-  class_of, fetch, set_instant, list_of, owner, pass_days, rule, set_rules, store_file, with_server,
+  class_of, fetch, set_instant, list_of, refuses, owner, pass_days, rule, set_rules, store_file,
+  with_server,
 }
 
 with scenarios
@@ -13,10 +14,6 @@ with scenarios
 const cold_7_in_full = `{"rules":[{"class":"cold","idle_days":7,"prefix":"","min_size":0}]}`
 
 const hot_and_tape = `{"classes":[{"name":"hot","rent_per_kib_day":9},{"name":"tape","rent_per_kib_day":0,"retrieval_per_file":1000}]}`
-
-fn refuses(reply: Reply, field: Str, code: Str = "bad_request") -> Bool {
-  reply.status() == 400 and reply.text_at("field") == field and reply.text_at("error") == code
-}
 
 test "the owner sets the rules, which keep their order and outlast a power loss" {
   with_server(() => {
@@ -141,6 +138,7 @@ test "a new rule reaches a stored file once its minimum stay is over, and leaves
     pass_days(50)
     expect bill_of(id) == 1150 and moves(id) == [("hot", 0), ("cool", 41), ("archive", 71)]
     expect owner().get("/bill?through=2027-04-20").int_at("total") == 920
+    expect owner().post("/replay", `{}`).int_at("actual.total") == 1150
     expect owner().get("/files").text_at("files.0.class") == "archive"
     expect set_instant(id, true).status() == 409 and fetch(id).status() == 202
   })

@@ -45,3 +45,7 @@ pub fn rule(class: Str, idle_days: Int, prefix: Str? = none, min_size: Int? = no
 pub fn list_of(rules: [Text]) -> Text { "\{\"rules\":[{rules.join(",")}]}" }
 
 pub fn set_rules(rules: [Text]) { expect owner().put("/rules", list_of(rules)).status() == 200 }
+
+pub fn refuses(reply: Reply, field: Str, code: Str = "bad_request") -> Bool {
+  reply.status() == 400 and reply.text_at("field") == field and reply.text_at("error") == code
+}

@@ -101,14 +101,16 @@ pub fn State.set_rules(edit self, rules: Rules, clock: Moment) {
   if rules != @latest_rules() { @rule_lists.put(@today(clock), Frozen.of(rules)) }
 }
 
-// Returns those of the names that aren't in any file's prices, even a deleted one's.
-pub fn State.classes_no_file_has(self, take names: List<ClassName>) -> List<ClassName> {
+// Returns those of the names that are in neither the current prices nor any file's, even a deleted
+// one's.
+pub fn State.unknown_classes(self, names: [ClassName]) -> List<ClassName> {
+  var unknown = names.filter(name => not prices.has_class(@prices.classes, name))
   for row in @files.all() {
-    row.read(file => names.retain(name => not file.prices.has_class(name)))
-    if names.is_empty() { break }
+    if unknown.is_empty() { break }
+    row.read(file => unknown.retain(name => not prices.has_class(file.prices.classes, name)))
   }
 
-  names
+  unknown
 }
 
 pub fn State.history(

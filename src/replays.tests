@@ -1,0 +1,96 @@
+import server/scenarios { stored_rows }
+import ./scenes {
+  fetch, list_of, owner, pass_days, refuses, rule, set_rules, store_file, with_server,
+}
+
+with scenarios
+
+const flat = `"classes":[{"name":"flat","rent_per_kib_day":15}]`
+
+const hot_and_cold = `"classes":[{"name":"hot","rent_per_kib_day":20},{"name":"cold","rent_per_kib_day":2,"retrieval_per_file":5000}]`
+
+fn body(classes: Str, rules: [Text]? = none) -> Text {
+  "\{{classes}" + if rules is some(list) { ",{list_of(list)[1..]}" } else { "}" }
+}
+
+// Stores a file, and downloads it twice on day 50.
+fn use_on_day_50() -> Text {
+  id = store_file(size: 5)
+  pass_days(50)
+  expect fetch(id).status() == 200 and fetch(id).status() == 200
+  id
+}
+
+// Returns a figure of the replay, on which all three routes have to agree in a store of one file.
+fn replayed(id: Str, replay: Str, field: Str = "actual.total") -> Int {
+  figure = owner().post("/replay", replay).int_at(field)
+  expect owner().post("/replay/files", replay).int_at("files.0.{field}") == figure
+  expect owner().post("/replay/files/{id}", replay).int_at(field) == figure
+  figure
+}
+
+test "a replay keeps the real prices or rules, unless it's given others" {
+  with_server(() => {
+    set_rules([rule("cold", 7)])
+    id = use_on_day_50()
+    expect replayed(id, `{}`) == 1720
+    expect replayed(id, list_of([])) == 1520
+    expect replayed(id, body(flat)) == 765
+    expect replayed(id, body(hot_and_cold)) == 5246
+    expect replayed(id, body(hot_and_cold, [rule("cold", 0)])) == 5120
+    expect replayed(id, body(hot_and_cold, [])) == 1020
+  })
+}
+
+test "rules that are tried were always in force, and aren't saved" {
+  with_server(() => {
+    id = use_on_day_50()
+    saved = stored_rows()
+    replay = list_of([rule("archive", 7)])
+    expect replayed(id, replay) == 3340 and replayed(id, replay, "cheapest.total") == 920
+    lines = owner().post("/replay", replay)
+    expect [0, 1, 2, 3].map(i => lines.int_at("actual.lines.{i}.amount")) == [160, 43, 137, 3000]
+
+    expect stored_rows() == saved and owner().get("/rules").body == list_of([])
+    expect owner().get("/bill").int_at("total") == 1520
+  })
+}
+
+test "a replay without classes gives each file its own prices" {
+  with_server(() => {
+    _ = use_on_day_50()
+    _ = owner().put("/prices", body(hot_and_cold))
+    _ = store_file()
+    _ = owner().put("/prices", body(flat))
+    pass_days(10)
+    expect owner().post("/replay", `{}`).json_at("actual") == owner().get("/bill").body
+
+    // Only the first file has a class of this name.
+    page = owner().post("/replay/files", list_of([rule("cool", 4)]))
+    expect page.int_at("files.0.actual.total") == 1100
+      and page.int_at("files.1.actual.total") == 220
+  })
+}
+
+test "a replay's rules are checked, against its own classes if it has any" {
+  cases: List<(Text, Text)> = [
+    (body(flat, [rule("cold", 7)]), "rules[0].class"),
+    (list_of([rule("cold", 7), rule("flat", 7)]), "rules[1].class"),
+    (list_of([rule("cold", 3651)]), "rules[0].idle_days"),
+    (list_of(List.filled(21, rule("cold", 7))), "rules"),
+    (`{"rules":null}`, "rules"),
+    (`{"classes":null}`, "classes"),
+    (`{"classes":[]}`, "classes"),
+  ]
+
+  with_server(() => {
+    id = use_on_day_50()
+    for path in ["/replay", "/replay/files", "/replay/files/{id}", "/replay/files/nothing"] {
+      for (replay, field) in cases { expect refuses(owner().post(path, replay), field) }
+      expect refuses(owner().post(path, `{"rule":[]}`), "rule", "unknown_name")
+      expect owner().post(path, "").status() == 400
+    }
+
+    expect replayed(id, body(flat, [rule("flat", 7)])) == 765
+  })
+}
