@@ -114,7 +114,17 @@ fn History.cheapest_plans(self) -> List<Plan> {
   @spells.map(spell => Plan { spell, stays: hindsight.stays(@tiers_for(spell), spell) })
 }
 
-pub type Comparison { pub readonly actual: Bill, pub readonly cheapest: Bill }
+// Whether the spell ends with a use, on a day that the file begins in a class with a delay.
+fn ends_in_wait(plan: Plan) -> Bool {
+  plan.spell.ending is :used and plan.stays.last() is some(stay) and stay.tier.delay_hours > 0
+}
+
+// `waits` counts the days of use that `actual` has the file begin in a class with a delay.
+pub type Comparison {
+  pub readonly actual: Bill,
+  pub readonly waits: Size,
+  pub readonly cheapest: Bill,
+}
   // The hindsight cost never exceeds the actual cost.
   claim @cheapest.total <= @actual.total
 
@@ -146,7 +156,18 @@ pub fn History.compare(self) -> Comparison {
     if could_follow(self, other) { result.cheapest.total <= @tiers[0].rent + total_cost(other) }
   }
 
-  Comparison { actual: @bill(), cheapest: bills.itemize(@uploaded, @tiers[0], @cheapest_plans()) }
+  claim result.waits == @spells.count(spell => {
+    spell.ending is :used
+      and spell.days > 0
+      and policy.standing(@course(spell), spell.days).tier.delay_hours > 0
+  })
+
+  plans = @actual_plans()
+  Comparison {
+    actual: bills.itemize(@uploaded, @tiers[0], plans),
+    waits: plans.count(ends_in_wait),
+    cheapest: bills.itemize(@uploaded, @tiers[0], @cheapest_plans()),
+  }
 }
 
 // While a file is marked as instant, neither of its bills names a class with a delay, whatever the

@@ -23,6 +23,7 @@ type Model {
   spot: Spot = Spot { class: 0, days: 1 },
   idle_rents: List<Int> = [],  // what each day since the last use has cost
   ready_hour: Int = 0,
+  waits: Int = 0,
   charged: List<Int>,        // for each day so far
   cheapest: Map<Spot, Int>,  // the least that any schedule has paid to be in each spot
 }
@@ -116,7 +117,11 @@ fn Model.hour(self) -> Int { (@charged.size - 1) * 24 }
 
 fn Model.download(edit self) {
   delay = @classes[@spot.class].delay_hours
-  if delay > 0 { @ready_hour = @hour() + delay }
+  if delay > 0 {
+    @ready_hour = @hour() + delay
+    @waits += 1
+  }
+
   @leave(is_retrieved: true)
 }
 
@@ -245,7 +250,7 @@ test "each day's class and charge, and the cheapest cost, agree with the model" 
     expect found.actual.within(Period { first: day, last: day }).total == charged
   }
 
-  expect found.actual.total == model.charged.sum()
+  expect found.actual.total == model.charged.sum() and found.waits == model.waits
   expect found.cheapest.total == model.cheapest.values().min()
 }
 
@@ -312,6 +317,7 @@ test "the server agrees with the model, and its past bills stay word for word" (
     for path, sent in past_bills { expect owner().get(path).body == sent }
     expect owner().get("/bill").int_at("total") == model.charged.sum()
     expect owner().post("/replay", `{}`).json_at("actual") == owner().get("/bill").body
+    expect owner().get("/hindsight").int_at("waits") == model.waits
     expect owner().get("/hindsight").int_at("cheapest.total") == model.cheapest.values().min()
   })
 }

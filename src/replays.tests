@@ -1,6 +1,6 @@
 import server/scenarios { stored_rows }
 import ./scenes {
-  fetch, list_of, owner, pass_days, refuses, rule, set_rules, store_file, with_server,
+  fetch, list_of, owner, pass_days, refuses, rule, set_instant, set_rules, store_file, with_server,
 }
 
 with scenarios
@@ -48,6 +48,7 @@ test "rules that are tried were always in force, and aren't saved" {
     saved = stored_rows()
     replay = list_of([rule("archive", 7)])
     expect replayed(id, replay) == 3340 and replayed(id, replay, "cheapest.total") == 920
+    expect replayed(id, replay, "waits") == 1
     lines = owner().post("/replay", replay)
     expect [0, 1, 2, 3].map(i => lines.int_at("actual.lines.{i}.amount")) == [160, 43, 137, 3000]
 
@@ -92,5 +93,35 @@ test "a replay's rules are checked, against its own classes if it has any" {
     }
 
     expect replayed(id, body(flat, [rule("flat", 7)])) == 765
+  })
+}
+
+test "waits are the days of use that begin in a class with a delay, for each file and in total" {
+  with_server(() => {
+    (used, marked, deleted) = (store_file(), store_file(), store_file())
+    for _ in 0..2 {
+      pass_days(10)
+      _ = fetch(used)
+      _ = set_instant(marked, true)
+      _ = fetch(marked)
+    }
+
+    _ = owner().delete("/files/{deleted}")
+    pass_days(1)
+    _ = fetch(used)
+    pass_days(10)
+
+    replay = list_of([rule("archive", 0)])
+    page = owner().post("/replay/files", replay)
+    expect [0, 1, 2].map(i => page.int_at("files.{i}.waits")) == [2, 1, 0]
+    expect owner().post("/replay", replay).int_at("waits") == 3
+    expect owner().get("/hindsight").int_at("waits") == 0
+
+    set_rules([rule("archive", 0)])
+    pass_days(1)
+    expect fetch(used).status() == 202 and fetch(used).status() == 202
+    expect owner().get("/hindsight").int_at("waits") == 1
+    expect owner().get("/hindsight/files").int_at("files.0.waits") == 1
+    expect owner().get("/hindsight/files/{used}").int_at("waits") == 1
   })
 }

@@ -199,6 +199,7 @@ data FileComparison is Json {
   name: Text,
   size: Int,
   actual: BillView,
+  waits: Int,
   cheapest: BillView,
 }
 
@@ -212,6 +213,7 @@ fn file_comparison(state: State, id: Str, file: File, today: Date, trial: Trial)
     name: file.name,
     size: file.size,
     actual: bill_view(comparison.actual, prices),
+    waits: comparison.waits,
     cheapest: bill_view(comparison.cheapest, prices),
   }
 }

@@ -125,6 +125,7 @@ test "a rule sends a file down early, and leaving costs the usual fees" {
     expect [0, 1, 2, 3].map(i => bill.int_at("lines.{i}.amount")) == [160, 172, 188, 1200]
     hindsight = owner().get("/hindsight")
     expect hindsight.int_at("actual.total") == 1720 and hindsight.int_at("cheapest.total") == 920
+    expect hindsight.int_at("waits") == 0
   })
 }
 

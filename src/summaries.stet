@@ -66,6 +66,7 @@ pub fn Summary.add(edit self, bill: Bill, prices: PriceList) {
 
 pub type Totals {
   pub readonly actual: Summary = Summary(),
+  pub readonly waits: Int = 0,
   pub readonly cheapest: Summary = Summary(),
 }
   // The hindsight cost never exceeds the actual cost.
@@ -79,8 +80,10 @@ pub fn Totals.add(edit self, comparison: Comparison, prices: PriceList) {
   claim if succeeds {
     @actual.total == old @actual.total + comparison.actual.total
       and @cheapest.total == old @cheapest.total + comparison.cheapest.total
+      and @waits == old @waits + comparison.waits
   }
 
   @actual.add(comparison.actual, prices)
   @cheapest.add(comparison.cheapest, prices)
+  @waits += comparison.waits
 }
