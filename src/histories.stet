@@ -114,7 +114,14 @@ fn History.cheapest_plans(self) -> List<Plan> {
   @spells.map(spell => Plan { spell, stays: hindsight.stays(@tiers_for(spell), spell) })
 }
 
-// Whether the spell ends with a use, on a day that the file begins in a class with a delay.
+// Whether the spell ends with a use, on a day that the policy has the file begin in a class with a
+// delay.
+spec fn History.waits_after(self, spell: Spell) -> Bool {
+  spell.ending is :used
+    and spell.days > 0
+    and policy.standing(@course(spell), spell.days).tier.delay_hours > 0
+}
+
 fn ends_in_wait(plan: Plan) -> Bool {
   plan.spell.ending is :used and plan.stays.last() is some(stay) and stay.tier.delay_hours > 0
 }
@@ -156,11 +163,9 @@ pub fn History.compare(self) -> Comparison {
     if could_follow(self, other) { result.cheapest.total <= @tiers[0].rent + total_cost(other) }
   }
 
-  claim result.waits == @spells.count(spell => {
-    spell.ending is :used
-      and spell.days > 0
-      and policy.standing(@course(spell), spell.days).tier.delay_hours > 0
-  })
+  claim result.waits == @spells.count(spell => @waits_after(spell)) by {
+    timely_plans_wait(self, @actual_plans())
+  }
 
   plans = @actual_plans()
   Comparison {
@@ -236,11 +241,13 @@ pub proof fn rent_is_owed_once(history: History, day: Int) {
 
 spec fn History.last_day(self) -> Int { @spells[@spells.size - 1].last_day() }
 
-// Whether `later` is this history with nothing added or changed before the day `open`.
+// Whether `later` is this history with nothing added or changed before the day `open`. A list of
+// rules first bears on the day after it's set.
 pub spec fn History.leads_to(self, later: History, open: Int) -> Bool {
   later.uploaded == @uploaded
     and later.tiers == @tiers
     and later.instant_tiers == @instant_tiers
+    and @rules.agree_before(later.rules, open - 1)
     and (@last_day() >= open or later.last_day() == @last_day())
     and every spell in @spells {
       spell.after.day_number() >= open or later.spells.has(spell) or any longer in later.spells {
@@ -263,5 +270,12 @@ pub proof fn past_days_owe_the_same(earlier: History, later: History, open: Int,
     }
   } by {
     own_spell_owes(later, spell, day)
+  }
+
+  if earlier.spells.first_where(spell => covers(spell, day)) is some(spell) {
+    prove any longer in later.spells { agree_on(spell, longer, day) }
+    if later.spells.first_where(longer => agree_on(spell, longer, day)) is some(longer) {
+      spells_owe_the_same(earlier.course(spell), later.course(longer), spell, longer, day)
+    }
   }
 }

@@ -13,6 +13,13 @@ spec fn file_keeps_its_past(before: State, after: State, id: Text) -> Bool {
     }
 }
 
+// It proves this of every change too.
+spec fn rules_keep_their_past(before: State, after: State) -> Bool {
+  every day: Date {
+    day == after.latest_day or after.rule_lists.row(day) == before.rule_lists.row(day)
+  }
+}
+
 spec fn only_today_differs(was: File, now: File, ended: Spell?, today: Date) -> Bool {
   was.deleted is none
     and (now.deleted else today) == today
@@ -42,7 +49,7 @@ pub proof fn past_bills_never_change(
   later: Date,
   period: Period,
 ) {
-  require file_keeps_its_past(before, after, id)
+  require file_keeps_its_past(before, after, id) and rules_keep_their_past(before, after)
   require period.last < then.day_number() and then <= after.latest_day <= later
   claim if before.files.row(id) is some(was) {
     after.files.row(id) is some(now)
@@ -96,6 +103,47 @@ pub proof fn new_files_have_no_past(
   }
 }
 
+// Whatever a change does to the rules, a file's bill has the same charges for the day of the change
+// and for each earlier one, whenever it's worked out.
+pub proof fn new_rules_start_tomorrow(
+  before: State,
+  after: State,
+  id: Text,
+  file: File,
+  billed_on: Date,
+  period: Period,
+) {
+  require rules_keep_their_past(before, after) and period.last <= after.latest_day.day_number()
+  claim if after.bill(id, file, billed_on, before.timeline(), period) returns first
+      and after.bill(id, file, billed_on, after.timeline(), period) returns second {
+    second.total == first.total
+      and every day: Int { billed(second.charges, day) == billed(first.charges, day) }
+  }
+
+  timelines_agree(before, after)
+  if after.history(id, file, billed_on, file.prices, before.timeline()) returns earlier
+      and earlier.bill() returns first
+      and after.history(id, file, billed_on, file.prices, after.timeline()) returns next
+      and next.bill() returns second {
+    prove every spell in earlier.spells { next.spells.has(spell) }
+    prove earlier.leads_to(next, period.last + 1)
+    prove every day in period.first..period.last + 1 {
+      billed(first.charges, day) == billed(second.charges, day)
+    } by {
+      histories.past_days_owe_the_same(earlier, next, period.last + 1, day)
+    }
+
+    daily.days_add_up(first.charges, second.charges, period.first, period.last + 1)
+  }
+}
+
+proof fn timelines_agree(before: State, after: State) {
+  require rules_keep_their_past(before, after)
+  claim if before.timeline() returns earlier and after.timeline() returns next {
+    rules.agree_before(earlier, next, after.latest_day.day_number())
+  }
+}
+
 proof fn history_goes_on(
   before: State,
   after: State,
@@ -106,12 +154,14 @@ proof fn history_goes_on(
   later: Date,
 ) {
   require file_keeps_its_past(before, after, id) and then <= after.latest_day <= later
+  require rules_keep_their_past(before, after)
   require before.files.row(id) == was and after.files.row(id) == now
   claim if before.history(id, was, then, was.prices, before.timeline()) returns earlier
       and after.history(id, now, later, now.prices, after.timeline()) returns next {
     earlier.leads_to(next, then.day_number())
   }
 
+  timelines_agree(before, after)
   time.epoch_day_is_monotonic(after.latest_day, then)
   time.epoch_day_is_monotonic(later, after.latest_day)
   prove then.day_number() <= after.latest_day.day_number() <= later.day_number()

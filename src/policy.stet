@@ -6,7 +6,7 @@
 // force. So a change to this policy would change past bills, unless files that were uploaded before
 // it keep the old one. upgrades.tests holds every version to the bills that earlier ones sent.
 import time
-import ./prices { Tier, Tiers }
+import ./prices { Tier, Tiers, has_each_class_once }
 import ./rules { FileRules, Rules, is_in_force }
 import ./schedules { Days, Ending, Stay, cost, is_possible, length, rent }
 
@@ -63,6 +63,45 @@ pub spec fn standing(course: Course, idle: Int) -> Standing {
 spec fn moves_early(course: Course, idle: Int) -> Bool {
   (today, tomorrow) = (standing(course, idle), standing(course, idle + 1))
   tomorrow.tier != today.tier and not covers_return(today.paid, idle, tomorrow.tier)
+}
+
+// A file moves before the extra rent covers it only when a rule in force sends it to that class. It
+// never moves to a warmer one, or during a minimum stay.
+pub proof fn only_rules_move_early(course: Course, idle: Int) {
+  require idle >= 0
+
+  spec today = standing(course, idle)
+  spec tomorrow = standing(course, idle + 1)
+  claim if moves_early(course, idle) { is_sent(course, tomorrow.tier, idle) }
+  claim tomorrow.tier == today.tier
+    or (tomorrow.tier.rent < today.tier.rent and today.days_there >= today.tier.min_days)
+}
+
+// Once it has seen out both waits, a file that a rule sends is in that class the next day, or in a
+// colder one.
+pub proof fn rules_are_obeyed(course: Course, tier: Tier, idle: Int) {
+  spec today = standing(course, idle)
+
+  require course.tiers.has(tier) and is_sent(course, tier, idle)
+  require idle >= collection_days(course.tiers) and today.days_there >= today.tier.min_days
+
+  claim standing(course, idle + 1).tier.rent <= tier.rent
+
+  prices.rents_differ(course.tiers)
+}
+
+// Where a file is on a day doesn't depend on the lists that are set on that day or later.
+pub proof fn later_rules_are_ignored(one: Course, other: Course, idle: Int) {
+  require other.tiers == one.tiers and other.used == one.used
+  require one.rules.agree_before(other.rules, one.used + idle)
+  claim standing(other, idle) == standing(one, idle)
+
+  if idle > 0 {
+    later_rules_are_ignored(one, other, idle - 1)
+    prove every tier in one.tiers {
+      is_sent(other, tier, idle - 1) == is_sent(one, tier, idle - 1)
+    }
+  }
 }
 
 // However late in the day a retrieval begins, the file isn't sent down again until a day after it
@@ -134,6 +173,20 @@ fn first_of(moves: [Move]) -> Move? { moves.min_by(move => (move.after_idle, mov
 // Returns the first move to one of `colder` that this list of rules makes due, with from `start` to
 // fewer than `end` idle days.
 fn first_move_by(list: Rules, file: FileRules, colder: [Tier], start: Int, end: Int) -> Move? {
+  proved require has_each_class_once(colder)
+  claim if result is some(move) {
+    colder.has(move.to) and start <= move.after_idle < end and any rule in list {
+      move.after_idle >= rule.idle_days and file.is_for(rule, move.to.class)
+    }
+  }
+
+  claim every rule in list {
+    every tier in colder {
+      idle = max(start, rule.idle_days)
+      if idle < end and file.is_for(rule, tier.class) { is_no_later(result, tier, idle) }
+    }
+  }
+
   first_of(list.filter_map(rule => {
     after_idle = max(start, rule.idle_days)
     if after_idle >= end { return none }
@@ -144,12 +197,44 @@ fn first_move_by(list: Rules, file: FileRules, colder: [Tier], start: Int, end: 
 
 // The same, for whichever lists are in force at the time. It reads only those.
 fn first_rule_move(course: Course, colder: [Tier], start: Int, end: Int) -> Move? {
+  proved require has_each_class_once(colder)
+  claim if result is some(move) {
+    colder.has(move.to)
+      and start <= move.after_idle < end
+      and is_sent(course, move.to, move.after_idle)
+  }
+
+  claim every tier in colder {
+    every idle in start..end {
+      if is_sent(course, tier, idle) { is_no_later(result, tier, idle) }
+    }
+  }
+
   timeline = course.rules.timeline
   set_by_start = timeline.partition_point(setting => setting.day <= course.used + start)
+  proof rules.days_rise(timeline)
   for at in max(set_by_start - 1, 0)..timeline.size {
+    invariant every tier in colder {
+      every idle in start..end {
+        if is_sent(course, tier, idle) {
+          at < timeline.size and course.used + idle >= timeline[at].day
+        }
+      }
+    }
+
     since = max(start, timeline[at].day - course.used)
     if since >= end { break }
     until = if timeline.get(at + 1) is some(next) { min(end, next.day - course.used) } else { end }
+    prove every tier in colder {
+      every idle in since..until {
+        is_sent(course, tier, idle) == any rule in timeline[at].rules {
+          idle >= rule.idle_days and course.rules.is_for(rule, tier.class)
+        }
+      }
+    } by {
+      rules.one_list_decides(course.rules, at, tier.class, course.used + idle, idle)
+    }
+
     move = first_move_by(timeline[at].rules.value, course.rules, colder, since, until)
     if move is not none { return move }
   }
@@ -179,6 +264,7 @@ fn next_move(place: Place, course: Course, held: Days, days: Days) -> Move? {
     after_idle: max(earliest, break_even(place, tier)),
   }))
 
+  proof prices.classes_differ(course.tiers)
   sent = first_rule_move(course, colder, earliest, min(paid_for.after_idle + 1, days))
   if sent is some(move) { return first_of([move, paid_for]) }
   if paid_for.after_idle < days { paid_for } else { none }

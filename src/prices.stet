@@ -121,15 +121,28 @@ pub fn PriceList.tier(self, position: Size, size: FileSize) -> Tier {
 
 // The classes that a file may be kept in, warmest first.
 pub type Tiers = List<Tier>
-  where it.size > 0
-    and it[0].retrieval == 0
-    and it[0].min_days == 0
-    and every i in 1..it.size { it[i].rent < it[i - 1].rent }
+  where it.size > 0 and it[0].retrieval == 0 and it[0].min_days == 0 and every i in 1..it.size {
+    it[i].rent < it[i - 1].rent and it[i].class > it[i - 1].class
+  }
 
 // So there's never a tie for the coldest.
 pub proof fn rents_differ(tiers: Tiers) {
   claim every j in 0..tiers.size {
     every i in 0..j { tiers[j].rent < tiers[i].rent }
+  }
+}
+
+pub spec fn has_each_class_once(tiers: [Tier]) -> Bool {
+  every one in tiers {
+    every other in tiers { one.class != other.class or one == other }
+  }
+}
+
+pub proof fn classes_differ(tiers: Tiers) {
+  claim has_each_class_once(tiers)
+
+  prove every j in 0..tiers.size {
+    every i in 0..j { tiers[i].class < tiers[j].class }
   }
 }
 

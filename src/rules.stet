@@ -29,6 +29,18 @@ pub spec fn is_in_force(timeline: Timeline, setting: Setting, day: Int) -> Bool 
   setting.day <= day and every other in timeline { other.day <= setting.day or other.day > day }
 }
 
+pub proof fn days_rise(timeline: Timeline) {
+  claim every j in 0..timeline.size {
+    every i in 0..j { timeline[i].day < timeline[j].day }
+  }
+}
+
+// Whether the two have the same lists for the days before that one.
+pub spec fn agree_before(one: Timeline, other: Timeline, day: Int) -> Bool {
+  (every setting in one { setting.day >= day or other.has(setting) })
+    and every setting in other { setting.day >= day or one.has(setting) }
+}
+
 // Returns a timeline in which this list alone was always in force.
 pub fn always(rules: Rules) -> Timeline {
   claim result.size == 1 and result[0].rules == rules
@@ -57,6 +69,20 @@ pub spec fn FileRules.make_due(self, class: Int, day: Int, idle: Int) -> Bool {
   }
 }
 
+// From the day that a list is set until the day that the next is, it alone decides.
+pub proof fn one_list_decides(file: FileRules, at: Int, class: Int, day: Int, idle: Int) {
+  require 0 <= at < file.timeline.size and file.timeline[at].day <= day
+  require at + 1 == file.timeline.size or day < file.timeline[at + 1].day
+  claim file.make_due(class, day, idle)
+    == any rule in file.timeline[at].rules { idle >= rule.idle_days and file.is_for(rule, class) }
+
+  days_rise(file.timeline)
+  prove is_in_force(file.timeline, file.timeline[at], day)
+  prove every i in 0..file.timeline.size {
+    i == at or not is_in_force(file.timeline, file.timeline[i], day)
+  }
+}
+
 // Returns the position of the rule's class in the file's prices, or none if it passes the file
 // over.
 pub fn FileRules.class_of(self, rule: Rule) -> Size? {
@@ -64,4 +90,12 @@ pub fn FileRules.class_of(self, rule: Rule) -> Size? {
 
   if @size < rule.min_size or not @name.starts_with(rule.prefix) { return none }
   @prices.classes.find_where(class => class.name == rule.class)
+}
+
+// Whether the two are for the same file, and differ only in lists that were set on `day` or later.
+pub spec fn FileRules.agree_before(self, other: FileRules, day: Int) -> Bool {
+  other.name == @name
+    and other.size == @size
+    and other.prices == @prices
+    and agree_before(@timeline, other.timeline, day)
 }

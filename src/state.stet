@@ -88,6 +88,17 @@ pub fn State.kept(self, id: Str) -> (File, Contents)? {
 }
 
 pub fn State.timeline(self) -> Timeline {
+  // It has the lists that are saved, each with its own day, and no others.
+  claim every day: Date {
+    if @rule_lists.row(day) is some(rules) { result.has(Setting { day: day.day_number(), rules }) }
+  }
+
+  claim every setting in result {
+    any day: Date {
+      day.day_number() == setting.day and @rule_lists.row(day) == setting.rules
+    }
+  }
+
   @rule_lists.all().to_list().map(((day, rules)) => Setting { day: day.day_number(), rules })
 }
 
@@ -210,6 +221,7 @@ pub State is saved_state.Stored {
     // The same rule, in the form that the proofs in past.stet start from.
     if not tx.skips_proof {
       proved require every id: Text { file_keeps_its_past(before, after, id) }
+      proved require rules_keep_their_past(before, after)
     }
   }
 }

@@ -76,3 +76,39 @@ proof fn own_spell_owes(history: History, spell: Spell, day: Int) {
 
   schedules.spells_are_apart(history.spells)
 }
+
+proof fn timely_plans_wait(history: History, plans: [Plan]) {
+  require could_follow(history, plans)
+  require every plan in plans { policy.is_timely(plan.stays, history.course(plan.spell)) }
+  claim plans.count(ends_in_wait) == history.spells.count(spell => history.waits_after(spell))
+
+  prove every at, spell in history.spells {
+    ends_in_wait(plans[at]) == history.waits_after(spell)
+  } by {
+    timely_plan_waits(history, plans[at])
+  }
+}
+
+proof fn timely_plan_waits(history: History, plan: Plan) {
+  require policy.is_timely(plan.stays, history.course(plan.spell))
+  require length(plan.stays) == plan.spell.days
+  claim ends_in_wait(plan) == history.waits_after(plan.spell)
+}
+
+// Whether the two spells began alike, and nothing sets them apart by the end of that day.
+spec fn agree_on(spell: Spell, longer: Spell, day: Int) -> Bool {
+  longer == spell
+    or (longer.after == spell.after
+      and longer.is_instant == spell.is_instant
+      and min(spell.last_day(), longer.last_day()) > day)
+}
+
+proof fn spells_owe_the_same(one: Course, other: Course, spell: Spell, longer: Spell, day: Int) {
+  require agree_on(spell, longer, day) and one.rules.agree_before(other.rules, day)
+  require other.tiers == one.tiers
+    and other.used == one.used
+    and one.used == spell.after.day_number()
+  claim spell_owes(longer, other, day) == spell_owes(spell, one, day)
+
+  policy.later_rules_are_ignored(one, other, idle_on(spell, day))
+}
