@@ -263,7 +263,6 @@ pub proof fn past_days_owe_the_same(earlier: History, later: History, open: Int,
   claim later.owes(day) == earlier.owes(day)
 
   rent_is_owed_once(earlier, day)
-  rent_is_owed_once(later, day)
   prove every spell in later.spells {
     if covers(spell, day) {
       later.owes(day) == spell_owes(spell, later.course(spell), day)

@@ -225,16 +225,6 @@ fn first_rule_move(course: Course, colder: [Tier], start: Int, end: Int) -> Move
     since = max(start, timeline[at].day - course.used)
     if since >= end { break }
     until = if timeline.get(at + 1) is some(next) { min(end, next.day - course.used) } else { end }
-    prove every tier in colder {
-      every idle in since..until {
-        is_sent(course, tier, idle) == any rule in timeline[at].rules {
-          idle >= rule.idle_days and course.rules.is_for(rule, tier.class)
-        }
-      }
-    } by {
-      rules.one_list_decides(course.rules, at, tier.class, course.used + idle, idle)
-    }
-
     move = first_move_by(timeline[at].rules.value, course.rules, colder, since, until)
     if move is not none { return move }
   }

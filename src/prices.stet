@@ -138,13 +138,7 @@ pub spec fn has_each_class_once(tiers: [Tier]) -> Bool {
   }
 }
 
-pub proof fn classes_differ(tiers: Tiers) {
-  claim has_each_class_once(tiers)
-
-  prove every j in 0..tiers.size {
-    every i in 0..j { tiers[i].class < tiers[j].class }
-  }
-}
+pub proof fn classes_differ(tiers: Tiers) { claim has_each_class_once(tiers) }
 
 pub fn PriceList.tiers(self, size: FileSize, is_instant: Bool) -> Tiers {
   // A file that needs instant access gets no class with a delay.

@@ -69,20 +69,6 @@ pub spec fn FileRules.make_due(self, class: Int, day: Int, idle: Int) -> Bool {
   }
 }
 
-// From the day that a list is set until the day that the next is, it alone decides.
-pub proof fn one_list_decides(file: FileRules, at: Int, class: Int, day: Int, idle: Int) {
-  require 0 <= at < file.timeline.size and file.timeline[at].day <= day
-  require at + 1 == file.timeline.size or day < file.timeline[at + 1].day
-  claim file.make_due(class, day, idle)
-    == any rule in file.timeline[at].rules { idle >= rule.idle_days and file.is_for(rule, class) }
-
-  days_rise(file.timeline)
-  prove is_in_force(file.timeline, file.timeline[at], day)
-  prove every i in 0..file.timeline.size {
-    i == at or not is_in_force(file.timeline, file.timeline[i], day)
-  }
-}
-
 // Returns the position of the rule's class in the file's prices, or none if it passes the file
 // over.
 pub fn FileRules.class_of(self, rule: Rule) -> Size? {

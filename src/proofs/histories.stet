@@ -82,17 +82,7 @@ proof fn timely_plans_wait(history: History, plans: [Plan]) {
   require every plan in plans { policy.is_timely(plan.stays, history.course(plan.spell)) }
   claim plans.count(ends_in_wait) == history.spells.count(spell => history.waits_after(spell))
 
-  prove every at, spell in history.spells {
-    ends_in_wait(plans[at]) == history.waits_after(spell)
-  } by {
-    timely_plan_waits(history, plans[at])
-  }
-}
-
-proof fn timely_plan_waits(history: History, plan: Plan) {
-  require policy.is_timely(plan.stays, history.course(plan.spell))
-  require length(plan.stays) == plan.spell.days
-  claim ends_in_wait(plan) == history.waits_after(plan.spell)
+  prove every at, spell in history.spells { ends_in_wait(plans[at]) == history.waits_after(spell) }
 }
 
 // Whether the two spells began alike, and nothing sets them apart by the end of that day.
