@@ -1,14 +1,16 @@
-// An earlier version wrote this store, and sent the bills beside it. Every later version has to
+// Earlier versions wrote these stores, and sent the bills beside them. Every later version has to
 // open the one and send the other. If this fails, mend the program, and leave both as they are.
 import server/scenarios { move_clock, power_loss, start }
-import ./scenes { fetch, owner, with_server }
+import ./scenes { fetch, owner, rule, set_rules, with_server }
 
-const old_store = embed "../test/old_stores/first/data/"
+const first_store = embed "../test/old_stores/first/data/"
+const ruled_store = embed "../test/old_stores/with_rules/data/"
 
 // Each line has a path and its reply.
-const old_bills: Str = embed "../test/old_stores/first/bills.txt"
+const first_bills: Str = embed "../test/old_stores/first/bills.txt"
+const ruled_bills: Str = embed "../test/old_stores/with_rules/bills.txt"
 
-fn check_old_bills() {
+fn check_old_bills(old_bills: Str) {
   for line in old_bills.lines() {
     (path, sent) = line.cut(' ')
     expect owner().get(path).body == sent
@@ -16,16 +18,23 @@ fn check_old_bills() {
 }
 
 test "what an earlier version charged for a past day is still charged" with scenarios {
+  has_rules = each(false, true)
+  old_bills = if has_rules { ruled_bills } else { first_bills }
   with_server(autostart: false, scene: () => {
-    for (name, bytes) in old_store { scenarios.write_file("data/{name}", bytes) }
+    for (name, bytes) in if has_rules { ruled_store[..] } else { first_store[..] } {
+      scenarios.write_file("data/{name}", bytes)
+    }
 
     // These put the clock years before the store's last day, on it, weeks after it and a century
     // after.
     move_clock(24h * each(-3650, -51, 0, 36_500))
     start([])
-    check_old_bills()
+    check_old_bills(old_bills)
 
-    // Using the files under this version adds nothing to those days.
+    expect owner().get("/rules").int_at("rules.size") == if has_rules { 2 } else { 0 }
+
+    // Setting rules and using the files under this version add nothing to those days.
+    set_rules([rule("cold", 0), rule("deep", 0)])
     files = owner().get("/files")
     expect files.int_at("files.size") == 12
     for i in 0..12 {
@@ -36,6 +45,6 @@ test "what an earlier version charged for a past day is still charged" with scen
 
     power_loss()
     start([])
-    check_old_bills()
+    check_old_bills(old_bills)
   })
 }

@@ -33,6 +33,16 @@ LIVES = {
     "instant": (3000, {0: "mark", 150: "get"}),
 }
 
+# The lists of rules that are set on each day, as a class, idle days, a prefix and a least size.
+RULES = {
+    0: [[("archive", 0, "standard-used", 0), ("cold", 7, "", 1025), ("slow", 1, "ladder-", 0), ("vault", 5, "", 0)]],
+    # The first of these is never in force, and the second is removed during some minimum stays.
+    10: [[("archive", 0, "", 0)], [("cool", 12, "standard-", 0), ("deep", 0, "", 6), ("cold", 20, "Standard-", 0)]],
+    20: [[("cold", 15, "", 5)]],
+    30: [[]],
+    100: [[("archive", 30, "", 0), ("disk", 0, "", 0)]],
+}
+
 
 def act(action, id):
     if action == "get":
@@ -56,11 +66,15 @@ def live():
             ids[prices_name, life] = call("POST", f"/files?name={prices_name}-{life}", contents, 201)["id"]
 
     dates = {}
-    for day in sorted({10, 900}.union(*(actions for _, actions in LIVES.values()))):
+    for day in sorted({10, 900}.union(RULES, *(actions for _, actions in LIVES.values()))):
         dates[day] = call("POST", "/skip", {"days": day - max(dates, default=0)})["today"]
         for (_, life), id in ids.items():
             if action := LIVES[life][1].get(day):
                 act(action, id)
+
+        for rules in RULES.get(day, []):
+            fields = "class", "idle_days", "prefix", "min_size"
+            call("PUT", "/rules", {"rules": [dict(zip(fields, rule)) for rule in rules]})
 
         if day == 10:
             yield f"/bill/files/{ids['tape', 'idle']}?through={dates[10]}"
