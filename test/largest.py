@@ -1,7 +1,7 @@
 #!/usr/bin/env python3
-"""Runs the largest file, the longest price list and a long history through the built server.
+"""Runs the largest file, the longest lists of prices and rules, and a long history through the built server.
 
-FILES and ROUNDS set the size of the history: each round downloads a tenth of the files.
+FILES and ROUNDS set the size of the history: each round sets new rules, and downloads a tenth of the files.
 """
 import hashlib
 import json
@@ -21,6 +21,15 @@ def timed(method, path, body=None):
     reply = call(method, path, body)
     print(f"{method} {path}: {time.monotonic() - began:.2f} s")
     return reply
+
+
+def longest_rules(turn):
+    """Half of these have the longest prefix, in the form that's longest in JSON, and match no file."""
+    classes = DEAREST["classes"]
+    return {"rules": [
+        {"class": classes[(turn + i) % len(classes)]["name"], "idle_days": (turn + i * 7) % 60,
+         "prefix": "\x01" * 255 if i % 2 else str(i // 2), "min_size": i % 4}
+        for i in range(20)]}
 
 
 def check_largest_file():
@@ -48,6 +57,7 @@ def check_largest_file():
 def build_history():
     ids = in_parallel(lambda i: call("POST", f"/files?name={i}", b"%d" % i, 201)["id"], range(FILES))
     for turn in range(ROUNDS):
+        assert call("PUT", "/rules", longest_rules(turn)) == longest_rules(turn)
         call("POST", "/skip", {"days": 1 + turn * 7 % 90})
         chosen = range(turn % 10, FILES, 10)
         assert in_parallel(lambda i: call("GET", f"/files/{ids[i]}/contents"), chosen) == [b"%d" % i for i in chosen]
@@ -56,8 +66,12 @@ def build_history():
 def check_reports(through):
     bill = timed("GET", f"/bill?through={through}")
     assert bill["total"] == sum(line["amount"] for line in bill["lines"])
-    for totals in timed("GET", "/hindsight"), timed("POST", "/replay", DEAREST):
+    replays = [timed("POST", "/replay", body) for body in (DEAREST, {**DEAREST, **longest_rules(0)})]
+    for totals in [timed("GET", "/hindsight")] + replays:
         assert 0 < totals["cheapest"]["total"] <= totals["actual"]["total"]
+
+    # Looking for a class that no file has reads them all.
+    assert call("PUT", "/rules", {"rules": [{"class": "none", "idle_days": 0}]}, 400)["field"] == "rules[0].class"
 
     itemized, cursor = 0, ""
     while cursor is not None:
