@@ -41,4 +41,5 @@ None.
 - A price list has 1 to 16 classes with different names, each with a lower rent than the last. Rent is at most 1,000,000, a fee 1,000,000,000, a minimum stay 3,650 days and a delay 720 hours.
 - Four totals are worked out at once. Any more wait their turn, which counts toward their ten minutes. A total stops if its caller hangs up, and gets 503 as soon as the server is told to stop.
 - The summary puts classes of the same name on one line, even from different price lists.
+- Once any rule has been saved, even one that was later removed, a version from before rules refuses to open the store.
 - A name is 1 to 255 bytes and needn't be unique. The store holds up to a million files at once.

@@ -1,6 +1,6 @@
 # coldbill
 
-An HTTP file store for attachments that are rarely reopened. It keeps them in simulated storage classes, moves idle ones down, and gives its owner an itemized bill, the cheapest schedule possible in hindsight, and a replay of the same history under other prices.
+An HTTP file store for attachments that are rarely reopened. It keeps them in simulated storage classes, moves idle ones down, sooner if its owner's rules say so, and gives its owner an itemized bill, the cheapest schedule possible in hindsight, and a replay of the same history under other prices or rules.
 
 ## Try it
 
@@ -17,6 +17,7 @@ In another terminal, store a file, let 50 days go by, and download it:
     api /bill/files/$id         # 1520: rent 820 and 100, leaving early 200, retrieval 400
     api /hindsight              # the cheapest was 920, by moving to cool at once
     api /replay --json '{"classes": [{"name": "flat", "rent_per_kib_day": 15}]}'    # 765
+    api /replay --json '{"rules": [{"class": "cold", "idle_days": 7}]}'             # 1720
 
 `OWNER_TOKEN` is required. `HOST`, `PORT` and `DATA` default to 127.0.0.1, 8080 and data/. Leave `ALLOW_SKIP` off for real data, since skipped days can't be taken back.
 
@@ -31,9 +32,10 @@ All but `GET /healthz` need the owner's token. Lists take `limit` (up to 200) an
 | `PATCH /files/ID` | Marks or unmarks it, with `{"instant": true}` or `false` |
 | `DELETE /files/ID` | Deletes its contents. Its name and charges stay on the bill |
 | `GET /prices`, `PUT /prices` | Shows or sets the prices for new uploads. A file keeps those that it was uploaded under |
+| `GET /rules`, `PUT /rules` | Shows or replaces the rules that send files down early, stored ones included |
 | `GET /bill` | The bill so far, by class and kind of charge. `from` and `through` limit it to some dates |
-| `GET /hindsight` | The `actual` bill beside the `cheapest` |
-| `POST /replay` | The same, had the price list in the body applied to every file. It saves nothing |
+| `GET /hindsight` | The `actual` bill beside the `cheapest`. `waits` counts the days of use that a file began in a class with a delay, on the `actual` schedule |
+| `POST /replay` | The same, had the body's `classes` applied to every file, and its `rules` alone always been in force. Leave either out to keep the real ones. It saves nothing |
 | `POST /skip` | Skips `{"days": N}`, if `ALLOW_SKIP` is set |
 
 Add `/files` or `/files/ID` to `/bill`, `/hindsight` or `/replay` for each file's dated charges. Its lines of rent are its schedule.
@@ -55,9 +57,26 @@ Prices are whole units, for each KiB that a file has started. A new store has th
 - A file arrives in the first class, and each use brings it back there, for the retrieval fee of the class that it was in.
 - It pays rent for every UTC day on which it exists, in the class that it begins the day in.
 - If it leaves a class before `min_days`, even by being deleted, it pays the rent for the days that are left.
-- At midnight, it moves to the coldest class for which the extra rent paid since its last use covers that class's retrieval fee, and the fee for leaving early had it spent those days there. It first sees out any minimum stay, and the time that a delayed retrieval needs.
+- At midnight, it moves to the coldest class for which the extra rent paid since its last use covers that class's retrieval fee, and the fee for leaving early had it spent those days there, or that one of your rules makes due. It first sees out any minimum stay, and the time that a delayed retrieval needs.
+
+## Rules
+A store starts with none. `PUT /rules` takes up to 20, whose order doesn't matter:
+
+    {"rules": [{"class": "cold", "idle_days": 7, "prefix": "logs/", "min_size": 0}]}
+
+| Field | What it is |
+|-|-|
+| `class` | Required. A class of the current prices, or of some file's, even a deleted one. In a replay that has `classes`, one of those |
+| `idle_days` | Required, from 0 to 3,650. With 7, a file that's used on day 0 pays that class's rent from day 8. Idle days from before the rule was set count |
+| `prefix` | Up to 255 bytes, which a file's name must begin with exactly. Empty by default |
+| `min_size` | The bytes that a file must have, from 0, the default, to 1,073,741,824 |
+
+- Each midnight goes by the last list that was set before it, so new rules first change tomorrow's charges.
+- A rule is passed over for a file whose prices have no class of that name, and for an instant file if the class has a delay.
+- A rule only sends a file to a colder class, and removing one leaves files where they are. After its move, the file goes on moving by the rent that it has really paid since its last use.
 
 ## Warnings
+- **Rules can cost more.** "Never sooner" and "never more than twice the cost" hold from each use only until a rule moves the file. With archive after 7 days, a small file that's downloaded on day 9 costs 3,340, against 200 with no rules, and takes 12 hours to come back. Try a list with `POST /replay` first, and look at `waits` too.
 - **The service trusts the machine's clock.** Days that are billed or saved while it's wrongly ahead stay charged, even once it's put right. One bill that's read ten years ahead charges all ten years, and nothing more until they've passed.
 - **Marking or unmarking a file is a use.** It pays the fees for leaving its class, as a download does, and starts the file again in the first class.
 - **Hindsight overstates the saving on young files,** because it leaves out minimum stays that are still running. After three days it shows 22 against a bill of 60 for a small file, but deleting the file then would make it 60 against 60.
@@ -66,36 +85,40 @@ Prices are whole units, for each KiB that a file has started. A new store has th
 **Charges**
 - A bill's lines add up to exactly its total, for a file and for the summary. A file's total is the exact cost of its schedule, fees included, and two adjoining periods add up to the two together.
 - Each line has the dates and the class that the schedule gives it, and the summary adds it to its own class and kind. A file pays rent once for each day of its life, and nothing for any other day.
-- The hindsight cost never exceeds the actual cost, for a file or in total, under any prices. It's the cost of the cheapest schedule that begins in the first class and comes back there at each use. That schedule pays every fee, but doesn't wait for retrievals, so the service couldn't always have followed it.
+- The hindsight cost never exceeds the actual cost, for a file or in total, under any prices and rules. It's the cost of the cheapest schedule that begins in the first class and comes back there at each use. That schedule pays every fee, but doesn't wait for retrievals, so the service couldn't always have followed it.
 - Once the store has saved a later date, a day's charges never change, whether by more days going by or by anything that a route saves. That's for one version of the program. That an upgrade keeps them, and that a bill saves its date, are only tested, and NOTES.md says what happens if that date can't be saved.
+- Whatever a route does to the rules, it changes no charge for that day or an earlier one.
+- For each file, a replay with no `rules`, and with no `classes` or the file's own, has exactly the lines of its bill.
 
 **Classes**
-- On every day, a file is billed in just the class that the moving rule above gives. So it moves neither early nor late, sees out both waits, and goes to the coldest class that's due.
-- A file that's left alone pays only rent, and moving it never costs more than twice as much as leaving it in the first class. After a use, it stays there for at least a day longer than the delay of any class that it may be in.
+- On every day, a file is billed in just the class that the sections above give, by its rent and the rules in force. So it sees out both waits, and goes to the coldest class that's due. It moves before the extra rent covers that only when a rule sends it, and then as soon as it may.
+- A file that's left alone pays only rent. From each use until a rule moves it early, moving it never costs more than twice as much as leaving it in the first class. After a use, whatever the rules, it stays there for at least a day longer than the delay of any class that it may be in.
 - From the day after a file is marked as instant through the day that it's unmarked, no bill, hindsight or replay has it in a class with a delay. Marking fails while it's in one, or on its way back.
 - A file that's asked for has arrived once its longest delay has gone by on the clock, whatever dates were saved before. A retrieval is set to take its class's delay, and asking again doesn't move its end.
 - The class that's shown for a file is the one that it's billed in today, unless it has been used today. It's then shown in the first class, and pays for the one that it began the day in.
+- A file's `waits` is just the number of its days of use that begin in a class with a delay, and a total adds up those of the files that it's given.
 
 **Every route**
-- None rewrites a file's past or its prices, replaces its contents, or drops them without a delete. None gives a new file the wrong prices or size, or gives an instant file a time to wait for.
+- None rewrites an earlier day's rules, or a file's past, name or prices, replaces its contents, or drops them without a delete. None gives a new file the wrong prices or size, or gives an instant file a time to wait for.
 - All but `GET /healthz` need a signed-in caller.
 - A file's details have its own id, name, size, checksum, mark and dates, and its entry in a bill, hindsight or a replay has its id, name and size. That a route looks up the right file is only tested.
 
-The proofs about charges and classes start from a file's saved uses and marks, and end at the lines, totals and times that a route puts in its reply. They cover the requests that don't panic, and rely on the store and the server library working as documented.
+The proofs about charges and classes start from a file's saved uses and marks and the saved rules, and end at the lines, totals and times that a route puts in its reply. They cover the requests that don't panic, and rely on the store and the server library working as documented.
 
 ## What's checked at run time
-- The rules about what a route may save are checked again on each change.
+- The limits on what a route may save are checked again on each change.
 - A file isn't billed if its saved uses leave out a day or repeat one.
 - Arithmetic is checked for overflow, and a total over 2^63 - 1 gets 422.
 
 ## What's only tested
-- That each download, delete and mark is saved, including a mark given at upload, that a mark is accepted or refused when it should be, what a class's prices come to for a file's size, and that a file isn't sent before it has arrived. These are compared with a day-by-day model, directly and through the server, and hindsight with a search of every schedule.
-- That each route reports on the files, dates and prices that were asked for, that it puts each amount in the right field, and that a total goes through every file.
+- That each download, delete, mark and list of rules is saved, including a mark given at upload, that a mark is accepted or refused when it should be, what a class's prices come to for a file's size, and that a file isn't sent before it has arrived. These are compared with a day-by-day model, directly and through the server, and hindsight with a search of every schedule.
+- That a list of rules is accepted or refused when it should be, and that `GET /rules` shows the latest.
+- That each route goes by the saved rules unless a replay has its own, that it reports on the files, dates and prices that were asked for, that it puts each amount in the right field, and that a total goes through every file.
 - That each route refuses every query name but its own, and then saves nothing.
-- That an upgrade keeps past charges. test/old_stores has a store that an earlier version wrote, with 20 files under four price lists, and the bills that it sent. Every version has to open it and send the same bills. A change that affects none of those files would get by.
-- That a billed day stays closed when the clock is set back, or a download is being saved at midnight.
+- That an upgrade keeps past charges. test/old_stores has a store from before there were rules and one with rules, each with 20 files under four price lists, and the bills that were sent for them. Every version has to open them and send the same bills. A change that affects none of those files would get by.
+- That a billed day stays closed when the clock is set back, or a download or a list of rules is being saved at midnight.
 - That a download works after one `Retry-After`, however the clock was moved before it.
 - That only the owner's token signs in, and that a stranger's replies don't depend on what's stored.
 - That files come back byte for byte through crashes, power losses, retries and requests at the same time, and can be downloaded and deleted on a full disk.
 - That a total that's held up is still sent, and that totals hold up neither other requests nor a stop.
-- The built server, with a 1 GiB file and a thousand small ones. In a trial with a million files, 16 classes and 7 million downloads, each total took about 9 s, or 45 to 72 s on one busy core, and the server used about 1 GB.
+- The built server, with a 1 GiB file and a thousand small ones. In a trial with a million files, 16 classes and 7 million downloads, each total took about 9 s, or 45 to 72 s on one busy core, and the server used about 1 GB. Rules add to that, since a total reads each list that was in force during each file's life. With 100,000 files, a total took 0.5 s with no rules, 1.7 s with 20, and 19 s after two years of a different 20 each day. With a million, replaying 20 rules took 10 s, and looking for a class that isn't in the current prices took 1 s.
