@@ -1,7 +1,7 @@
 # Notes
 
 ## Open questions
-None.
+- Should a new name count for prefixes on the days before the rename? It doesn't: each midnight goes by the name that the file had then. Otherwise a rename would change past charges, against rule 5. A replay goes by the same names, even with `rules` of its own, or replaying the rules that you've always had wouldn't give your bill (rule 10). So to see what a rule would have done to a renamed file, replay it with the old prefix too.
 
 ## Rules that must always hold
 1. My bill is in whole units, and its lines add up to exactly its total, fees for leaving early included.
@@ -14,10 +14,13 @@ None.
 8. A file moves down early only when a rule in force sends it, and then as soon as it may.
 9. Setting or removing rules never changes a charge for today or earlier.
 10. A replay that changes nothing gives exactly my bill.
+11. A rename is never a use, and never changes a file's contents.
+12. A request that's refused changes neither a file's name nor its mark.
+13. A rename never changes a charge for today or earlier.
 
 ## Other rules
 - An unknown query name is refused after an unknown path (404), a wrong method (405) and a stranger (401), and before an unknown id, a bad value or a bad body. In a name, as in a value, `+` is a space. An empty piece, as in `&&`, is no name, but `=5` is refused, with no `field`.
-- A use is an upload, a request to download (even one that gets 202), or a change to the instant mark. Looking at a file's details isn't one, and several on one day cost the same as one.
+- A use is an upload, a request to download (even one that gets 202), or a change to the instant mark. Looking at a file's details or renaming it isn't one, and several on one day cost the same as one.
 - Bringing a file back costs the retrieval fee, and the fee for leaving early that it would owe had it spent its idle days in the colder class. It doesn't move down during a minimum stay.
 - The first class has rent and nothing else, since files are served from it.
 - A file can't be marked as instant while it's in a class with a delay or on its way back from one. That gets 409 `not_ready`.
@@ -30,16 +33,18 @@ None.
 - Hindsight and replays don't wait for retrievals. Either may have a file in a class with a delay on the day that it was downloaded at once, or marked as instant.
 - A replay keeps the days of use as they were, including the retries that a delay caused.
 - A mark is a use, so it counts in `waits` if a replay has the file in a class with a delay that day. A delete doesn't.
-- A list of rules is dated as a use is, so while the clock is behind, it's first in force at the midnight that ends the latest saved date.
-- A rule that's removed while a file sees out a minimum stay, or the days that follow a use, doesn't move it afterwards.
+- A list of rules or a rename is dated as a use is, so while the clock is behind, it first counts at the midnight that ends the latest saved date.
+- A rule that's removed while a file sees out a minimum stay, or the days that follow a use, doesn't move it afterwards. Nor does one whose prefix the file loses meanwhile.
+- A `PATCH` with neither `name` nor `instant` gets 400 with the `field` `instant`. A bad body is refused before an unknown id.
 - A rule's class is checked only when its list is sent. A rule that names a first class, or repeats another, is accepted.
 - In a replay's body, `classes` and `rules` may be left out, but not null.
-- On a full disk, downloads and deletes use the store's reserve, so downloads last only as long as that does. Uploads, marks and new rules get 507. A download whose use can't be saved, as when the disk has failed, is refused.
+- On a full disk, downloads and deletes use the store's reserve, so downloads last only as long as that does. Uploads, marks, renames and new rules get 507. A download whose use can't be saved, as when the disk has failed, is refused.
 - A day is past once a change or a bill has saved a later date, even by a clock that's wrongly ahead. No jump needs confirming. A bill whose date can't be saved, as when the disk has failed, is still sent, and its latest days could then change if the clock were also set back.
 - If the clock is set back, the date stays at that of the latest change or bill until the clock catches up. The first bill of a day waits to save its date. Hindsight and replays save nothing.
 - A retrieval is timed by the clock, even while the date stands still. Setting the clock back can lengthen or reopen a recent one, but the file is still ready within its longest delay of the next download.
 - A price list has 1 to 16 classes with different names, each with a lower rent than the last. Rent is at most 1,000,000, a fee 1,000,000,000, a minimum stay 3,650 days and a delay 720 hours.
 - Four totals are worked out at once. Any more wait their turn, which counts toward their ten minutes. A total stops if its caller hangs up, and gets 503 as soon as the server is told to stop.
 - The summary puts classes of the same name on one line, even from different price lists.
-- Once any rule has been saved, even one that was later removed, a version from before rules refuses to open the store.
+- Once any rule has been saved, even one that was later removed, a version from before rules refuses to open the store. Once any file has been renamed, so does a version from before renames.
+- The store keeps a file's first name, and the last that it was given on each day, even once it's deleted. Only the latest is ever shown.
 - A name is 1 to 255 bytes and needn't be unique. The store holds up to a million files at once.
