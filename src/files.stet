@@ -10,7 +10,8 @@ import ./pages { Page }
 import ./prices { max_file_bytes }
 import ./rules { Timeline }
 import ./state { database, Contents }
-import ./usage { File, Name, NotReady, Now }
+import ./usage { File, NotReady, Now }
+import ./names
 
 pub fn add_routes(edit router: http.Router<Text>) {
   router.with(http.Options { max_body: max_file_bytes, stream_body: true }, group => {
@@ -39,7 +40,7 @@ data FileView {
 FileView is Json { writes_null = true }
 
 fn view(id: Str, file: File, contents: Contents, now: Now, timeline: Timeline) -> FileView {
-  claim result.id == id and result.name == file.name and result.size == file.size
+  claim result.id == id and result.name == file.first_name and result.size == file.size
   claim result.sha256 == contents.bytes.sha256
   claim result.uploaded == file.uploaded and result.last_used == file.last_used
   claim result.class == file.prices.classes[file.tier(now.today, timeline).class].name
@@ -47,7 +48,7 @@ fn view(id: Str, file: File, contents: Contents, now: Now, timeline: Timeline) -
 
   FileView {
     id,
-    name: file.name,
+    name: file.first_name,
     size: file.size,
     sha256: contents.bytes.sha256,
     instant: file.is_instant,
@@ -58,7 +59,7 @@ fn view(id: Str, file: File, contents: Contents, now: Now, timeline: Timeline) -
   }
 }
 
-data NewFile is http.Query { name: Name, instant: Bool = false }
+data NewFile is http.Query { name: names.Name, instant: Bool = false }
 
 fn upload(owner: SignedIn<Text>, edit out: http.Stream, request: Request, new: NewFile) {
   media_type = request.header("content-type") else "application/octet-stream"
@@ -73,7 +74,7 @@ fn upload(owner: SignedIn<Text>, edit out: http.Stream, request: Request, new: N
     (state, tx, bytes) => {
       now = state.now(tx.now)
       file = File {
-        name: new.name,
+        first_name: new.name,
         size: bytes.blob.size,
         prices: state.prices,
         is_instant: new.instant,
@@ -134,7 +135,7 @@ fn download(owner: SignedIn<Text>, edit out: http.Stream, request: Request, id: 
     folder,
     contents.bytes,
     contents.media_type,
-    file.name,
+    file.first_name,
     edit out,
   ) catch e {
     // The bytes may have been deleted since the use was recorded.

@@ -209,7 +209,7 @@ test "each day's class and charge, and the cheapest cost, agree with the model" 
   prices = price_list(lowest_rent, warmers)
   var model = Model(prices, size, is_instant)
   uploaded = Date.from_day_number(0)
-  var file = File { name: file_name, size, prices, is_instant, uploaded, last_used: uploaded }
+  var file = File { first_name: file_name, size, prices, is_instant, uploaded, last_used: uploaded }
   var now = uploaded.start_of_day(), spells = List<Spell>(), timeline = List<Setting>()
   for step in steps {
     if step is :set_rules(sketches, _) {

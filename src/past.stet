@@ -23,7 +23,7 @@ spec fn rules_keep_their_past(before: State, after: State) -> Bool {
 spec fn only_today_differs(was: File, now: File, ended: Spell?, today: Date) -> Bool {
   was.deleted is none
     and (now.deleted else today) == today
-    and now.name == was.name
+    and now.first_name == was.first_name
     and now.size == was.size
     and now.prices == was.prices
     and now.uploaded == was.uploaded

@@ -147,10 +147,15 @@ fn file_bill(
   timeline: Timeline,
   period: Period,
 ) -> FileBill {
-  claim result.id == id and result.name == file.name and result.size == file.size
+  claim result.id == id and result.name == file.first_name and result.size == file.size
 
   bill = state.bill(id, file, today, timeline, period)
-  FileBill { id, name: file.name, size: file.size, bill: format.Flat(bill_view(bill, file.prices)) }
+  FileBill {
+    id,
+    name: file.first_name,
+    size: file.size,
+    bill: format.Flat(bill_view(bill, file.prices)),
+  }
 }
 
 fn bill_total(owner: SignedIn<Text>, request: Request, dates: Dates) -> Summary {
@@ -204,13 +209,13 @@ data FileComparison is Json {
 }
 
 fn file_comparison(state: State, id: Str, file: File, today: Date, trial: Trial) -> FileComparison {
-  claim result.id == id and result.name == file.name and result.size == file.size
+  claim result.id == id and result.name == file.first_name and result.size == file.size
 
   prices = trial.prices(file)
   comparison = trial.compare(state, id, file, today)
   FileComparison {
     id,
-    name: file.name,
+    name: file.first_name,
     size: file.size,
     actual: bill_view(comparison.actual, prices),
     waits: comparison.waits,

@@ -254,7 +254,7 @@ fn keeps_the_past(before: State, after: State) -> Bool {
 // Whether `file` differs from `earlier` only in what happened today. `ended` is the saved spell
 // that began at the earlier one's last use.
 fn continues(earlier: File, file: File, ended: Spell?, today: Date) -> Bool {
-  has_same_terms = file.name == earlier.name
+  has_same_terms = file.first_name == earlier.first_name
     and file.size == earlier.size
     and file.prices == earlier.prices
     and file.uploaded == earlier.uploaded

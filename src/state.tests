@@ -11,7 +11,7 @@ const first_spell = Spell { after: first_day, days: 10, is_instant: false, endin
 const cheaper = PriceList { classes: [prices.Class { name: "free", rent_per_kib_day: 0 }] }
 
 const stored = File {
-  name: "a",
+  first_name: "a",
   size: 1,
   prices: prices.standard,
   is_instant: false,
@@ -59,7 +59,7 @@ test "a use is saved with the spell that it ends" {
 
 test "the past never changes" {
   expect not may_become(File { ..stored, prices: cheaper })
-  expect not may_become(File { ..stored, name: "b" })
+  expect not may_become(File { ..stored, first_name: "b" })
   expect not may_become(File { ..stored, size: 2 })
   expect not may_become(File { ..stored, uploaded: used_day })
   expect not may_become(File { ..stored, is_instant: true })

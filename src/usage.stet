@@ -2,19 +2,19 @@
 // used. Its class and its charges are worked out from those and the owner's rules, so nothing has
 // to run at midnight.
 import time { Date }
+import server/store
 import ./policy { Course }
 import ./prices { FileSize, PriceList, Tier, Tiers }
 import ./rules { FileRules, Timeline }
 import ./schedules { Days, Spell }
-
-pub type Name = Text where 1 <= it.size <= 255
+import ./names
 
 // Files are charged by `today`, which never goes back, and so stands still while the clock is
 // behind it. Retrievals are timed by `clock`, which always runs, but may have been set back.
 pub data Now { today: Date, clock: Moment }
 
 pub data File {
-  name: Name,
+  first_name: names.Name,
   size: FileSize,
   prices: PriceList,  // those in force when it was uploaded
   is_instant: Bool,
@@ -23,6 +23,8 @@ pub data File {
   ready_at: Moment? = none,  // when its latest delayed retrieval ends, by `Now.clock`
   deleted: Date? = none,
 }
+
+pub File is store.Row { first_name as "name" }
 
 pub spec fn File.has_last_spell(self, spell: Spell, today: Date) -> Bool {
   spell.after == @last_used
@@ -46,7 +48,7 @@ pub fn File.last_spell(self, today: Date) -> Spell {
 
 // `prices` is the file's own, except in a replay.
 pub fn File.rules(self, prices: PriceList, timeline: Timeline) -> FileRules {
-  FileRules { timeline, name: @name, size: @size, prices }
+  FileRules { timeline, name: @first_name, size: @size, prices }
 }
 
 // Returns the class that the file is in.

@@ -1,0 +1,1 @@
+pub type Name = Text where 1 <= it.size <= 255
