@@ -1,4 +1,4 @@
-// The routes that store, list, send and delete files.
+// The routes that store, list, send, rename, mark and delete files.
 import error
 import json { Json }
 import time { Date }
@@ -6,12 +6,12 @@ import server/attachments
 import server/http { Created, Reply, Request, Response, SignedIn }
 import server/rules as store_rules
 import server/verbs { Verbs }
+import ./names { Name, Renames }
 import ./pages { Page }
 import ./prices { max_file_bytes }
 import ./rules { Timeline }
-import ./state { database, Contents }
+import ./state { database, Contents, State }
 import ./usage { File, NotReady, Now }
-import ./names
 
 pub fn add_routes(edit router: http.Router<Text>) {
   router.with(http.Options { max_body: max_file_bytes, stream_body: true }, group => {
@@ -21,7 +21,7 @@ pub fn add_routes(edit router: http.Router<Text>) {
   router.read("GET /files", list)
   router.read("GET /files/:id", show)
   router.write_stream("GET /files/:id/contents", download)  // It records the use.
-  router.write("PATCH /files/:id", mark)
+  router.write("PATCH /files/:id", patch)
   router.write("DELETE /files/:id", delete)
 }
 
@@ -39,8 +39,15 @@ data FileView {
 
 FileView is Json { writes_null = true }
 
-fn view(id: Str, file: File, contents: Contents, now: Now, timeline: Timeline) -> FileView {
-  claim result.id == id and result.name == file.first_name and result.size == file.size
+fn view(
+  id: Str,
+  file: File,
+  contents: Contents,
+  now: Now,
+  timeline: Timeline,
+  renames: Renames,
+) -> FileView {
+  claim result.id == id and result.name == file.name(renames) and result.size == file.size
   claim result.sha256 == contents.bytes.sha256
   claim result.uploaded == file.uploaded and result.last_used == file.last_used
   claim result.class == file.prices.classes[file.tier(now.today, timeline).class].name
@@ -48,7 +55,7 @@ fn view(id: Str, file: File, contents: Contents, now: Now, timeline: Timeline) -
 
   FileView {
     id,
-    name: file.first_name,
+    name: file.name(renames),
     size: file.size,
     sha256: contents.bytes.sha256,
     instant: file.is_instant,
@@ -59,7 +66,7 @@ fn view(id: Str, file: File, contents: Contents, now: Now, timeline: Timeline) -
   }
 }
 
-data NewFile is http.Query { name: names.Name, instant: Bool = false }
+data NewFile is http.Query { name: Name, instant: Bool = false }
 
 fn upload(owner: SignedIn<Text>, edit out: http.Stream, request: Request, new: NewFile) {
   media_type = request.header("content-type") else "application/octet-stream"
@@ -86,7 +93,7 @@ fn upload(owner: SignedIn<Text>, edit out: http.Stream, request: Request, new: N
       id = tx.new_id()
       state.files.insert(id, file)
       state.contents.insert(id, contents)
-      Created(view(id, file, contents, now, state.timeline())).respond()
+      Created(view(id, file, contents, now, state.timeline(), [])).respond()
     },
   )
 }
@@ -97,7 +104,7 @@ fn list(_: SignedIn<Text>, request: Request, wanted: pages.Wanted) -> Page<FileV
     timeline = state.timeline()
     Page(state.contents.all().page(wanted.cursor, wanted.limit, (id, _) => {
       (file, contents) = try state.kept(id)
-      view(id, file, contents, state.now(clock), timeline)
+      view(id, file, contents, state.now(clock), timeline, state.renames(id))
     }))
   })
 }
@@ -106,27 +113,26 @@ fn show(_: SignedIn<Text>, request: Request, id: Str) -> FileView {
   clock = Clock.now()
   database.read(request, state => {
     (file, contents) = error.found(state.kept(id))
-    view(id, file, contents, state.now(clock), state.timeline())
+    view(id, file, contents, state.now(clock), state.timeline(), state.renames(id))
   })
 }
 
 // Sends the file, or 202 while it's being retrieved from a class with a delay.
 fn download(owner: SignedIn<Text>, edit out: http.Stream, request: Request, id: Str) {
-  (file, contents, now, timeline) = database.change(owner, (state, tx) => {
+  (file, contents, now, timeline, renames) = database.change(owner, (state, tx) => {
     tx.allow_when_full()  // The store keeps a reserve for such changes.
     (found, kept) = error.found(state.kept(id))
     (at, lists) = (state.now(tx.now), state.timeline())
     var used = found
     ended = used.use(at, lists)
     state.save_use(id, used, ended)
-    (used, kept, at, lists)
+    (used, kept, at, lists, state.renames(id))
   })
 
   if file.awaited(now) is some(ready_at) {
     seconds = (ready_at - now.clock).ms().ceil_div(1000)
-    return out.send(
-      http.json_of(202, view(id, file, contents, now, timeline)).header("retry-after", "{seconds}")
-    )
+    details = view(id, file, contents, now, timeline, renames)
+    return out.send(http.json_of(202, details).header("retry-after", "{seconds}"))
   }
 
   folder = database.upload_folder()
@@ -135,7 +141,7 @@ fn download(owner: SignedIn<Text>, edit out: http.Stream, request: Request, id: 
     folder,
     contents.bytes,
     contents.media_type,
-    file.first_name,
+    file.name(renames),
     edit out,
   ) catch e {
     // The bytes may have been deleted since the use was recorded.
@@ -143,23 +149,41 @@ fn download(owner: SignedIn<Text>, edit out: http.Stream, request: Request, id: 
   }
 }
 
-data Mark is Json { instant: Bool }
+// Whatever is left out stays as it is.
+data Changes { name: Name? = none, instant: Bool? = none }
+Changes is Json { null_is_none = false }
 
-fn mark(owner: SignedIn<Text>, request: Request, id: Str, wanted: Mark) -> Response {
+fn patch(owner: SignedIn<Text>, request: Request, id: Str, wanted: Changes) -> Response {
+  if wanted.name is none and wanted.instant is none {
+    fail error.with_field(error.bad_request("is needed, unless there's a name"), "instant")
+  }
+
   database.write(request, owner, (state, tx) => {
     (found, contents) = error.found(state.kept(id))
-    (now, timeline) = (state.now(tx.now), state.timeline())
-    var file = found
-    ended = file.mark(wanted.instant, now, timeline) catch NotReady(_) {
+    now = state.now(tx.now)
+    file = change_file(edit state, id, found, wanted, now) catch NotReady(_) {
       fail error.conflict(
         "Download the file, and mark it once it has been retrieved.",
         code: "not_ready",
       )
     }
 
-    state.save_use(id, file, ended)
-    http.json_of(200, view(id, file, contents, now, timeline))
+    http.json_of(200, view(id, file, contents, now, state.timeline(), state.renames(id)))
   })
+}
+
+// Saves the changes, and returns the file as they leave it.
+fn change_file(edit state: State, id: Str, found: File, wanted: Changes, now: Now) -> File {
+  require found.deleted is none
+
+  var file = found
+  if wanted.instant is some(is_instant) {
+    ended = file.mark(is_instant, now, state.timeline())
+    state.save_use(id, file, ended)
+  }
+
+  if wanted.name is some(name) { state.rename(id, file, name, now.today) }
+  file
 }
 
 fn delete(owner: SignedIn<Text>, request: Request, id: Str) -> Response {

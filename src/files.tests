@@ -1,9 +1,10 @@
 import tasks
 import server/scenarios {
-  anonymous, becomes_true, kill, main_host, move_clock, power_loss, set_disk_fault, start,
-  stored_rows,
+  anonymous, becomes_true, kill, move_clock, power_loss, set_disk_fault, start, stored_rows,
 }
-import ./scenes { class_of, fetch, owner, pass_days, set_instant, store_file, with_server }
+import ./scenes {
+  class_of, fetch, owner, pass_days, set_free_bytes, set_instant, store_file, with_server,
+}
 
 with scenarios
 
@@ -271,11 +272,6 @@ test "when nothing can be saved, a download is refused unless today's use is on 
     expect becomes_true(1m, () => fetch(idle).status() == 200)
     expect class_of(idle) == "hot"
   })
-}
-
-// Unlike `set_disk_fault(:full)`, this lets the store use the space that it has set aside.
-fn set_free_bytes(bytes: Int) {
-  main_host().edit_disk(disk => { disk.free_bytes = bytes })
 }
 
 test "on a full disk, files can still be downloaded and deleted, and both are charged" {

@@ -147,12 +147,13 @@ fn file_bill(
   timeline: Timeline,
   period: Period,
 ) -> FileBill {
-  claim result.id == id and result.name == file.first_name and result.size == file.size
+  claim result.id == id and result.size == file.size
+  claim result.name == file.name(state.renames(id))
 
   bill = state.bill(id, file, today, timeline, period)
   FileBill {
     id,
-    name: file.first_name,
+    name: file.name(state.renames(id)),
     size: file.size,
     bill: format.Flat(bill_view(bill, file.prices)),
   }
@@ -209,13 +210,14 @@ data FileComparison is Json {
 }
 
 fn file_comparison(state: State, id: Str, file: File, today: Date, trial: Trial) -> FileComparison {
-  claim result.id == id and result.name == file.first_name and result.size == file.size
+  claim result.id == id and result.size == file.size
+  claim result.name == file.name(state.renames(id))
 
   prices = trial.prices(file)
   comparison = trial.compare(state, id, file, today)
   FileComparison {
     id,
-    name: file.first_name,
+    name: file.name(state.renames(id)),
     size: file.size,
     actual: bill_view(comparison.actual, prices),
     waits: comparison.waits,

@@ -1,12 +1,11 @@
-import json
 import tasks
 import time
 import server/scenarios {
   move_clock, set_disk_fault, wait, Reply, anonymous, power_loss, start, stored_rows,
 }
 import ./scenes {
-  class_of, fetch, set_instant, list_of, refuses, owner, pass_days, rule, set_rules, store_file,
-  with_server,
+  bill_of, moves, class_of, fetch, set_instant, list_of, refuses, owner, pass_days, rule, set_rules,
+  store_file, with_server,
 }
 
 with scenarios
@@ -90,24 +89,6 @@ test "a rule may name a class of the current prices or of any file's, even a del
     set_rules([rule("tape", 1), rule("flat", 2), rule("cold", 3)])
   })
 }
-
-fn bill_of(id: Str) -> Int { owner().get("/bill/files/{id}").int_at("total") }
-
-// Returns the class of each of a file's lines of rent, and its first day, counted from March 1.
-fn moves(id: Str) -> List<(Text, Int)> {
-  bill = owner().get("/bill/files/{id}")
-  List
-    .filled_by(bill.int_at("charges.size"), i => "charges.{i}")
-    .filter(line => bill.text_at("{line}.kind") == "rent")
-    .map(
-      line => (
-        bill.text_at("{line}.class"),
-        time.days_between(date("2027-03-01"), date(bill.text_at("{line}.from"))),
-      )
-    )
-}
-
-fn date(text: Str) -> time.Date { json.decode<time.Date>(json.quote(text)) }
 
 test "a rule sends a file down early, and leaving costs the usual fees" {
   with_server(() => {

@@ -1,6 +1,7 @@
 // Helpers for the tests that run the real server on a simulated network, disk and clock. A scene
 // starts on 2027-03-01, just after 09:00 UTC.
 import json
+import time
 import server/scenarios { Reply, TestClient, as_user }
 import ./main
 
@@ -30,6 +31,10 @@ pub fn set_instant(id: Str, is_instant: Bool) -> Reply {
   owner().patch("/files/{id}", json.object().put("instant", is_instant).finish())
 }
 
+pub fn rename(id: Str, name: Str) -> Reply {
+  owner().patch("/files/{id}", json.object().put("name", name).finish())
+}
+
 pub fn class_of(id: Str) -> Text { owner().get("/files/{id}").text_at("class") }
 
 pub fn pass_days(days: Int) { scenarios.move_clock(24h * days) }
@@ -48,4 +53,27 @@ pub fn set_rules(rules: [Text]) { expect owner().put("/rules", list_of(rules)).s
 
 pub fn refuses(reply: Reply, field: Str, code: Str = "bad_request") -> Bool {
   reply.status() == 400 and reply.text_at("field") == field and reply.text_at("error") == code
+}
+
+pub fn bill_of(id: Str) -> Int { owner().get("/bill/files/{id}").int_at("total") }
+
+// Returns the class of each of a file's lines of rent, and its first day, counted from March 1.
+pub fn moves(id: Str) -> List<(Text, Int)> {
+  bill = owner().get("/bill/files/{id}")
+  List
+    .filled_by(bill.int_at("charges.size"), i => "charges.{i}")
+    .filter(line => bill.text_at("{line}.kind") == "rent")
+    .map(
+      line => (
+        bill.text_at("{line}.class"),
+        time.days_between(date("2027-03-01"), date(bill.text_at("{line}.from"))),
+      )
+    )
+}
+
+fn date(text: Str) -> time.Date { json.decode<time.Date>(json.quote(text)) }
+
+// Unlike `set_disk_fault(:full)`, this lets the store use the space that it has set aside.
+pub fn set_free_bytes(bytes: Int) {
+  scenarios.main_host().edit_disk(disk => { disk.free_bytes = bytes })
 }

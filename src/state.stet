@@ -9,6 +9,7 @@ import server/store
 import ./bills { Bill, Period }
 import ./daily { billed }
 import ./histories { History }
+import ./names { Name, Rename, Renames }
 import ./prices { ClassName, PriceList }
 import ./rules { Rules, Setting, Timeline }
 import ./schedules { Spell }
@@ -29,6 +30,10 @@ pub type State {
   // The last list of rules that was set on each day. The moves that they made are worked out from
   // these.
   rule_lists: store.Table<Date, Frozen<Rules>> = store.Table(),
+
+  // The last name that a file was given on each day. A rule's prefix goes by the name at the time,
+  // so earlier ones are kept.
+  new_names: store.Table<(Text, Date), Name> = store.Table(),
 
   pub skipped_days: SkippedDays = 0,
   latest_day: Date = time.date(Moment.epoch()),  // of any change or bill
@@ -112,6 +117,17 @@ pub fn State.set_rules(edit self, rules: Rules, clock: Moment) {
   if rules != @latest_rules() { @rule_lists.put(@today(clock), Frozen.of(rules)) }
 }
 
+pub fn State.renames(self, id: Str) -> Renames {
+  @new_names.all()
+    .under(id)
+    .to_list()
+    .map(((key, name)) => Rename { day: key.1.day_number(), name })
+}
+
+pub fn State.rename(edit self, id: Str, file: File, name: Name, today: Date) {
+  if name != file.name(@renames(id)) { @new_names.put((id, today), name) }
+}
+
 // Returns those of the names that are in neither the current prices nor any file's, even a deleted
 // one's.
 pub fn State.unknown_classes(self, names: [ClassName]) -> List<ClassName> {
@@ -188,8 +204,16 @@ pub State is saved_state.Stored {
 
   fn rules(before: State, after: State, edit tx: Tx) {
     // A new table won't compile until it's listed here.
-    State { files, contents, spells: _, prices: _, rule_lists: _, skipped_days: _, latest_day: _ } =
-      after
+    State {
+      files,
+      contents,
+      spells: _,
+      prices: _,
+      rule_lists: _,
+      new_names: _,
+      skipped_days: _,
+      latest_day: _,
+    } = after
 
     are_fixed = contents.all_changes(before.contents, (_, was, now) => was is none or now is none)
     kept_fixed = tx.keeps_rule("a file's contents are never replaced", are_fixed)
@@ -248,7 +272,11 @@ fn keeps_the_past(before: State, after: State) -> Bool {
   })
 
   rules_stay = after.rule_lists.all_changes(before.rule_lists, (day, _, _) => day == today)
-  spells_stay and files_go_on and rules_stay and today >= before.latest_day
+  names_stay = after.new_names.all_changes(before.new_names, ((id, day), _, _) => {
+    day == today and after.contents.has(id)
+  })
+
+  spells_stay and files_go_on and rules_stay and names_stay and today >= before.latest_day
 }
 
 // Whether `file` differs from `earlier` only in what happened today. `ended` is the saved spell

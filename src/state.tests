@@ -32,6 +32,7 @@ fn is_allowed(make_edit: fn(edit State)) -> Bool {
 
   before.spells.insert(("a", first_day), first_spell)
   before.rule_lists.put(used_day, cold_at_once())
+  before.new_names.put(("a", used_day), "b")
 
   var after = copy before, tx = saved_state.fake_tx("owner", today.start_of_day())
   make_edit(edit after)
@@ -76,6 +77,19 @@ test "only today's list of rules can be set" {
   expect not is_allowed(state => state.rule_lists.put(first_day, cold_at_once()))
   expect not is_allowed(state => state.rule_lists.put(used_day, Frozen.of([])))
   expect not is_allowed(state => state.rule_lists.remove(used_day))
+}
+
+test "a file can be renamed only as of today, and not once it's deleted" {
+  expect is_allowed(state => state.rename("a", stored, "c", today))
+  expect not is_allowed(state => state.rename("a", stored, "c", first_day))
+  expect not is_allowed(state => state.rename("a", stored, "c", used_day))
+  expect not is_allowed(state => state.new_names.remove(("a", used_day)))
+  expect not is_allowed(state => state.rename("unknown", stored, "c", today))
+  expect not is_allowed(state => {
+    state.files.put("a", File { ..stored, deleted: today })
+    state.contents.remove("a")
+    state.rename("a", stored, "c", today)
+  })
 }
 
 test "a file has the same contents until it's deleted" {

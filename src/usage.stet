@@ -3,18 +3,18 @@
 // to run at midnight.
 import time { Date }
 import server/store
+import ./names { Name, Renames }
 import ./policy { Course }
 import ./prices { FileSize, PriceList, Tier, Tiers }
 import ./rules { FileRules, Timeline }
 import ./schedules { Days, Spell }
-import ./names
 
 // Files are charged by `today`, which never goes back, and so stands still while the clock is
 // behind it. Retrievals are timed by `clock`, which always runs, but may have been set back.
 pub data Now { today: Date, clock: Moment }
 
 pub data File {
-  first_name: names.Name,
+  first_name: Name,  // the one that it was uploaded under
   size: FileSize,
   prices: PriceList,  // those in force when it was uploaded
   is_instant: Bool,
@@ -25,6 +25,9 @@ pub data File {
 }
 
 pub File is store.Row { first_name as "name" }
+
+// Returns the name that the file goes by.
+pub fn File.name(self, renames: Renames) -> Str { renames.last()?.name else @first_name }
 
 pub spec fn File.has_last_spell(self, spell: Spell, today: Date) -> Bool {
   spell.after == @last_used
