@@ -50,7 +50,7 @@ fn view(
   claim result.id == id and result.name == file.name(renames) and result.size == file.size
   claim result.sha256 == contents.bytes.sha256
   claim result.uploaded == file.uploaded and result.last_used == file.last_used
-  claim result.class == file.prices.classes[file.tier(now.today, timeline).class].name
+  claim result.class == file.prices.classes[file.tier(now.today, timeline, renames).class].name
   claim result.instant == file.is_instant and result.ready_at == file.awaited(now)
 
   FileView {
@@ -59,7 +59,7 @@ fn view(
     size: file.size,
     sha256: contents.bytes.sha256,
     instant: file.is_instant,
-    class: file.prices.classes[file.tier(now.today, timeline).class].name,
+    class: file.prices.classes[file.tier(now.today, timeline, renames).class].name,
     uploaded: file.uploaded,
     last_used: file.last_used,
     ready_at: file.awaited(now),
@@ -122,11 +122,11 @@ fn download(owner: SignedIn<Text>, edit out: http.Stream, request: Request, id: 
   (file, contents, now, timeline, renames) = database.change(owner, (state, tx) => {
     tx.allow_when_full()  // The store keeps a reserve for such changes.
     (found, kept) = error.found(state.kept(id))
-    (at, lists) = (state.now(tx.now), state.timeline())
+    (at, lists, given) = (state.now(tx.now), state.timeline(), state.renames(id))
     var used = found
-    ended = used.use(at, lists)
+    ended = used.use(at, lists, given)
     state.save_use(id, used, ended)
-    (used, kept, at, lists, state.renames(id))
+    (used, kept, at, lists, given)
   })
 
   if file.awaited(now) is some(ready_at) {
@@ -178,7 +178,7 @@ fn change_file(edit state: State, id: Str, found: File, wanted: Changes, now: No
 
   var file = found
   if wanted.instant is some(is_instant) {
-    ended = file.mark(is_instant, now, state.timeline())
+    ended = file.mark(is_instant, now, state.timeline(), state.renames(id))
     state.save_use(id, file, ended)
   }
 

@@ -5,6 +5,7 @@ import time { Date }
 import ./bills { Bill }
 import ./daily { Item, billed, fees, plan_owes, plans_owe, rent_in, schedule_owes }
 import ./hindsight
+import ./names { Renames }
 import ./policy { Course }
 import ./prices { PriceList, Tiers }
 import ./rules { FileRules, Timeline }
@@ -28,12 +29,15 @@ pub fn History.new(
   today: Date,
   prices: PriceList,
   timeline: Timeline,
+  renames: Renames,
 ) -> History {
+  from file, prices, timeline
+
   claim every tier in result.instant_tiers { prices.classes[tier.class].delay_hours == 0 }
   claim result.uploaded == file.uploaded and result.spells == old ended + [file.last_spell(today)]
   claim result.tiers == prices.tiers(file.size, false)
   claim result.instant_tiers == prices.tiers(file.size, true)
-  claim result.rules == file.rules(prices, timeline)
+  claim result.rules == file.rules(prices, timeline, renames)
 
   ended.push(file.last_spell(today))
   History {
@@ -41,7 +45,7 @@ pub fn History.new(
     spells: ended,
     tiers: prices.tiers(file.size, is_instant: false),
     instant_tiers: prices.tiers(file.size, is_instant: true),
-    rules: file.rules(prices, timeline),
+    rules: file.rules(prices, timeline, renames),
   }
 }
 
@@ -183,20 +187,21 @@ pub proof fn instant_days_have_no_delay(
   today: Date,
   prices: PriceList,
   timeline: Timeline,
+  renames: Renames,
   day: time.DayNumber,
 ) {
   require (file.is_instant
       and file.last_used.day_number() < day <= (file.deleted else today).day_number())
     or any spell in ended { spell.is_instant and covers(spell, day) }
 
-  claim if History(file, ended, today, prices, timeline) returns history
+  claim if History(file, ended, today, prices, timeline, renames) returns history
       and history.compare() returns both {
     every item in billed(both.actual.charges, day) + billed(both.cheapest.charges, day) {
       prices.classes[item.class].delay_hours == 0
     }
   }
 
-  if History(file, ended, today, prices, timeline) returns history
+  if History(file, ended, today, prices, timeline, renames) returns history
       and history.compare() returns both {
     prove any spell in history.spells { spell.is_instant and covers(spell, day) }
     prove history.respects_marks(both.actual, day) and history.respects_marks(both.cheapest, day)
@@ -213,14 +218,15 @@ pub proof fn shown_class_is_billed(
   ended: List<Spell>,
   today: Date,
   timeline: Timeline,
+  renames: Renames,
 ) {
   require file.deleted is none and file.last_used.day_number() < today.day_number()
-  claim if History(file, ended, today, file.prices, timeline) returns history
+  claim if History(file, ended, today, file.prices, timeline, renames) returns history
       and history.bill() returns bill {
-    billed(bill.charges, today.day_number()) == [rent_in(file.tier(today, timeline))]
+    billed(bill.charges, today.day_number()) == [rent_in(file.tier(today, timeline, renames))]
   }
 
-  if History(file, ended, today, file.prices, timeline) returns history {
+  if History(file, ended, today, file.prices, timeline, renames) returns history {
     own_spell_owes(history, file.last_spell(today), today.day_number())
   }
 }

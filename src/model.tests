@@ -223,16 +223,18 @@ test "each day's class and charge, and the cheapest cost, agree with the model" 
       :idle(days) | :set_rules(_, days) => for _ in 0..days {
         now += 24h
         model.pass_midnight()
-        expect file.tier(time.date(now), timeline).class == model.spot.class
+        expect file.tier(time.date(now), timeline, []).class == model.spot.class
       }
       :download => {
         model.download()
-        if file.use(now_at(now), timeline) is some(ended) { spells.push(ended) }
+        if file.use(now_at(now), timeline, []) is some(ended) { spells.push(ended) }
       }
       :toggle_mark => if model.toggle_mark() {
-        if file.mark(model.is_instant, now_at(now), timeline) is some(ended) { spells.push(ended) }
+        if file.mark(model.is_instant, now_at(now), timeline, []) is some(ended) {
+          spells.push(ended)
+        }
       } else {
-        expect file.mark(true, now_at(now), timeline) fails NotReady {}
+        expect file.mark(true, now_at(now), timeline, []) fails NotReady {}
       }
     }
 
@@ -245,7 +247,7 @@ test "each day's class and charge, and the cheapest cost, agree with the model" 
     now += 240h
   }
 
-  found = History(file, spells, time.date(now), prices, timeline).compare()
+  found = History(file, spells, time.date(now), prices, timeline, []).compare()
   for day, charged in model.charged {
     expect found.actual.within(Period { first: day, last: day }).total == charged
   }

@@ -1,7 +1,11 @@
 import tasks
-import server/scenarios { anonymous, becomes_true, kill, power_loss, start, stored_rows }
+import time
+import server/scenarios {
+  move_clock, set_disk_fault, wait, anonymous, becomes_true, kill, power_loss, start, stored_rows,
+}
 import ./scenes {
-  bill_of, fetch, moves, owner, pass_days, refuses, rename, set_free_bytes, with_server,
+  bill_of, fetch, moves, owner, pass_days, refuses, list_of, rename, rule, set_free_bytes,
+  set_instant, set_rules, with_server,
 }
 
 with scenarios
@@ -87,7 +91,7 @@ test "renaming an archived file neither begins a retrieval nor moves its end" {
 
     asked = fetch(id)
     expect asked.status() == 202 and asked.text_at("name") == "b"
-    scenarios.move_clock(1h)
+    move_clock(1h)
     expect rename(id, "c").text_at("ready_at") == asked.text_at("ready_at")
     expect owner().patch("/files/{id}", `{"name":"d","instant":true}`).status() == 409
     pass_days(1)
@@ -200,5 +204,93 @@ test "of changes at the same time, one keeps both its name and its mark" {
       and sent.body == "hello"
     expect label(id) == ("b", true) or label(id) == ("c", false)
     expect bill_of(id) == 1520
+  })
+}
+
+test "a rule goes by the last name of the day" {
+  with_server(() => {
+    set_rules([rule("archive", 0, prefix: "logs/")])
+    (a, b) = (store_hello("a"), store_hello("logs/b"))
+    expect rename(a, "logs/a").status() == 200 and rename(b, "b").status() == 200
+    pass_days(5)
+    expect rename(b, "logs/b").status() == 200 and rename(b, "b").status() == 200
+    pass_days(5)
+    expect bill_of(a) == 68 and moves(a) == [("hot", 0), ("archive", 3)]
+    expect bill_of(b) == 220
+  })
+}
+
+test "a rule that's set after a rename goes by the new name" {
+  with_server(() => {
+    id = store_hello("a")
+    pass_days(10)
+    expect rename(id, "logs/a").status() == 200
+    set_rules([rule("cold", 7, prefix: "a")])
+    set_rules([rule("cold", 7, prefix: "logs/")])
+    expect owner().get("/rules").body == list_of([rule("cold", 7, prefix: "logs/", min_size: 0)])
+    pass_days(10)
+    expect bill_of(id) == 260 and moves(id) == [("hot", 0), ("cold", 11)]
+  })
+}
+
+test "a rename into a prefix or out of it counts from tonight, and leaves the past alone" {
+  with_server(() => {
+    rules = [rule("archive", 7, prefix: "logs/")]
+    set_rules(rules)
+    (joins, leaves) = (store_hello("a"), store_hello("logs/b"))
+    pass_days(20)
+    sent = owner().get("/bill").body
+    expect rename(joins, "logs/a").text_at("class") == "hot"
+    expect rename(leaves, "b").text_at("class") == "archive"
+    expect owner().get("/bill").body == sent
+
+    pass_days(10)
+    expect owner().get("/bill?through=2027-03-21").body == sent
+    expect moves(joins) == [("hot", 0), ("archive", 21)]
+    expect moves(leaves) == [("hot", 0), ("archive", 8)]
+    for replay in [`{}`, list_of(rules)] {
+      expect owner().post("/replay", replay).json_at("actual") == owner().get("/bill").body
+    }
+
+    // Both are really in the archive, and after a use, only the one with the prefix goes back.
+    for id in [joins, leaves] {
+      expect set_instant(id, true).status() == 409 and fetch(id).status() == 202
+    }
+
+    pass_days(10)
+    listed = owner().get("/files")
+    expect listed.text_at("files.0.class") == "archive" and listed.text_at("files.1.class") == "hot"
+  })
+}
+
+test "a rename while the clock is behind changes no day that has been billed" {
+  with_server(() => {
+    set_rules([rule("cold", 0, prefix: "logs/")])
+    id = store_hello("a")
+    pass_days(20)
+    expect bill_of(id) == 420
+    pass_days(-15)
+    expect rename(id, "logs/a").status() == 200 and bill_of(id) == 420
+    pass_days(16)
+    expect moves(id) == [("hot", 0), ("cold", 21)]
+  })
+}
+
+test "a rename that's still being saved at midnight is on the first bill after it" {
+  with_server(() => {
+    set_rules([rule("cold", 0, prefix: "logs/")])
+    id = store_hello("a")
+    pass_days(5)
+    move_clock(time.date(Clock.now()).start_of_day() + 24h - 200ms - Clock.now())
+    set_disk_fault(:slow(500ms))
+    (status, total) = tasks.all(
+      () => rename(id, "logs/a").status(),
+      () => {
+        wait(300ms)
+        bill_of(id)
+      },
+    )
+
+    expect status == 200 and total == 124 and bill_of(id) == 124
   })
 }

@@ -2,16 +2,17 @@
 // the higher rent until the extra that it has paid would have covered bringing the file back, or
 // one of the owner's rules sends it sooner.
 //
-// Moves aren't saved, but worked out from the file's prices and uses, and the rules that were in
-// force. So a change to this policy would change past bills, unless files that were uploaded before
-// it keep the old one. upgrades.tests holds every version to the bills that earlier ones sent.
+// Moves aren't saved, but worked out from the file's prices, uses and names, and the rules that
+// were in force. So a change to this policy would change past bills, unless files that were
+// uploaded before it keep the old one. upgrades.tests holds every version to the bills that earlier
+// ones sent.
 import time
 import ./prices { Tier, Tiers, has_each_class_once }
 import ./rules { FileRules, Rules, is_in_force }
 import ./schedules { Days, Ending, Stay, cost, is_possible, length, rent }
 
 // All that decides where a file goes after a use on the day `used`.
-pub data Course { tiers: read Tiers, rules: FileRules, used: time.DayNumber }
+pub data Course { tiers: read Tiers, rules: read FileRules, used: time.DayNumber }
 
 // Whether one of the owner's rules sends the file to `tier` after that many idle days.
 spec fn is_sent(course: Course, tier: Tier, idle: Int) -> Bool {
@@ -90,7 +91,8 @@ pub proof fn rules_are_obeyed(course: Course, tier: Tier, idle: Int) {
   prices.rents_differ(course.tiers)
 }
 
-// Where a file is on a day doesn't depend on the lists that are set on that day or later.
+// Where a file is on a day doesn't depend on the lists that are set, or the names that it's given,
+// on that day or later.
 pub proof fn later_rules_are_ignored(one: Course, other: Course, idle: Int) {
   require other.tiers == one.tiers and other.used == one.used
   require one.rules.agree_before(other.rules, one.used + idle)
@@ -170,34 +172,42 @@ spec fn is_no_later(move: Move?, tier: Tier, idle: Int) -> Bool {
 // Returns the first of the moves, and of several on one day, that to the coldest class.
 fn first_of(moves: [Move]) -> Move? { moves.min_by(move => (move.after_idle, move.to.rent)) }
 
-// Returns the first move to one of `colder` that this list of rules makes due, with from `start` to
-// fewer than `end` idle days.
-fn first_move_by(list: Rules, file: FileRules, colder: [Tier], start: Int, end: Int) -> Move? {
+// Returns the first move to one of `colder` that this list of rules makes due under that name, with
+// from `start` to fewer than `end` idle days.
+fn first_move_by(
+  list: Rules,
+  file: FileRules,
+  name: Str,
+  colder: [Tier],
+  start: Int,
+  end: Int,
+) -> Move? {
   proved require has_each_class_once(colder)
   claim if result is some(move) {
     colder.has(move.to) and start <= move.after_idle < end and any rule in list {
-      move.after_idle >= rule.idle_days and file.is_for(rule, move.to.class)
+      move.after_idle >= rule.idle_days and file.is_for(rule, name, move.to.class)
     }
   }
 
   claim every rule in list {
     every tier in colder {
       idle = max(start, rule.idle_days)
-      if idle < end and file.is_for(rule, tier.class) { is_no_later(result, tier, idle) }
+      if idle < end and file.is_for(rule, name, tier.class) { is_no_later(result, tier, idle) }
     }
   }
 
   first_of(list.filter_map(rule => {
     after_idle = max(start, rule.idle_days)
     if after_idle >= end { return none }
-    class = try file.class_of(rule)
+    class = try file.class_of(rule, name)
     Move { to: try colder.first_where(tier => tier.class == class), after_idle }
   }))
 }
 
 // The same, for whichever lists are in force at the time. It reads only those.
-fn first_rule_move(course: Course, colder: [Tier], start: Int, end: Int) -> Move? {
+fn first_move_named(course: Course, name: Str, colder: [Tier], start: Int, end: Int) -> Move? {
   proved require has_each_class_once(colder)
+  proved require every idle in start..end { course.rules.names.on(course.used + idle) == name }
   claim if result is some(move) {
     colder.has(move.to)
       and start <= move.after_idle < end
@@ -225,8 +235,35 @@ fn first_rule_move(course: Course, colder: [Tier], start: Int, end: Int) -> Move
     since = max(start, timeline[at].day - course.used)
     if since >= end { break }
     until = if timeline.get(at + 1) is some(next) { min(end, next.day - course.used) } else { end }
-    move = first_move_by(timeline[at].rules.value, course.rules, colder, since, until)
+    move = first_move_by(timeline[at].rules.value, course.rules, name, colder, since, until)
     if move is not none { return move }
+  }
+
+  none
+}
+
+// The same, for whichever names the file has at the time.
+fn first_rule_move(course: Course, colder: [Tier], start: Int, end: Int) -> Move? {
+  proved require has_each_class_once(colder)
+  claim if result is some(move) {
+    colder.has(move.to)
+      and start <= move.after_idle < end
+      and is_sent(course, move.to, move.after_idle)
+  }
+
+  claim every tier in colder {
+    every idle in start..end {
+      if is_sent(course, tier, idle) { is_no_later(result, tier, idle) }
+    }
+  }
+
+  var since = start
+  while since < end {
+    held = course.rules.names.held_on(course.used + since)
+    until = if held.until is some(day) { min(end, day - course.used) } else { end }
+    move = first_move_named(course, held.name, colder, since, until)
+    if move is not none { return move }
+    since = until
   }
 
   none

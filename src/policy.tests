@@ -1,3 +1,4 @@
+import ./names { Names }
 import ./prices { Class, PriceList, standard }
 import ./rules { Timeline }
 
@@ -6,7 +7,13 @@ const no_rules: Timeline = []
 // Returns each stay's class and length, for a file of 1 KiB.
 fn outline(prices: PriceList, days: Days, is_instant: Bool = false) -> List<(Int, Int)> {
   tiers = prices.tiers(1024, is_instant)
-  rules = FileRules { timeline: no_rules, name: "a", size: 1024, prices }
+  rules = FileRules {
+    timeline: no_rules,
+    names: Names { first: "a", renames: [] },
+    size: 1024,
+    prices,
+  }
+
   stays(Course { tiers, rules, used: 0 }, days).map(stay => (Int(stay.tier.class), Int(stay.days)))
 }
 

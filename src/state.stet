@@ -66,16 +66,16 @@ pub fn State.today(self, clock: Moment) -> Date {
 
 // Whatever dates were saved before, a file that's asked for has arrived once its longest delay has
 // gone by on the machine's clock.
-pub proof fn retrievals_end(state: State, file: File, asked: Moment, later: Moment) {
+pub proof fn retrievals_end(state: State, id: Text, file: File, asked: Moment, later: Moment) {
   require file.deleted is none and later >= asked + 1h * file.prices.longest_delay_hours()
-  claim if once_used(file, state, asked) returns used { used.awaited(state.now(later)) is none }
+  claim if once_used(id, file, state, asked) returns used { used.awaited(state.now(later)) is none }
 }
 
-fn once_used(file: File, state: State, clock: Moment) -> File {
+fn once_used(id: Str, file: File, state: State, clock: Moment) -> File {
   require file.deleted is none
 
   var used = file
-  _ = used.use(state.now(clock), state.timeline())
+  _ = used.use(state.now(clock), state.timeline(), state.renames(id))
   used
 }
 
@@ -152,7 +152,7 @@ pub fn State.history(
   claim result.spells.last() is some(spell) and file.has_last_spell(spell, today)
   claim result.tiers == prices.tiers(file.size, false)
   claim result.instant_tiers == prices.tiers(file.size, true)
-  claim result.rules == file.rules(prices, timeline)
+  claim result.rules == file.rules(prices, timeline, @renames(id))
 
   // It has the spells that are saved for this file, and no other file's.
   claim every day: Date {
@@ -169,7 +169,7 @@ pub fn State.history(
     any key: (Text, Date) { key.0 == id and @spells.row(key) == spell }
   }
 
-  History(file, ended, today, prices, timeline)
+  History(file, ended, today, prices, timeline, @renames(id))
 }
 
 pub fn State.bill(

@@ -1,9 +1,9 @@
 // What's remembered about a file, even once it's deleted: its prices, and the days when it was
-// used. Its class and its charges are worked out from those and the owner's rules, so nothing has
-// to run at midnight.
+// used. Its class and its charges are worked out from those, its names and the owner's rules, so
+// nothing has to run at midnight.
 import time { Date }
 import server/store
-import ./names { Name, Renames }
+import ./names { Name, Names, Renames }
 import ./policy { Course }
 import ./prices { FileSize, PriceList, Tier, Tiers }
 import ./rules { FileRules, Timeline }
@@ -50,16 +50,19 @@ pub fn File.last_spell(self, today: Date) -> Spell {
 }
 
 // `prices` is the file's own, except in a replay.
-pub fn File.rules(self, prices: PriceList, timeline: Timeline) -> FileRules {
-  FileRules { timeline, name: @first_name, size: @size, prices }
+pub fn File.rules(self, prices: PriceList, timeline: Timeline, renames: Renames) -> FileRules {
+  from self, prices, timeline
+
+  FileRules { timeline, names: Names { first: @first_name, renames }, size: @size, prices }
 }
 
 // Returns the class that the file is in.
-pub fn File.tier(self, today: Date, timeline: Timeline) -> Tier {
+pub fn File.tier(self, today: Date, timeline: Timeline, renames: Renames) -> Tier {
   claim result.class < @prices.classes.size
   claim result.delay_hours == @prices.classes[result.class].delay_hours
-  claim if @prices.tiers(@size, @is_instant) returns own {
-    result == policy.standing(@course(own, timeline), @last_spell(today).days).tier
+  claim if @prices.tiers(@size, @is_instant) returns own
+      and @rules(@prices, timeline, renames) returns sent_by {
+    result == policy.standing(@course(own, sent_by), @last_spell(today).days).tier
   }
 
   claim if @is_instant {
@@ -67,16 +70,17 @@ pub fn File.tier(self, today: Date, timeline: Timeline) -> Tier {
   }
 
   tiers = @prices.tiers(@size, @is_instant)
-  policy.stays(@course(tiers, timeline), @last_spell(today).days).last()?.tier else tiers[0]
+  own_rules = @rules(@prices, timeline, renames)
+  policy.stays(@course(tiers, own_rules), @last_spell(today).days).last()?.tier else tiers[0]
 }
 
-fn File.course(self, tiers: Tiers, timeline: Timeline) -> Course {
-  Course { tiers, rules: @rules(@prices, timeline), used: @last_used.day_number() }
+fn File.course(self, tiers: Tiers, own_rules: FileRules) -> Course {
+  Course { tiers, rules: own_rules, used: @last_used.day_number() }
 }
 
 // Brings the file back to the first class. Returns the spell that this ends, or none if the file
 // has already been used today.
-pub fn File.use(edit self, now: Now, timeline: Timeline) -> Spell? {
+pub fn File.use(edit self, now: Now, timeline: Timeline, renames: Renames) -> Spell? {
   require @deleted is none
 
   // The use is recorded, and the spell that it ends keeps the mark that it had.
@@ -90,9 +94,9 @@ pub fn File.use(edit self, now: Now, timeline: Timeline) -> Spell? {
   claim if @is_instant and old @ready_at is none { @ready_at is none }
 
   // A retrieval takes its class's delay, and asking again doesn't move its end.
-  claim if result is not none and (old self).tier(now.today, timeline).delay_hours > 0 {
+  claim if result is not none and (old self).tier(now.today, timeline, renames).delay_hours > 0 {
     (@awaited(now) else now.clock)
-      == now.clock + 1h * (old self).tier(now.today, timeline).delay_hours
+      == now.clock + 1h * (old self).tier(now.today, timeline, renames).delay_hours
   } else {
     @awaited(now) == (old self).awaited(now)
   }
@@ -104,7 +108,7 @@ pub fn File.use(edit self, now: Now, timeline: Timeline) -> Spell? {
   }
 
   ended = Spell { ..@last_spell(now.today), ending: :used }
-  delay_hours = @tier(now.today, timeline).delay_hours
+  delay_hours = @tier(now.today, timeline, renames).delay_hours
   @ready_at = if delay_hours > 0 { now.clock + 1h * delay_hours } else { awaited }
   @last_used = now.today
   ended
@@ -126,7 +130,13 @@ pub data NotReady {}
 
 // Sets whether the file needs instant access. A change is a use, so that a spell has one set of
 // classes throughout, and this returns the spell that it ends.
-pub fn File.mark(edit self, is_instant: Bool, now: Now, timeline: Timeline) -> Spell? {
+pub fn File.mark(
+  edit self,
+  is_instant: Bool,
+  now: Now,
+  timeline: Timeline,
+  renames: Renames,
+) -> Spell? {
   require @deleted is none
   claim if succeeds { @is_instant == is_instant } else { identical(self, old self) }
 
@@ -134,15 +144,16 @@ pub fn File.mark(edit self, is_instant: Bool, now: Now, timeline: Timeline) -> S
   claim if @is_instant and not old @is_instant {
     @ready_at is none
       and (old self).awaited(now) is none
-      and (old self).tier(now.today, timeline).delay_hours == 0
+      and (old self).tier(now.today, timeline, renames).delay_hours == 0
   }
 
   if is_instant == @is_instant { return none }
-  if is_instant and (@awaited(now) is not none or @tier(now.today, timeline).delay_hours > 0) {
+  if is_instant
+      and (@awaited(now) is not none or @tier(now.today, timeline, renames).delay_hours > 0) {
     fail NotReady {}
   }
 
-  ended = @use(now, timeline)
+  ended = @use(now, timeline, renames)
   @is_instant = is_instant
   @ready_at = none  // Otherwise, setting the clock back could make an instant file wait.
   ended
