@@ -5,16 +5,20 @@ import time { Date }
 import server/scenarios { power_loss, start }
 import ./bills { Period }
 import ./histories { History }
+import ./names { Rename }
 import ./prices { Class, PriceList }
 import ./rules { Rule, RuleList, Rules, Setting }
-import ./scenes { class_of, fetch, owner, pass_days, set_instant, store_file, with_server }
+import ./scenes { class_of, fetch, owner, pass_days, rename, set_instant, store_file, with_server }
 import ./schedules { Spell }
 import ./usage { File, NotReady, Now }
 
 // A file's class, and for how many days it has been there.
 data Spot { class: Int, days: Int }
 
+const first_name = "logs/a"
+
 type Model {
+  name: Text = first_name,
   classes: List<Class>,
   size: Int,
   kib: Int,
@@ -51,13 +55,11 @@ fn Model.leaving_fees(self, spot: Spot, is_retrieved: Bool) -> Int {
   max(class.min_days - spot.days, 0) * @rent(spot.class) + if is_retrieved { retrieval } else { 0 }
 }
 
-const file_name = "logs/a"
-
 fn Model.is_sent_to(self, class: Int) -> Bool {
   @rules.any(rule => {
     rule.class == @classes[class].name
       and @idle_rents.size >= rule.idle_days
-      and file_name.first_bytes(rule.prefix.size) == rule.prefix
+      and @name.first_bytes(rule.prefix.size) == rule.prefix
       and @size >= rule.min_size
   })
 }
@@ -148,11 +150,25 @@ table Delay  | hours: Int {
 
 data Warmer { dearer_by: Small, per_kib: Small, per_file: Small, min_days: Small, delay: Delay }
 type Warmers = List<Warmer> where it.size <= 4
-type Step = idle(Small) | download | toggle_mark | set_rules(Sketches, then_idle: Small)
+
+type Step =
+  | idle(Small)
+  | download
+  | toggle_mark
+  | set_rules(Sketches, then_idle: Small)
+  | rename(NewName, then_idle: Small)
+
 type Steps = List<Step> where it.size <= 12
 type SmallSize = Int where 0 <= it <= 3000
 
-// Most rules are for the file, and the rest only just miss it.
+table NewName | text: Str {
+  original    | "logs/a"
+  longer      | "logs/ab"
+  capital     | "Logs/a"
+  unrelated   | "b"
+}
+
+// Most rules are for the file under its first name, and the rest only just miss it.
 table Filter  | prefix: Str | size_over: Int? {
   everything  | ""          | none
   folder      | "logs/"     | none
@@ -198,7 +214,7 @@ fn price_list(lowest_rent: Small, warmers: Warmers) -> PriceList {
 
 fn now_at(clock: Moment) -> Now { Now { today: time.date(clock), clock } }
 
-test "each day's class and charge, and the cheapest cost, agree with the model" (
+fn check_life(
   lowest_rent: Small,
   warmers: Warmers,
   size: SmallSize,
@@ -209,8 +225,9 @@ test "each day's class and charge, and the cheapest cost, agree with the model" 
   prices = price_list(lowest_rent, warmers)
   var model = Model(prices, size, is_instant)
   uploaded = Date.from_day_number(0)
-  var file = File { first_name: file_name, size, prices, is_instant, uploaded, last_used: uploaded }
+  var file = File { first_name, size, prices, is_instant, uploaded, last_used: uploaded }
   var now = uploaded.start_of_day(), spells = List<Spell>(), timeline = List<Setting>()
+  var renames = List<Rename>()
   for step in steps {
     if step is :set_rules(sketches, _) {
       model.rules = rules_for(sketches, prices, size)
@@ -219,22 +236,29 @@ test "each day's class and charge, and the cheapest cost, agree with the model" 
       timeline.push(Setting { day, rules: Frozen.of(model.rules) })
     }
 
+    if step is :rename(name, _) {
+      model.name = name.text
+      day = time.date(now).day_number()
+      renames.retain(earlier => earlier.day != day)
+      renames.push(Rename { day, name: name.text })
+    }
+
     match step {
-      :idle(days) | :set_rules(_, days) => for _ in 0..days {
+      :idle(days) | :set_rules(_, days) | :rename(_, days) => for _ in 0..days {
         now += 24h
         model.pass_midnight()
-        expect file.tier(time.date(now), timeline, []).class == model.spot.class
+        expect file.tier(time.date(now), timeline, renames).class == model.spot.class
       }
       :download => {
         model.download()
-        if file.use(now_at(now), timeline, []) is some(ended) { spells.push(ended) }
+        if file.use(now_at(now), timeline, renames) is some(ended) { spells.push(ended) }
       }
       :toggle_mark => if model.toggle_mark() {
-        if file.mark(model.is_instant, now_at(now), timeline, []) is some(ended) {
+        if file.mark(model.is_instant, now_at(now), timeline, renames) is some(ended) {
           spells.push(ended)
         }
       } else {
-        expect file.mark(true, now_at(now), timeline, []) fails NotReady {}
+        expect file.mark(true, now_at(now), timeline, renames) fails NotReady {}
       }
     }
 
@@ -247,7 +271,7 @@ test "each day's class and charge, and the cheapest cost, agree with the model" 
     now += 240h
   }
 
-  found = History(file, spells, time.date(now), prices, timeline, []).compare()
+  found = History(file, spells, time.date(now), prices, timeline, renames).compare()
   for day, charged in model.charged {
     expect found.actual.within(Period { first: day, last: day }).total == charged
   }
@@ -256,9 +280,37 @@ test "each day's class and charge, and the cheapest cost, agree with the model" 
   expect found.cheapest.total == model.cheapest.values().min()
 }
 
+test "each day's class and charge, and the cheapest cost, agree with the model" (
+  lowest_rent: Small,
+  warmers: Warmers,
+  size: SmallSize,
+  is_instant: Bool,
+  steps: Steps,
+  is_deleted: Bool,
+) {
+  check_life(lowest_rent, warmers, size, is_instant, steps, is_deleted)
+}
+
+// A generated life seldom has a rename just as a rule falls due, so this tries each timing.
+test "renames before, on and after the day that a rule falls due agree with the model" {
+  slow_to_pay = Warmer { dearer_by: 0, per_kib: 12, per_file: 12, min_days: 2, delay: :instant }
+  sketches: Sketches = [
+    Sketch { class: 1, idle_days: 2, filter: :longer_name },
+    Sketch { class: 2, idle_days: 3, filter: :other_case },
+  ]
+
+  var steps: Steps = [:set_rules(sketches, each(0..4))]
+  for _ in 0..2 {
+    steps.push(:rename(each(NewName.longer, :capital, :unrelated), each(0..4)))
+  }
+
+  steps.extend([:idle(3), :download, :idle(5)])
+  check_life(1, [slow_to_pay, slow_to_pay], 5, is_instant: false, steps: steps, is_deleted: false)
+}
+
 // The proofs start from the uses that are saved, so this checks that the routes save the right
 // ones.
-test "the server agrees with the model, and its past bills stay word for word" (
+test "the server agrees with the model, and its past bills stay word for word, but for the name" (
   lowest_rent: Small,
   warmers: Warmers,
   size: SmallSize,
@@ -272,14 +324,14 @@ test "the server agrees with the model, and its past bills stay word for word" (
     var model = Model(prices, size, is_instant)
     _ = owner().put("/prices", json.encode(prices))
     id = owner()
-      .post("/files?name={file_name}&instant={is_instant}", "x".repeat(size), :text)
+      .post("/files?name={first_name}&instant={is_instant}", "x".repeat(size), :text)
       .text_at("id")
 
-    // Another file, which costs nothing, is used on other days.
+    // Another file, which costs nothing, is used and renamed on other days.
     _ = owner().put("/prices", `{"classes":[{"name":"free","rent_per_kib_day":0}]}`)
     other = store_file()
 
-    var past_bills = Map<Text, Text>()
+    var past_bills = Map<Text, (Text, Text)>()
     for step in steps {
       if step is :set_rules(sketches, _) {
         model.rules = rules_for(sketches, prices, size)
@@ -287,11 +339,17 @@ test "the server agrees with the model, and its past bills stay word for word" (
         expect owner().get("/bill").int_at("total") == model.charged.sum()
       }
 
+      if step is :rename(name, _) {
+        model.name = name.text
+        expect rename(id, name.text).status() == 200
+        expect owner().get("/bill").int_at("total") == model.charged.sum()
+      }
+
       match step {
-        :idle(days) | :set_rules(_, days) => {
+        :idle(days) | :set_rules(_, days) | :rename(_, days) => {
           for _ in 0..days { model.pass_midnight() }
           pass_days(days)
-          expect fetch(other).status() == 200
+          expect fetch(other).status() == 200 and rename(other, "logs/{days}").status() == 200
         }
         :download => {
           model.download()
@@ -305,7 +363,7 @@ test "the server agrees with the model, and its past bills stay word for word" (
 
       expect class_of(id) == prices.classes[model.spot.class].name
       path = "/bill/files/{id}?through={time.date(Clock.now() - 24h)}"
-      if not past_bills.has(path) { past_bills[path] = owner().get(path).body }
+      if not past_bills.has(path) { past_bills[path] = (model.name, owner().get(path).body) }
     }
 
     if is_deleted {
@@ -316,7 +374,10 @@ test "the server agrees with the model, and its past bills stay word for word" (
 
     power_loss()
     start([])
-    for path, sent in past_bills { expect owner().get(path).body == sent }
+    for path, (name, sent) in past_bills {
+      expect owner().get(path).body == sent.replace(json.quote(name), json.quote(model.name))
+    }
+
     expect owner().get("/bill").int_at("total") == model.charged.sum()
     expect owner().post("/replay", `{}`).json_at("actual") == owner().get("/bill").body
     expect owner().get("/hindsight").int_at("waits") == model.waits
