@@ -1,7 +1,8 @@
 #!/usr/bin/env python3
 """Runs the largest file, the longest lists of prices and rules, and a long history through the built server.
 
-FILES and ROUNDS set the size of the history: each round sets new rules, and downloads a tenth of the files.
+FILES and ROUNDS set the size of the history: each round sets new rules, downloads a tenth of the files and
+renames another tenth. NAMES is the number of days on which one more file is renamed.
 """
 import hashlib
 import json
@@ -13,6 +14,7 @@ from harness import DEAREST, call, in_parallel, local, send, start
 
 FILES = int(os.environ.get("FILES", 1000))
 ROUNDS = int(os.environ.get("ROUNDS", 20))
+NAMES = int(os.environ.get("NAMES", 1000))
 MIB = 1 << 20
 
 
@@ -32,6 +34,12 @@ def longest_rules(turn):
         for i in range(20)]}
 
 
+def rename(id, number):
+    """Gives a file the longest name, which some of the rules' prefixes match."""
+    name = str(number).ljust(255, "\x01")
+    assert call("PATCH", f"/files/{id}", {"name": name})["name"] == name
+
+
 def check_largest_file():
     call("PUT", "/prices", DEAREST)
     block = os.urandom(MIB)
@@ -39,6 +47,7 @@ def check_largest_file():
     assert sent.status == 201, sent.read()
     file = json.load(sent)
     call("POST", "/skip", {"days": 900_000})
+    rename(file["id"], 0)
 
     reply, digest = send("GET", f"/files/{file['id']}/contents"), hashlib.sha256()
     for _ in range(1024):
@@ -61,6 +70,18 @@ def build_history():
         call("POST", "/skip", {"days": 1 + turn * 7 % 90})
         chosen = range(turn % 10, FILES, 10)
         assert in_parallel(lambda i: call("GET", f"/files/{ids[i]}/contents"), chosen) == [b"%d" % i for i in chosen]
+        in_parallel(lambda i: rename(ids[i], i + turn), range((turn + 5) % 10, FILES, 10))
+
+
+def check_many_names():
+    id = call("POST", "/files?name=renamed", b"hello", 201)["id"]
+    for day in range(NAMES):
+        rename(id, day)
+        today = call("POST", "/skip", {"days": 1})["today"]
+
+    bill = call("GET", f"/bill/files/{id}?through={today}")
+    timed("PATCH", f"/files/{id}", {"name": "last"})
+    assert timed("GET", f"/bill/files/{id}?through={today}") == {**bill, "name": "last"}
 
 
 def check_reports(through):
@@ -92,6 +113,7 @@ def main():
     try:
         check_largest_file()
         build_history()
+        check_many_names()
         today = call("POST", "/skip", {"days": 0})["today"]
         bill = check_reports(today)
 
