@@ -176,6 +176,21 @@ fn patch(owner: SignedIn<Text>, request: Request, id: Str, wanted: Changes) -> R
 fn change_file(edit state: State, id: Str, found: File, wanted: Changes, now: Now) -> File {
   require found.deleted is none
 
+  // A rename isn't a use, and leaves the contents alone.
+  claim identical(state.contents, old state.contents)
+  claim if wanted.instant is none {
+    succeeds
+      and result == found
+      and identical(state.files, old state.files)
+      and identical(state.spells, old state.spells)
+  }
+
+  // If the mark is refused, the name stays too.
+  claim if fails { identical(state, old state) }
+  claim if succeeds and wanted.instant is some(is_instant) {
+    result.is_instant == is_instant and state.files.row(id) == result
+  }
+
   var file = found
   if wanted.instant is some(is_instant) {
     ended = file.mark(is_instant, now, state.timeline(), state.renames(id))

@@ -13,10 +13,16 @@ spec fn file_keeps_its_past(before: State, after: State, id: Text) -> Bool {
     }
 }
 
-// It proves this of every change too.
+// It proves these two of every change too.
 spec fn rules_keep_their_past(before: State, after: State) -> Bool {
   every day: Date {
     day == after.latest_day or after.rule_lists.row(day) == before.rule_lists.row(day)
+  }
+}
+
+spec fn names_keep_their_past(before: State, after: State) -> Bool {
+  every key: (Text, Date) {
+    key.1 == after.latest_day or after.new_names.row(key) == before.new_names.row(key)
   }
 }
 
@@ -50,6 +56,7 @@ pub proof fn past_bills_never_change(
   period: Period,
 ) {
   require file_keeps_its_past(before, after, id) and rules_keep_their_past(before, after)
+  require names_keep_their_past(before, after)
   require period.last < then.day_number() and then <= after.latest_day <= later
   claim if before.files.row(id) is some(was) {
     after.files.row(id) is some(now)
@@ -137,6 +144,49 @@ pub proof fn new_rules_start_tomorrow(
   }
 }
 
+// The same for whatever a change does to the names. `unrenamed` is the state that it leaves, but
+// with the names as they were.
+pub proof fn new_names_start_tomorrow(
+  before: State,
+  after: State,
+  id: Text,
+  file: File,
+  billed_on: Date,
+  period: Period,
+) {
+  spec unrenamed = State { ..after, new_names: before.new_names }
+
+  require names_keep_their_past(before, after) and period.last <= after.latest_day.day_number()
+
+  claim if unrenamed.bill(id, file, billed_on, after.timeline(), period) returns first
+      and after.bill(id, file, billed_on, after.timeline(), period) returns second {
+    second.total == first.total
+      and every day: Int { billed(second.charges, day) == billed(first.charges, day) }
+  }
+
+  if unrenamed.history(id, file, billed_on, file.prices, after.timeline()) returns earlier
+      and earlier.bill() returns first
+      and after.history(id, file, billed_on, file.prices, after.timeline()) returns next
+      and next.bill() returns second {
+    names_agree(unrenamed, after, id, earlier.rules.names, next.rules.names)
+    prove every spell in earlier.spells { next.spells.has(spell) }
+    prove earlier.leads_to(next, period.last + 1)
+    prove every day in period.first..period.last + 1 {
+      billed(first.charges, day) == billed(second.charges, day)
+    } by {
+      histories.past_days_owe_the_same(earlier, next, period.last + 1, day)
+    }
+
+    daily.days_add_up(first.charges, second.charges, period.first, period.last + 1)
+  }
+}
+
+proof fn names_agree(before: State, after: State, id: Text, earlier: Names, next: Names) {
+  require names_keep_their_past(before, after) and next.first == earlier.first
+  require before.has_renames(id, earlier.renames) and after.has_renames(id, next.renames)
+  claim earlier.agree_before(next, after.latest_day.day_number())
+}
+
 proof fn timelines_agree(before: State, after: State) {
   require rules_keep_their_past(before, after)
   claim if before.timeline() returns earlier and after.timeline() returns next {
@@ -154,7 +204,7 @@ proof fn history_goes_on(
   later: Date,
 ) {
   require file_keeps_its_past(before, after, id) and then <= after.latest_day <= later
-  require rules_keep_their_past(before, after)
+  require rules_keep_their_past(before, after) and names_keep_their_past(before, after)
   require before.files.row(id) == was and after.files.row(id) == now
   claim if before.history(id, was, then, was.prices, before.timeline()) returns earlier
       and after.history(id, now, later, now.prices, after.timeline()) returns next {
@@ -170,5 +220,6 @@ proof fn history_goes_on(
     prove every spell in earlier.spells { spell == earlier.spells.last() or next.spells.has(spell) }
     prove next.spells.has(next.spells[next.spells.size - 1])
     prove if after.spells.row((id, was.last_used)) is some(ended) { next.spells.has(ended) }
+    names_agree(before, after, id, earlier.rules.names, next.rules.names)
   }
 }

@@ -7,6 +7,7 @@
 // uploaded before it keep the old one. upgrades.tests holds every version to the bills that earlier
 // ones sent.
 import time
+import ./names
 import ./prices { Tier, Tiers, has_each_class_once }
 import ./rules { FileRules, Rules, is_in_force }
 import ./schedules { Days, Ending, Stay, cost, is_possible, length, rent }
@@ -100,6 +101,7 @@ pub proof fn later_rules_are_ignored(one: Course, other: Course, idle: Int) {
 
   if idle > 0 {
     later_rules_are_ignored(one, other, idle - 1)
+    names.later_renames_are_ignored(one.rules.names, other.rules.names, one.used + idle - 1)
     prove every tier in one.tiers {
       is_sent(other, tier, idle - 1) == is_sent(one, tier, idle - 1)
     }
@@ -259,6 +261,10 @@ fn first_rule_move(course: Course, colder: [Tier], start: Int, end: Int) -> Move
 
   var since = start
   while since < end {
+    invariant since >= start and every tier in colder {
+      every idle in start..since { not is_sent(course, tier, idle) }
+    }
+
     held = course.rules.names.held_on(course.used + since)
     until = if held.until is some(day) { min(end, day - course.used) } else { end }
     move = first_move_named(course, held.name, colder, since, until)

@@ -9,7 +9,7 @@ import server/store
 import ./bills { Bill, Period }
 import ./daily { billed }
 import ./histories { History }
-import ./names { Name, Rename, Renames }
+import ./names { Name, Names, Rename, Renames }
 import ./prices { ClassName, PriceList }
 import ./rules { Rules, Setting, Timeline }
 import ./schedules { Spell }
@@ -117,7 +117,23 @@ pub fn State.set_rules(edit self, rules: Rules, clock: Moment) {
   if rules != @latest_rules() { @rule_lists.put(@today(clock), Frozen.of(rules)) }
 }
 
+// Whether these are the names that are saved for this file, each with its own day, and no others.
+pub spec fn State.has_renames(self, id: Str, renames: Renames) -> Bool {
+  (every day: Date {
+    if @new_names.row((id, day)) is some(name) {
+      renames.has(Rename { day: day.day_number(), name })
+    }
+  })
+    and every rename in renames {
+      any key: (Text, Date) {
+        key.0 == id and key.1.day_number() == rename.day and @new_names.row(key) == rename.name
+      }
+    }
+}
+
 pub fn State.renames(self, id: Str) -> Renames {
+  claim @has_renames(id, result)
+
   @new_names.all()
     .under(id)
     .to_list()
@@ -125,6 +141,14 @@ pub fn State.renames(self, id: Str) -> Renames {
 }
 
 pub fn State.rename(edit self, id: Str, file: File, name: Name, today: Date) {
+  claim identical(self, State { ..old self, new_names: @new_names })
+  claim @new_names.differs_only_at(old @new_names, (id, today))
+
+  // The file then goes by that name, given that nothing is saved for a later day.
+  claim if (old self).renames(id) returns earlier and @renames(id) returns now {
+    if every rename in earlier { rename.day <= today.day_number() } { file.name(now) == name }
+  }
+
   if name != file.name(@renames(id)) { @new_names.put((id, today), name) }
 }
 
@@ -153,6 +177,7 @@ pub fn State.history(
   claim result.tiers == prices.tiers(file.size, false)
   claim result.instant_tiers == prices.tiers(file.size, true)
   claim result.rules == file.rules(prices, timeline, @renames(id))
+  claim @has_renames(id, result.rules.names.renames)
 
   // It has the spells that are saved for this file, and no other file's.
   claim every day: Date {
@@ -246,6 +271,7 @@ pub State is saved_state.Stored {
     if not tx.skips_proof {
       proved require every id: Text { file_keeps_its_past(before, after, id) }
       proved require rules_keep_their_past(before, after)
+      proved require names_keep_their_past(before, after)
     }
   }
 }

@@ -27,7 +27,16 @@ pub data File {
 pub File is store.Row { first_name as "name" }
 
 // Returns the name that the file goes by.
-pub fn File.name(self, renames: Renames) -> Str { renames.last()?.name else @first_name }
+pub fn File.name(self, renames: Renames) -> Str {
+  // It's also the one that the rules go by, from the night of the last rename on.
+  claim every day: Int {
+    if (renames.last()?.day else day) <= day {
+      result == Names { first: @first_name, renames }.on(day)
+    }
+  }
+
+  renames.last()?.name else @first_name
+}
 
 pub spec fn File.has_last_spell(self, spell: Spell, today: Date) -> Bool {
   spell.after == @last_used
