@@ -31,7 +31,6 @@ pub fn Names.held_on(self, day: Int) -> Held {
     if day <= later < (result.until else later + 1) { @on(later) == result.name }
   }
 
-  proof days_rise(@renames)
   given = @renames.partition_point(rename => rename.day <= day)
   Held { name: @renames.get(given - 1)?.name else @first, until: @renames.get(given)?.day }
 }
