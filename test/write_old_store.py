@@ -43,6 +43,19 @@ RULES = {
     100: [[("archive", 30, "", 0), ("disk", 0, "", 0)]],
 }
 
+# The renames on each day, as a file's prices, its life and its new name. Each takes it into a prefix or out of one.
+RENAMES = {
+    0: [("ladder", "deleted", "spared")],
+    # The first file is renamed and renamed back, and the second has a new name only from tonight.
+    5: [("standard", "deleted", "standard-used"), ("standard", "deleted", "standard-deleted"),
+        ("standard", "idle", "standard-used too")],
+    # This one is already in the archive, and stays there.
+    8: [("standard", "used", "no longer matched")],
+    # These are before a rule falls due, and just after.
+    13: [("standard", "marked", "just in time")],
+    14: [("standard", "deleted", "too late")],
+}
+
 
 def act(action, id):
     if action == "get":
@@ -66,7 +79,7 @@ def live():
             ids[prices_name, life] = call("POST", f"/files?name={prices_name}-{life}", contents, 201)["id"]
 
     dates = {}
-    for day in sorted({10, 900}.union(RULES, *(actions for _, actions in LIVES.values()))):
+    for day in sorted({10, 900}.union(RULES, RENAMES, *(actions for _, actions in LIVES.values()))):
         dates[day] = call("POST", "/skip", {"days": day - max(dates, default=0)})["today"]
         for (_, life), id in ids.items():
             if action := LIVES[life][1].get(day):
@@ -75,6 +88,9 @@ def live():
         for rules in RULES.get(day, []):
             fields = "class", "idle_days", "prefix", "min_size"
             call("PUT", "/rules", {"rules": [dict(zip(fields, rule)) for rule in rules]})
+
+        for prices_name, life, name in RENAMES.get(day, []):
+            call("PATCH", f"/files/{ids[prices_name, life]}", {"name": name})
 
         if day == 10:
             yield f"/bill/files/{ids['tape', 'idle']}?through={dates[10]}"

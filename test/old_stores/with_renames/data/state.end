@@ -1,0 +1,2 @@
+
+3854201000 30414 126 2 2776
