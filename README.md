@@ -29,8 +29,8 @@ All but `GET /healthz` need the owner's token. Lists take `limit` (up to 200) an
 | `POST /files?name=NAME` | Stores the body, of up to 1 GiB. Add `&instant=true` if it needs instant access |
 | `GET /files`, `GET /files/ID` | Shows files and their classes |
 | `GET /files/ID/contents` | Downloads it. From a class with a delay, it answers 202 and `Retry-After` until the file is ready |
-| `PATCH /files/ID` | Marks or unmarks it, with `{"instant": true}` or `false` |
-| `DELETE /files/ID` | Deletes its contents. Its name and charges stay on the bill |
+| `PATCH /files/ID` | Renames it, with `{"name": "logs/march.txt"}`, marks or unmarks it, with `{"instant": true}` or `false`, or does both. If either is refused, neither is done |
+| `DELETE /files/ID` | Deletes its contents. Its last name and its charges stay on the bill |
 | `GET /prices`, `PUT /prices` | Shows or sets the prices for new uploads. A file keeps those that it was uploaded under |
 | `GET /rules`, `PUT /rules` | Shows or replaces the rules that send files down early, stored ones included |
 | `GET /bill` | The bill so far, by class and kind of charge. `from` and `through` limit it to some dates |
@@ -68,12 +68,20 @@ A store starts with none. `PUT /rules` takes up to 20, whose order doesn't matte
 |-|-|
 | `class` | Required. A class of the current prices, or of some file's, even a deleted one. In a replay that has `classes`, one of those |
 | `idle_days` | Required, from 0 to 3,650. With 7, a file that's used on day 0 pays that class's rent from day 8. Idle days from before the rule was set count |
-| `prefix` | Up to 255 bytes, which a file's name must begin with exactly. Empty by default |
+| `prefix` | Up to 255 bytes, which a file's name at that midnight must begin with exactly. Empty by default |
 | `min_size` | The bytes that a file must have, from 0, the default, to 1,073,741,824 |
 
 - Each midnight goes by the last list that was set before it, so new rules first change tomorrow's charges.
 - A rule is passed over for a file whose prices have no class of that name, and for an instant file if the class has a delay.
 - A rule only sends a file to a colder class, and removing one leaves files where they are. After its move, the file goes on moving by the rent that it has really paid since its last use.
+
+## Renaming
+    api /files/$id -X PATCH --json '{"name": "logs/march.txt"}'
+
+- A name is 1 to 255 bytes and needn't be unique. You can rename a file in any class, as often as you like, until it's deleted.
+- Renaming is free, and isn't a use. The file keeps its id, contents, prices, mark and `last_used`, and a retrieval ends when it would have.
+- Details, lists and downloads show the new name at once, as do bills, hindsight and replays for any dates.
+- A rule's `prefix` goes by the name that the file has at each midnight, in a replay too. So a rename first changes tomorrow's charges. Renaming a file into a prefix can send it down that night, since its idle days count, and renaming it out of one leaves it where it is.
 
 ## Warnings
 - **Rules can cost more.** "Never sooner" and "never more than twice the cost" hold from each use only until a rule moves the file. With archive after 7 days, a small file that's downloaded on day 9 costs 3,340, against 200 with no rules, and takes 12 hours to come back. Try a list with `POST /replay` first, and look at `waits` too.
@@ -87,11 +95,11 @@ A store starts with none. `PUT /rules` takes up to 20, whose order doesn't matte
 - Each line has the dates and the class that the schedule gives it, and the summary adds it to its own class and kind. A file pays rent once for each day of its life, and nothing for any other day.
 - The hindsight cost never exceeds the actual cost, for a file or in total, under any prices and rules. It's the cost of the cheapest schedule that begins in the first class and comes back there at each use. That schedule pays every fee, but doesn't wait for retrievals, so the service couldn't always have followed it.
 - Once the store has saved a later date, a day's charges never change, whether by more days going by or by anything that a route saves. That's for one version of the program. That an upgrade keeps them, and that a bill saves its date, are only tested, and NOTES.md says what happens if that date can't be saved.
-- Whatever a route does to the rules, it changes no charge for that day or an earlier one.
+- Whatever a route does to the rules or to a file's name, it changes no charge for that day or an earlier one.
 - For each file, a replay with no `rules`, and with no `classes` or the file's own, has exactly the lines of its bill.
 
 **Classes**
-- On every day, a file is billed in just the class that the sections above give, by its rent and the rules in force. So it sees out both waits, and goes to the coldest class that's due. It moves before the extra rent covers that only when a rule sends it, and then as soon as it may.
+- On every day, a file is billed in just the class that the sections above give, by its rent, and by the rules in force and its name at each midnight. So it sees out both waits, and goes to the coldest class that's due. It moves before the extra rent covers that only when a rule sends it, and then as soon as it may.
 - A file that's left alone pays only rent. From each use until a rule moves it early, moving it never costs more than twice as much as leaving it in the first class. After a use, whatever the rules, it stays there for at least a day longer than the delay of any class that it may be in.
 - From the day after a file is marked as instant through the day that it's unmarked, no bill, hindsight or replay has it in a class with a delay. Marking fails while it's in one, or on its way back.
 - A file that's asked for has arrived once its longest delay has gone by on the clock, whatever dates were saved before. A retrieval is set to take its class's delay, and asking again doesn't move its end.
@@ -99,11 +107,14 @@ A store starts with none. `PUT /rules` takes up to 20, whose order doesn't matte
 - A file's `waits` is just the number of its days of use that begin in a class with a delay, and a total adds up those of the files that it's given.
 
 **Every route**
-- None rewrites an earlier day's rules, or a file's past, name or prices, replaces its contents, or drops them without a delete. None gives a new file the wrong prices or size, or gives an instant file a time to wait for.
+- None rewrites an earlier day's rules or names, or a file's past or prices, renames a deleted file, replaces its contents, or drops them without a delete. None gives a new file the wrong prices or size, or gives an instant file a time to wait for.
 - All but `GET /healthz` need a signed-in caller.
-- A file's details have its own id, name, size, checksum, mark and dates, and its entry in a bill, hindsight or a replay has its id, name and size. That a route looks up the right file is only tested.
+- A file's details have its own id, latest name, size, checksum, mark and dates, and its entry in a bill, hindsight or a replay has its id, latest name and size. That a route looks up the right file, and the right names for its details, is only tested.
 
-The proofs about charges and classes start from a file's saved uses and marks and the saved rules, and end at the lines, totals and times that a route puts in its reply. They cover the requests that don't panic, and rely on the store and the server library working as documented.
+**Renaming**
+- A rename alone changes no file's contents, uses, mark, prices or retrieval. If a mark is refused, a name that came with it isn't saved.
+
+The proofs about charges and classes start from a file's saved uses, marks and names and the saved rules, and end at the lines, totals and times that a route puts in its reply. They cover the requests that don't panic, and rely on the store and the server library working as documented.
 
 ## What's checked at run time
 - The limits on what a route may save are checked again on each change.
@@ -111,14 +122,15 @@ The proofs about charges and classes start from a file's saved uses and marks an
 - Arithmetic is checked for overflow, and a total over 2^63 - 1 gets 422.
 
 ## What's only tested
-- That each download, delete, mark and list of rules is saved, including a mark given at upload, that a mark is accepted or refused when it should be, what a class's prices come to for a file's size, and that a file isn't sent before it has arrived. These are compared with a day-by-day model, directly and through the server, and hindsight with a search of every schedule.
+- That each download, delete, mark, rename and list of rules is saved, including a mark given at upload, that a mark is accepted or refused when it should be, what a class's prices come to for a file's size, and that a file isn't sent before it has arrived. These are compared with a day-by-day model, directly and through the server, and hindsight with a search of every schedule.
 - That a list of rules is accepted or refused when it should be, and that `GET /rules` shows the latest.
+- That a bad name is refused, that a download has the new name, and that a name and a mark are saved together or not at all through crashes, a full disk and requests at the same time.
 - That each route goes by the saved rules unless a replay has its own, that it reports on the files, dates and prices that were asked for, that it puts each amount in the right field, and that a total goes through every file.
 - That each route refuses every query name but its own, and then saves nothing.
-- That an upgrade keeps past charges. test/old_stores has a store from before there were rules and one with rules, each with 20 files under four price lists, and the bills that were sent for them. Every version has to open them and send the same bills. A change that affects none of those files would get by.
-- That a billed day stays closed when the clock is set back, or a download or a list of rules is being saved at midnight.
+- That an upgrade keeps past charges. test/old_stores has a store from before there were rules, one with rules and one with renames too, each with 20 files under four price lists, and the bills that were sent for them. Every version has to open them and send the same bills. A change that affects none of those files would get by.
+- That a billed day stays closed when the clock is set back, or a download, a rename or a list of rules is being saved at midnight.
 - That a download works after one `Retry-After`, however the clock was moved before it.
 - That only the owner's token signs in, and that a stranger's replies don't depend on what's stored.
 - That files come back byte for byte through crashes, power losses, retries and requests at the same time, and can be downloaded and deleted on a full disk.
 - That a total that's held up is still sent, and that totals hold up neither other requests nor a stop.
-- The built server, with a 1 GiB file and a thousand small ones. In a trial with a million files, 16 classes and 7 million downloads, each total took about 9 s, or 45 to 72 s on one busy core, and the server used about 1 GB. Rules add to that, since a total reads each list that was in force during each file's life. With 100,000 files, a total took 0.5 s with no rules, 1.7 s with 20, and 19 s after two years of a different 20 each day. With a million, replaying 20 rules took 10 s, and looking for a class that isn't in the current prices took 1 s.
+- The built server, with a 1 GiB file and a thousand small ones. In a trial with a million files, 16 classes and 7 million downloads, each total took about 9 s, or 45 to 72 s on one busy core, and the server used about 1 GB. Rules add to that, since a total reads each list that was in force during each file's life. With 100,000 files, a total took 0.5 s with no rules, 1.7 s with 20, and 19 s after two years of a different 20 each day. With a million, replaying 20 rules took 10 s, and looking for a class that isn't in the current prices took 1 s. With 100,000 files that had each been renamed twice, a total took 0.6 s, and a file that had been renamed on 10,000 days took 0.01 s to rename or to bill.
