@@ -90,41 +90,48 @@ A store starts with none. `PUT /rules` takes up to 20, whose order doesn't matte
 - **Hindsight overstates the saving on young files,** because it leaves out minimum stays that are still running. After three days it shows 22 against a bill of 60 for a small file, but deleting the file then would make it 60 against 60.
 
 ## What's proved
+The proofs start from what's saved: each file's uses, marks and names, and your rules. They cover the requests that don't panic, and rely on the store and the server library working as documented. Three things that most of them depend on are only tested:
+- working out today's date from the clock
+- working out a file's rent, fees and minimum stays from the price list, and giving the rules its real size and its name at upload
+- that a route hands the proved code the right file and just what you asked for, and puts each amount in the right field of its reply
+
 **Charges**
-- A bill's lines add up to exactly its total, for a file and for the summary. A file's total is the exact cost of its schedule, fees included, and two adjoining periods add up to the two together.
-- Each line has the dates and the class that the schedule gives it, and the summary adds it to its own class and kind. A file pays rent once for each day of its life, and nothing for any other day.
-- The hindsight cost never exceeds the actual cost, for a file or in total, under any prices and rules. It's the cost of the cheapest schedule that begins in the first class and comes back there at each use. That schedule pays every fee, but doesn't wait for retrievals, so the service couldn't always have followed it.
-- Once the store has saved a later date, a day's charges never change, whether by more days going by or by anything that a route saves. That's for one version of the program. That an upgrade keeps them, and that a bill saves its date, are only tested, and NOTES.md says what happens if that date can't be saved.
-- Whatever a route does to the rules or to a file's name, it changes no charge for that day or an earlier one.
-- For each file, a replay with no `rules`, and with no `classes` or the file's own, has exactly the lines of its bill.
+- A bill's lines add up to exactly its total, for a file and for the summary. A file's total is the exact cost of its schedule, fees included. Splitting a period in two neither loses a unit nor adds one.
+- Each line has the dates and the class that the schedule gives it, and the summary counts it under that class and kind of charge. A file pays rent once for each day of its life, and nothing for any other day.
+- The hindsight cost never exceeds the actual cost, for a file or in total, under any prices and rules.
+- Hindsight finds the cheapest schedule that begins in the first class, comes back there at each use, and respects the instant mark. That schedule is charged as a real one is, but doesn't wait for retrievals, so the service couldn't always have followed it.
+- Once the store has saved a later date, a day's charges never change, whatever time passes and whatever a route saves. That a bill saves its date, and that an upgrade keeps past charges, are only tested. NOTES.md says what happens if the date can't be saved.
+- Setting rules or renaming a file changes no charge for that day or an earlier one.
+- A replay that keeps your real rules and a file's own prices has exactly the lines of that file's bill.
 
 **Classes**
-- On every day, a file is billed in just the class that the sections above give, by its rent, and by the rules in force and its name at each midnight. So it sees out both waits, and goes to the coldest class that's due. It moves before the extra rent covers that only when a rule sends it, and then as soon as it may.
-- A file that's left alone pays only rent. From each use until a rule moves it early, moving it never costs more than twice as much as leaving it in the first class. After a use, whatever the rules, it stays there for at least a day longer than the delay of any class that it may be in.
-- From the day after a file is marked as instant through the day that it's unmarked, no bill, hindsight or replay has it in a class with a delay. Marking fails while it's in one, or on its way back.
-- A file that's asked for has arrived once its longest delay has gone by on the clock, whatever dates were saved before. A retrieval is set to take its class's delay, and asking again doesn't move its end.
-- The class that's shown for a file is the one that it's billed in today, unless it has been used today. It's then shown in the first class, and pays for the one that it began the day in.
-- A file's `waits` is just the number of its days of use that begin in a class with a delay, and a total adds up those of the files that it's given.
-
-**Every route**
-- None rewrites an earlier day's rules or names, or a file's past or prices, renames a deleted file, replaces its contents, or drops them without a delete. None gives a new file the wrong prices or size, or gives an instant file a time to wait for.
-- All but `GET /healthz` need a signed-in caller.
-- A file's details have its own id, latest name, size, checksum, mark and dates, and its entry in a bill, hindsight or a replay has its id, latest name and size. That a route looks up the right file, and the right names for its details, is only tested.
+- Each day, a file is billed in the class that "How files are charged" and "Rules" give, going by the rules and the name that it had at each midnight. So it sees out any minimum stay, and goes to the coldest class that's due. It moves before the extra rent covers a return only when a rule sends it, and then as soon as it may.
+- A file that's left alone pays only rent. From each use until a rule moves it early, it never costs more than twice as much as staying in the first class would.
+- If a file may be kept in a class with a delay, then after each use it stays in the first class for at least that delay and one day more, whatever the rules. Other files, such as instant ones, can move down that same night.
+- From the day after a file is marked as instant through the day that it's unmarked, no bill, hindsight or replay has it in a class with a delay. The check on a new mark refuses a file that's in such a class, or on its way back. That `PATCH` makes this check is only tested.
+- A retrieval is set to take its class's delay, and asking again doesn't move its end. Even if the clock was wrong before, a file is ready once its longest delay has gone by since you asked for it.
+- A file's details show the class that it's billed in today. If it has been used today, they show the first class, though it pays for the one that it began the day in.
+- A file's `waits` is the number of its days of use that begin in a class with a delay. A total's is the sum of its files'.
 
 **Renaming**
-- A rename alone changes no file's contents, uses, mark, prices or retrieval. If a mark is refused, a name that came with it isn't saved.
+- Saving a new name changes no file's contents, uses, mark, prices or retrieval. If a mark is refused, a name that came with it isn't saved.
 
-The proofs about charges and classes start from a file's saved uses, marks and names and the saved rules, and end at the lines, totals and times that a route puts in its reply. They cover the requests that don't panic, and rely on the store and the server library working as documented.
+**Every route**
+- Every route but `GET /healthz` needs a signed-in caller.
+- No route changes a file's prices, its earlier uses or names, or an earlier day's rules. None renames a deleted file.
+- No route replaces a file's contents, or drops them without recording the file as deleted.
+- A new file gets the current prices and its real size, and an instant file is never given a time to wait for.
+- A file's details have its own id, latest name, size, checksum, mark and dates. Its entry in a bill, hindsight or a replay has its id, latest name and size.
 
 ## What's checked at run time
 - The limits on what a route may save are checked again on each change.
 - A file isn't billed if its saved uses leave out a day or repeat one.
-- Arithmetic is checked for overflow, and a total over 2^63 - 1 gets 422.
+- Arithmetic is checked for overflow, and a total over 2^63 - 1 gets 422. If one file's charges alone come to that much, reports that include it get 500 instead, which is a bug (REVIEWS.md).
 
 ## What's only tested
 - That each download, delete, mark, rename and list of rules is saved, including a mark given at upload, that a mark is accepted or refused when it should be, what a class's prices come to for a file's size, and that a file isn't sent before it has arrived. These are compared with a day-by-day model, directly and through the server, and hindsight with a search of every schedule.
 - That a list of rules is accepted or refused when it should be, and that `GET /rules` shows the latest.
-- That a bad name is refused, that a download has the new name, and that a name and a mark are saved together or not at all through crashes, a full disk and requests at the same time.
+- That a bad name is refused, that a `PATCH` with only a name does nothing else, that details and downloads are given the new name, and that a name and a mark are saved together or not at all through crashes, a full disk and requests at the same time.
 - That each route goes by the saved rules unless a replay has its own, that it reports on the files, dates and prices that were asked for, that it puts each amount in the right field, and that a total goes through every file.
 - That each route refuses every query name but its own, and then saves nothing.
 - That an upgrade keeps past charges. test/old_stores has a store from before there were rules, one with rules and one with renames too, each with 20 files under four price lists, and the bills that were sent for them. Every version has to open them and send the same bills. A change that affects none of those files would get by.
