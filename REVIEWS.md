@@ -37,3 +37,35 @@ These follow README.md and NOTES.md, or come from the server library, but could 
 
 ### What's called proved
 In a copy, I made six slips at once, and `stet prove` still passed: a rule was given the wrong size and first name for a file, every minimum stay was 0, a skipped day was 23 hours, a reply swapped `actual` and `cheapest`, a rename also unmarked the file, and the route marked an archived file as instant. So those parts rest on the tests, as README.md now says. It also said that a used file always stays in the first class for a day longer than any delay. That holds only if it may be in a class with a delay: under cool 0, an instant file moves that night.
+
+## 2027-01-09, at 10a0a17
+A second review of the same code, which looks where the first didn't. One small bug, which loses nothing. The bug above is still open. I found no lost file and no wrong amount.
+
+### Bug: uploads get 500 while many files are being deleted
+**Input.** In a new store, on four cores:
+1. Upload 100,000 files that each hold `hello`.
+2. Delete them all, from 16 callers at once. That takes about 10 s.
+3. Meanwhile, send `POST /files?name=a` with `hello`, again and again, from one more caller.
+
+**Right answer.** 201, since the upload is valid and the store has room. The server library may hold an upload back while deleted files are freed, and give it 503 after 20 s (`stet doc attachments.receive`). I wouldn't have counted that, but this is neither.
+
+**What it did.** In each of four runs, two or three uploads in a row waited 3 to 5 s and then got 500 `unsure`: "this needs more CPU time than a request's limit of 250 ms: it may have been done, so check before you try again". None of those was saved. Only the upload that outlasted the deletes got 201. It also happened when 64 callers deleted 400,000 files of a million, but not with 4 callers, or with 20,000 files. With 64 callers and 200,000 files, an upload waited 16 s and got 201.
+
+### For the owner to decide
+These follow NOTES.md, or come from the server library, but could hurt. Amounts are for a small file at the standard prices.
+- **Should a file still be sent when memory is full?** Each day's download saves a row, which is kept in memory for good. With `STET_MEMORY=128M`, the store accepted 168,822 files, and the next day 142,324 of their downloads got 507. With just 5,000 files that were downloaded daily, the 507s began on day 518. A restart made some room. NOTES.md says this only of a full disk, and README.md doesn't mention the memory limit.
+- **Should README.md also warn about a clock that's behind?** An upload is then dated too early, and pays for days before it existed. If a new store's clock says 1970, as it can after a boot, a file uploaded then is in archive and owes 23,848 once the clock is put right. In a store whose last change or bill was 200 days ago, it's in cold and owes 2,024. The right amount is 20.
+- **Should `curl -C -` be able to resume a download?** Downloads say `accept-ranges: bytes`, but a `Range` without `If-Range` gets the whole file. So curl stops with "Cannot resume".
+- **Should a download that gets 304 be charged?** With a matching `If-None-Match`, nothing is sent, but the file still leaves cool for 600. So a script that checks for changes keeps every file warm.
+- **Should `/healthz` fail when nothing can be saved?** It gave 200 while downloads got 507 for memory, and while uploads got 503 because the data folder had been replaced.
+- **Should an empty date be refused?** `GET /bill?from=&through=`, as from a script's unset variables, gets the bill for all time with 200.
+
+### What I tried, and found right
+- A million files: the next upload gets 507, a restart takes 3 s and a total under 1 s, the pages add up to the total, and 64 replays at once with an unknown class held up no other request.
+- 120 random stores, each taken through three earlier versions and this one, with stops and kills. No bill, hindsight or detail changed. Older versions refuse a store with rules or renames, as NOTES.md says, and leave it unharmed.
+- The built server under a moved clock, in 60 random stores, with midnights, kills, and in half of them jumps of up to 400 days either way. None of 778 past bills changed, no instant file waited, and one `Retry-After` was enough. While the clock was right, no file was sent early.
+- Writes, syncs, opens, reads and removals that failed at random under eight callers, and then a kill. No accepted file, name or mark was lost, and no deleted file came back.
+- A data folder or journal that was replaced while in use, an older journal over a newer one, no journal, and a `blobs` folder that was missing or linked. No stored bytes were removed.
+- Six 1 GiB uploads at once, chunked uploads at the limit and a byte over it, one-byte chunks, and resumed downloads of damaged bytes.
+- An idempotency key that was reused for other bytes, another name or another file, repeated query names, and encoded, partial and multipart uploads. Each is refused.
+- 200 files that a rule sent down, and a download brought back, on each of 3,650 days. A page then holds just one file, and the pages still add up.
