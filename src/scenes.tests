@@ -25,7 +25,15 @@ pub fn store_file(query: Str = "name=a.txt", size: Int = 1024) -> Text {
   owner().post("/files?{query}", "x".repeat(size), :text).text_at("id")
 }
 
-pub fn fetch(id: Str) -> Reply { owner().get("/files/{id}/contents") }
+pub fn store_hello() -> Text {
+  owner().post("/files?name=hello.txt", "hello", :text).text_at("id")
+}
+
+pub fn fetch(id: Str, headers: [(Str, Str)] = []) -> Reply {
+  var client = owner()
+  for (name, value) in headers { client = client.with_header(name, value) }
+  client.get("/files/{id}/contents")
+}
 
 pub fn set_instant(id: Str, is_instant: Bool) -> Reply {
   owner().patch("/files/{id}", json.object().put("instant", is_instant).finish())
