@@ -1,5 +1,6 @@
 // Which downloads count as a use, and what each of them sends.
-import server/scenarios { kill, start }
+import time
+import server/scenarios { kill, move_clock, start, stored_rows }
 import ./scenes { bill_of, class_of, fetch, owner, pass_days, rename, store_hello, with_server }
 
 with scenarios
@@ -41,4 +42,123 @@ test "a tag outlasts a rename and a restart, and checking it starts no retrieval
     expect fetch(id, [("if-none-match", `"x"`)]).status() == 202
     expect bill_of(id) == 6800 and waits() == 1
   })
+}
+
+// What a condition may hold, with `TAG` for the file's own, and whether that matches the file by
+// HTTP's two ways of comparing.
+table Tags | text: Str  | is_strong: Bool | is_weak: Bool {
+  own      | "TAG"      | true            | true
+  listed   | `"x", TAG` | true            | true
+  wildcard | "*"        | true            | true
+  weakened | "W/TAG"    | false           | true
+  other    | `"x"`      | false           | false
+}
+
+type Offset = Int where 0 <= it <= 7
+type Span = starting(Offset) | between(Offset, more: Offset) | last(Offset)
+
+data Ask { if_match: Tags?, if_none_match: Tags?, if_range: Tags?, range: Span? }
+
+fn Ask.headers(self, tag: Str) -> List<(Text, Text)> {
+  var headers = List<(Text, Text)>()
+  for (name, sent) in [
+    ("if-match", @if_match),
+    ("if-none-match", @if_none_match),
+    ("if-range", @if_range),
+  ] {
+    if sent is some(tags) { headers.push((name, tags.text.replace("TAG", tag))) }
+  }
+
+  if @range is some(span) {
+    headers.push(
+      (
+        "range",
+        match span {
+          :starting(first) => "bytes={first}-"
+          :between(first, more) => "bytes={first}-{first + more}"
+          :last(count) => "bytes=-{count}"
+        },
+      )
+    )
+  }
+
+  headers
+}
+
+// Returns the status that HTTP calls for, and the bytes to send. A range counts only if the request
+// names the file's tag.
+fn Ask.answer(self, contents: Str) -> (Int, Text) {
+  if @if_match is some(tags) and not tags.is_strong { return (412, "") }
+  if @if_none_match is some(tags) and tags.is_weak { return (304, "") }
+
+  span = @range else return (200, contents)
+  is_named = if @if_range is some(tags) {
+    tags is :own
+  } else {
+    @if_match is some(:own) | some(:listed)
+  }
+
+  if not is_named { return (200, contents) }
+
+  (first, end) = match span {
+    :starting(at) => (at, contents.size)
+    :between(at, more) => (at, min(at + more + 1, contents.size))
+    :last(count) => (max(contents.size - count, 0), contents.size)
+  }
+
+  if first < end { (206, contents[first..end]) } else { (416, "") }
+}
+
+// The days that a small file takes to reach each class, and the fees for then leaving it.
+table Idle | days: Int | fees: Int {
+  hot      | 1         | 0
+  cool     | 50        | 600
+  archive  | 600       | 3179
+}
+
+fn check_download(ask: Ask, idle: Idle) {
+  with_server(() => {
+    id = store_hello()
+    headers = ask.headers(fetch(id).header("etag"))
+    pass_days(idle.days)
+    (bill, saved) = (bill_of(id), stored_rows())
+
+    (status, bytes) = ask.answer("hello")
+    var reply = fetch(id, headers)
+    if status is 304 | 412 | 416 {
+      expect reply.status() == status and stored_rows() == saved
+      return
+    }
+
+    expect bill_of(id) == bill + idle.fees and last_used(id) == "{time.date(Clock.now())}"
+    if idle is :archive {
+      expect reply.status() == 202
+      move_clock(12h)
+      reply = fetch(id, headers)
+    }
+
+    expect reply.status() == status and reply.body == bytes
+  })
+}
+
+test "in any class, a download is a use just when its conditions and range call for bytes" (
+  ask: Ask,
+  idle: Idle,
+) {
+  set_time_limit(2m)
+  check_download(ask, idle)
+}
+
+// A generated request seldom has a range that counts, so this tries each way of naming the file.
+test "a range counts only if the request names the file's tag" {
+  set_time_limit(2m)
+  tags: List<Tags?> = [none, :own, :listed, :wildcard, :weakened, :other]
+  ask = Ask {
+    if_match: tags[each(0..tags.size)],
+    if_none_match: none,
+    if_range: tags[each(0..tags.size)],
+    range: each(Span.starting(4), :starting(5), :between(1, 2), :last(0)),
+  }
+
+  check_download(ask, each(Idle.cool, :archive))
 }

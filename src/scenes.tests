@@ -29,7 +29,7 @@ pub fn store_hello() -> Text {
   owner().post("/files?name=hello.txt", "hello", :text).text_at("id")
 }
 
-pub fn fetch(id: Str, headers: [(Str, Str)] = []) -> Reply {
+pub fn fetch(id: Str, headers: [(Text, Text)] = []) -> Reply {
   var client = owner()
   for (name, value) in headers { client = client.with_header(name, value) }
   client.get("/files/{id}/contents")
