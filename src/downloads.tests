@@ -1,7 +1,9 @@
 // Which downloads count as a use, and what each of them sends.
 import time
 import server/scenarios { kill, move_clock, start, stored_rows }
-import ./scenes { bill_of, class_of, fetch, owner, pass_days, rename, store_hello, with_server }
+import ./scenes {
+  bill_of, class_of, fetch, owner, pass_days, rename, store_file, store_hello, with_server,
+}
 
 with scenarios
 
@@ -161,4 +163,70 @@ test "a range counts only if the request names the file's tag" {
   }
 
   check_download(ask, each(Idle.cool, :archive))
+}
+
+test "a download and a part of one say what they hold, and no cache keeps them" {
+  with_server(() => {
+    id = store_hello()
+    whole = fetch(id)
+    tag = whole.header("etag")
+    part = fetch(id, [("range", "bytes=1-2"), ("if-range", tag)])
+    expect whole.header("content-length") == "5" and part.header("content-range") == "bytes 1-2/5"
+    for reply in [whole, part] {
+      expect reply.header("accept-ranges") == "bytes"
+      expect reply.header("content-disposition").starts_with(`attachment; filename="hello.txt"`)
+    }
+
+    for reply in [whole, part, fetch(id, [("if-none-match", tag)])] {
+      expect reply.header("etag") == tag and reply.header("cache-control") == "private, no-store"
+    }
+
+    expect fetch(id, [("range", "bytes=5-"), ("if-range", tag)]).header("content-range")
+      == "bytes */5"
+    expect fetch(id, [("if-match", `"x"`)]).text_at("error") == "bad_condition"
+    expect fetch(store_file(), [("if-none-match", tag)]).status() == 200
+  })
+}
+
+test "a download has its content type word for word, unless a browser could run it" {
+  with_server(() => {
+    for (given, sent) in [
+      (`audio/Ogg;codecs="opus"`, `audio/Ogg;codecs="opus"`),
+      ("image/svg+xml", "image/svg+xml"),
+      ("text/html", "text/plain"),
+      ("Text/HTML; charset=latin1", "text/plain; charset=latin1"),
+      ("application/javascript", "text/plain"),
+      ("text/plain, text/html", "application/octet-stream"),
+      ("multipart/mixed; boundary=a", "application/octet-stream"),
+    ] {
+      upload =
+        owner().with_header("content-type", given).call_with_bytes("POST", "/files?name=a", "a")
+      reply = fetch(upload.text_at("id"))
+      expect reply.header("content-type") == sent
+      expect reply.header("content-security-policy").starts_with("sandbox")
+    }
+  })
+}
+
+// Changes a byte of each stored file that begins with an x.
+fn damage_byte(at: Int) {
+  scenarios.main_host().edit_disk(disk => {
+    for path in disk.files.keys() {
+      if path.contains("blobs/") and disk.files[path].starts_with("x") {
+        disk.files[path][at] = 'y'
+      }
+    }
+  })
+}
+
+test "a download that finds damaged bytes sends none of them, and is still a use" {
+  with_server(() => {
+    (size, at) = (200_000, each(1, 199_999))
+    id = store_file(size: size)
+    pass_days(50)
+    damage_byte(at)
+    reply = fetch(id)
+    expect reply.end == if at == 1 { :status(503) } else { :truncated }
+    expect not reply.body.contains("xy") and last_used(id) == "2027-04-20"
+  })
 }

@@ -55,6 +55,12 @@ def check_largest_file():
         digest.update(block)
     assert reply.read() == b"" and digest.hexdigest() == file["sha256"]
 
+    # A download that breaks off is still a use.
+    today = call("POST", "/skip", {"days": 1})["today"]
+    assert send("GET", f"/files/{file['id']}/contents").read(MIB) == block
+    local.connection.close()
+    assert call("GET", f"/files/{file['id']}")["last_used"] >= today
+
     bill = call("GET", f"/bill/files/{file['id']}")
     assert bill["total"] == sum(line["quantity"] * line["price"] for line in bill["charges"])
     call("DELETE", f"/files/{file['id']}", status=204)
