@@ -17,10 +17,12 @@
 11. A rename is never a use, and never changes a file's contents.
 12. A request that's refused changes neither a file's name nor its mark.
 13. A rename never changes a charge for today or earlier.
+14. A download that gets 304, 412 or 416 changes nothing about the file or its bill.
 
 ## Other rules
 - An unknown query name is refused after an unknown path (404), a wrong method (405) and a stranger (401), and before an unknown id, a bad value or a bad body. In a name, as in a value, `+` is a space. An empty piece, as in `&&`, is no name, but `=5` is refused, with no `field`.
-- A use is an upload, a request to download (even one that gets 202), or a change to the instant mark. Looking at a file's details or renaming it isn't one, and several on one day cost the same as one.
+- A use is an upload, a download that calls for any of the file (even one that gets 202), or a change to the instant mark. Looking at a file's details or renaming it isn't one, and several on one day cost the same as one.
+- A `Range` counts only if `If-Range` or `If-Match` names the file's `ETag`. Otherwise the whole file is sent, and that's a use. Dates in conditions are ignored.
 - Bringing a file back costs the retrieval fee, and the fee for leaving early that it would owe had it spent its idle days in the colder class. It doesn't move down during a minimum stay.
 - The first class has rent and nothing else, since files are served from it.
 - A file can't be marked as instant while it's in a class with a delay or on its way back from one. That gets 409 `not_ready`.

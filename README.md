@@ -59,6 +59,11 @@ Prices are whole units, for each KiB that a file has started. A new store has th
 - If it leaves a class before `min_days`, even by being deleted, it pays the rent for the days that are left.
 - At midnight, it moves to the coldest class for which the extra rent paid since its last use covers that class's retrieval fee, and the fee for leaving early had it spent those days there, or that one of your rules makes due. It first sees out any minimum stay, and the time that a delayed retrieval needs.
 
+## Downloads
+- A file's `ETag` is its `sha256`, in quotes, so it stays the same for the file's life.
+- A download whose conditions or range call for 304, 412 or 416 gets that answer at once, from any class. It isn't a use, and starts no retrieval, so checking your copies with `If-None-Match` is free.
+- One that sends part of the file is a use, as is one that breaks off or finds damaged bytes.
+
 ## Rules
 A store starts with none. `PUT /rules` takes up to 20, whose order doesn't matter:
 
@@ -130,6 +135,7 @@ The proofs start from what's saved: each file's uses, marks and names, and your 
 
 ## What's only tested
 - That each download, delete, mark, rename and list of rules is saved, including a mark given at upload, that a mark is accepted or refused when it should be, what a class's prices come to for a file's size, and that a file isn't sent before it has arrived. These are compared with a day-by-day model, directly and through the server, and hindsight with a search of every schedule.
+- That a download is a use just when its conditions and range call for bytes, and that one which gets 304, 412 or 416 saves nothing.
 - That a list of rules is accepted or refused when it should be, and that `GET /rules` shows the latest.
 - That a bad name is refused, that a `PATCH` with only a name does nothing else, that details and downloads are given the new name, and that a name and a mark are saved together or not at all through crashes, a full disk and requests at the same time.
 - That each route goes by the saved rules unless a replay has its own, that it reports on the files, dates and prices that were asked for, that it puts each amount in the right field, and that a total goes through every file.

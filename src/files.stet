@@ -10,6 +10,7 @@ import ./names { Name, Renames }
 import ./pages { Page }
 import ./prices { max_file_bytes }
 import ./rules { Timeline }
+import ./sending
 import ./state { database, Contents, State }
 import ./usage { File, NotReady, Now }
 
@@ -119,14 +120,18 @@ fn show(_: SignedIn<Text>, request: Request, id: Str) -> FileView {
 
 // Sends the file, or 202 while it's being retrieved from a class with a delay.
 fn download(owner: SignedIn<Text>, edit out: http.Stream, request: Request, id: Str) {
-  (file, contents, now, timeline, renames) = database.change(owner, (state, tx) => {
+  // A request that calls for no bytes isn't a use.
+  (_, contents) = error.found(database.state().kept(id))
+  portion = sending.wanted(request, contents) else return out.send(sending.not_modified(contents))
+
+  (file, now, timeline, renames) = database.change(owner, (state, tx) => {
     tx.allow_when_full()  // The store keeps a reserve for such changes.
-    (found, kept) = error.found(state.kept(id))
+    (found, _) = error.found(state.kept(id))
     (at, lists, given) = (state.now(tx.now), state.timeline(), state.renames(id))
     var used = found
     ended = used.use(at, lists, given)
     state.save_use(id, used, ended)
-    (used, kept, at, lists, given)
+    (used, at, lists, given)
   })
 
   if file.awaited(now) is some(ready_at) {
@@ -135,15 +140,8 @@ fn download(owner: SignedIn<Text>, edit out: http.Stream, request: Request, id: 
     return out.send(http.json_of(202, details).header("retry-after", "{seconds}"))
   }
 
-  folder = database.upload_folder()
-  attachments.send(
-    request,
-    folder,
-    contents.bytes,
-    contents.media_type,
-    file.name(renames),
-    edit out,
-  ) catch e {
+  head = sending.head(request, contents, file.name(renames))
+  sending.send(edit out, head, contents, portion) catch e {
     // The bytes may have been deleted since the use was recorded.
     fail if database.state().contents.has(id) { e } else { error.not_found() }
   }
