@@ -1,6 +1,6 @@
 // Which downloads count as a use, and what each of them sends.
 import time
-import server/scenarios { kill, move_clock, start, stored_rows }
+import server/scenarios { kill, move_clock, set_disk_fault, start, stored_rows }
 import ./scenes {
   bill_of, class_of, fetch, owner, pass_days, rename, store_file, store_hello, with_server,
 }
@@ -228,5 +228,25 @@ test "a download that finds damaged bytes sends none of them, and is still a use
     reply = fetch(id)
     expect reply.end == if at == 1 { :status(503) } else { :truncated }
     expect not reply.body.contains("xy") and last_used(id) == "2027-04-20"
+  })
+}
+
+fn says_unsaved(reply: scenarios.Reply) -> Bool {
+  reply.header_text.lower_ascii().contains("use-saved")
+}
+
+test "with no room to save a use, an archived file is sent at once and for nothing" {
+  with_server(() => {
+    id = store_hello()
+    pass_days(600)
+    set_disk_fault(:full)
+    reply = fetch(id)
+    expect reply.status() == 200 and reply.body == "hello" and reply.header("use-saved") == "false"
+    expect class_of(id) == "archive" and owner().get("/files/{id}").json_at("ready_at") == "null"
+    expect bill_of(id) == 3621
+
+    set_disk_fault(:ok)
+    charged = fetch(id)
+    expect charged.status() == 202 and not says_unsaved(charged) and bill_of(id) == 6800
   })
 }

@@ -15,8 +15,8 @@ DEAREST = {"classes": [{"name": "first", "rent_per_kib_day": 1_000_000}] + [
     for i in range(1, 16)]}
 
 
-def start():
-    settings = dict(os.environ, OWNER_TOKEN=TOKEN, ALLOW_SKIP="true")
+def start(**more_settings):
+    settings = dict(os.environ, OWNER_TOKEN=TOKEN, ALLOW_SKIP="true", **more_settings)
     with open("server.log", "a") as log:
         server = subprocess.Popen([os.environ["PROGRAM"]], env=settings, stdout=subprocess.PIPE, stderr=log)
     assert server.stdout.readline(), "the server didn't start"
