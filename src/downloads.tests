@@ -1,8 +1,10 @@
 // Which downloads count as a use, and what each of them sends.
+import tasks
 import time
 import server/scenarios { kill, move_clock, set_disk_fault, start, stored_rows }
 import ./scenes {
-  bill_of, class_of, fetch, owner, pass_days, rename, store_file, store_hello, with_server,
+  bill_of, class_of, fetch, owner, pass_days, rename, says_unsaved, set_free_bytes, store_file,
+  store_hello, with_server,
 }
 
 with scenarios
@@ -118,7 +120,7 @@ table Idle | days: Int | fees: Int {
   archive  | 600       | 3179
 }
 
-fn check_download(ask: Ask, idle: Idle) {
+fn check_download(ask: Ask, idle: Idle, has_room: Bool = true) {
   with_server(() => {
     id = store_hello()
     headers = ask.headers(fetch(id).header("etag"))
@@ -126,9 +128,15 @@ fn check_download(ask: Ask, idle: Idle) {
     (bill, saved) = (bill_of(id), stored_rows())
 
     (status, bytes) = ask.answer("hello")
+    if not has_room { set_disk_fault(:full, optional: true) }
     var reply = fetch(id, headers)
-    if status is 304 | 412 | 416 {
-      expect reply.status() == status and stored_rows() == saved
+    set_disk_fault(:ok)
+
+    sends_nothing = status is 304 | 412 | 416
+    expect says_unsaved(reply) == not (has_room or sends_nothing)
+    if sends_nothing or not has_room {
+      expect reply.status() == status and stored_rows() == saved and bill_of(id) == bill
+      expect sends_nothing or reply.body == bytes
       return
     }
 
@@ -149,6 +157,17 @@ test "in any class, a download is a use just when its conditions and range call 
 ) {
   set_time_limit(2m)
   check_download(ask, idle)
+}
+
+test "in any class, a download with no room gets its answer at once, and saves nothing" (
+  ask: Ask,
+  idle: Idle,
+) {
+  set_time_limit(2m)
+  check_download(ask, idle, has_room: false)
+
+  // Most generated conditions call for no bytes, so try the range without them too.
+  check_download(Ask { ..ask, if_match: none, if_none_match: none }, idle, has_room: false)
 }
 
 // A generated request seldom has a range that counts, so this tries each way of naming the file.
@@ -231,10 +250,6 @@ test "a download that finds damaged bytes sends none of them, and is still a use
   })
 }
 
-fn says_unsaved(reply: scenarios.Reply) -> Bool {
-  reply.header_text.lower_ascii().contains("use-saved")
-}
-
 test "with no room to save a use, an archived file is sent at once and for nothing" {
   with_server(() => {
     id = store_hello()
@@ -248,5 +263,41 @@ test "with no room to save a use, an archived file is sent at once and for nothi
     set_disk_fault(:ok)
     charged = fetch(id)
     expect charged.status() == 202 and not says_unsaved(charged) and bill_of(id) == 6800
+  })
+}
+
+test "a file still comes back once downloads have used up a full disk's reserve" {
+  set_time_limit(2m)
+  with_server(() => {
+    id = store_hello()
+    set_free_bytes(0)
+    var uses = 0
+    loop {
+      pass_days(1)
+      reply = fetch(id)
+      expect reply.status() == 200 and reply.body == "hello" and uses < 10_000
+      if says_unsaved(reply) { break }
+      uses += 1
+    }
+
+    kill()
+    start([])
+    expect uses > 0 and last_used(id) == "{time.date(Clock.now() - 24h)}"
+    expect fetch(id).body == "hello"
+  })
+}
+
+test "whatever fails, downloads at the same time never get 507, and each says if it was a use" {
+  with_server(() => {
+    ids = [store_hello(), store_hello()]
+    pass_days(50)
+    replies = simulate(() => tasks.map(ids, id => fetch(id)))
+    for i, reply in replies {
+      expect reply.end is not :status(507)
+      if reply.end is :status(200) {
+        expect reply.body == "hello"
+          and bill_of(ids[i]) == if says_unsaved(reply) { 920 } else { 1520 }
+      }
+    }
   })
 }

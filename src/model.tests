@@ -2,13 +2,15 @@
 // time. It has no spells and no formulas, and calls none of the code that it checks.
 import json
 import time { Date }
-import server/scenarios { power_loss, start }
+import server/scenarios { power_loss, set_disk_fault, start }
 import ./bills { Period }
 import ./histories { History }
 import ./names { Rename }
 import ./prices { Class, PriceList }
 import ./rules { Rule, RuleList, Rules, Setting }
-import ./scenes { class_of, fetch, owner, pass_days, rename, set_instant, store_file, with_server }
+import ./scenes {
+  class_of, fetch, owner, pass_days, rename, says_unsaved, set_instant, store_file, with_server,
+}
 import ./schedules { Spell }
 import ./usage { File, NotReady, Now }
 
@@ -154,6 +156,8 @@ type Warmers = List<Warmer> where it.size <= 4
 type Step =
   | idle(Small)
   | download
+  | download_with_no_room
+  | check_copy
   | toggle_mark
   | set_rules(Sketches, then_idle: Small)
   | rename(NewName, then_idle: Small)
@@ -253,6 +257,7 @@ fn check_life(
         model.download()
         if file.use(now_at(now), timeline, renames) is some(ended) { spells.push(ended) }
       }
+      :download_with_no_room | :check_copy => {}  // Neither is a use.
       :toggle_mark => if model.toggle_mark() {
         if file.mark(model.is_instant, now_at(now), timeline, renames) is some(ended) {
           spells.push(ended)
@@ -355,6 +360,18 @@ test "the server agrees with the model, and its past bills stay word for word, b
           model.download()
           expect fetch(id).status() == if model.hour() < model.ready_hour { 202 } else { 200 }
         }
+        :download_with_no_room => {
+          set_disk_fault(:full, optional: true)
+          reply = fetch(id)
+          set_disk_fault(:ok)
+
+          // A file that has been used today has nothing more to save.
+          is_on_record = model.idle_rents.is_empty()
+          expect says_unsaved(reply) == not is_on_record
+          expect reply.status()
+            == if is_on_record and model.hour() < model.ready_hour { 202 } else { 200 }
+        }
+        :check_copy => expect fetch(id, [("if-none-match", "*")]).status() == 304
         :toggle_mark => {
           status = set_instant(id, not model.is_instant).status()
           expect status == if model.toggle_mark() { 200 } else { 409 }

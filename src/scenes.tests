@@ -35,6 +35,13 @@ pub fn fetch(id: Str, headers: [(Text, Text)] = []) -> Reply {
   client.get("/files/{id}/contents")
 }
 
+// Whether the reply has the header `Use-Saved`, which may only be false.
+pub fn says_unsaved(reply: Reply) -> Bool {
+  has_header = reply.header_text.lower_ascii().contains("use-saved")
+  expect not has_header or reply.header("use-saved") == "false"
+  has_header
+}
+
 pub fn set_instant(id: Str, is_instant: Bool) -> Reply {
   owner().patch("/files/{id}", json.object().put("instant", is_instant).finish())
 }
