@@ -18,10 +18,11 @@
 12. A request that's refused changes neither a file's name nor its mark.
 13. A rename never changes a charge for today or earlier.
 14. A download that gets 304, 412 or 416 changes nothing about the file or its bill.
+15. Lack of room never keeps me from a file that the service accepted.
 
 ## Other rules
 - An unknown query name is refused after an unknown path (404), a wrong method (405) and a stranger (401), and before an unknown id, a bad value or a bad body. In a name, as in a value, `+` is a space. An empty piece, as in `&&`, is no name, but `=5` is refused, with no `field`.
-- A use is an upload, a download that calls for any of the file (even one that gets 202), or a change to the instant mark. Looking at a file's details or renaming it isn't one, and several on one day cost the same as one.
+- A use is an upload, a download that calls for any of the file and has room to be saved (even one that gets 202), or a change to the instant mark. Looking at a file's details or renaming it isn't one, and several on one day cost the same as one.
 - A `Range` counts only if `If-Range` or `If-Match` names the file's `ETag`. Otherwise the whole file is sent, and that's a use. Dates in conditions are ignored.
 - Bringing a file back costs the retrieval fee, and the fee for leaving early that it would owe had it spent its idle days in the colder class. It doesn't move down during a minimum stay.
 - The first class has rent and nothing else, since files are served from it.
@@ -40,7 +41,8 @@
 - A `PATCH` with neither `name` nor `instant` gets 400 with the `field` `instant`. A bad body is refused before an unknown id.
 - A rule's class is checked only when its list is sent. A rule that names a first class, or repeats another, is accepted.
 - In a replay's body, `classes` and `rules` may be left out, but not null.
-- On a full disk, downloads and deletes use the store's reserve, so downloads last only as long as that does. Uploads, marks, renames and new rules get 507. A download whose use can't be saved, as when the disk has failed, is refused.
+- On a full disk, downloads and deletes use the store's reserve, so downloads are charged for as long as that lasts. Uploads, marks, renames and new rules get 507. If the disk has failed, a download whose use can't be saved is refused.
+- A file that has been used today has no more use to save, so even with no room its download has no `Use-Saved` header, and waits for a retrieval that has begun. Only a 200 or a 206 has that header.
 - A day is past once a change or a bill has saved a later date, even by a clock that's wrongly ahead. No jump needs confirming. A bill whose date can't be saved, as when the disk has failed, is still sent, and its latest days could then change if the clock were also set back.
 - If the clock is set back, the date stays at that of the latest change or bill until the clock catches up. The first bill of a day waits to save its date. Hindsight and replays save nothing.
 - A retrieval is timed by the clock, even while the date stands still. Setting the clock back can lengthen or reopen a recent one, but the file is still ready within its longest delay of the next download.

@@ -63,6 +63,14 @@ Prices are whole units, for each KiB that a file has started. A new store has th
 - A file's `ETag` is its `sha256`, in quotes, so it stays the same for the file's life.
 - A download whose conditions or range call for 304, 412 or 416 gets that answer at once, from any class. It isn't a use, and starts no retrieval, so checking your copies with `If-None-Match` is free.
 - One that sends part of the file is a use, as is one that breaks off or finds damaged bytes.
+- One whose use can't be saved for lack of room, in memory or on disk, gets the file at once, whatever its class. It isn't a use and costs nothing. Its reply has the header `Use-Saved: false`, which no other reply has. If the disk has failed, it's refused instead.
+
+## Memory
+The files' bytes are on disk, but everything else that's saved is kept in memory too. Each file takes about 500 bytes, and each day on which it's used or renamed adds a row. Those rows stay for good, as does the file's own, since its bills are worked out from them. So deleting files frees only a little, and that may not show until a restart.
+
+At three quarters of the limit, uploads and other changes that add data get 507, and soon after, downloads stop being saved as uses. The limit is the container's or the machine's memory, unless you set one. To raise it, restart with a larger `STET_MEMORY`, as in `STET_MEMORY=2G`. 128M holds about 180,000 files.
+
+A download needs some memory while it runs, so a full server can send only so many at once: with 128M, about 60 small files or 20 large ones. Beyond that, some get 503 or 500, and work if you ask again with fewer.
 
 ## Rules
 A store starts with none. `PUT /rules` takes up to 20, whose order doesn't matter:
@@ -136,6 +144,7 @@ The proofs start from what's saved: each file's uses, marks and names, and your 
 ## What's only tested
 - That each download, delete, mark, rename and list of rules is saved, including a mark given at upload, that a mark is accepted or refused when it should be, what a class's prices come to for a file's size, and that a file isn't sent before it has arrived. These are compared with a day-by-day model, directly and through the server, and hindsight with a search of every schedule.
 - That a download is a use just when its conditions and range call for bytes, and that one which gets 304, 412 or 416 saves nothing.
+- That with no room in memory or on disk, a download gets its file, says that its use wasn't saved, and costs nothing.
 - That a list of rules is accepted or refused when it should be, and that `GET /rules` shows the latest.
 - That a bad name is refused, that a `PATCH` with only a name does nothing else, that details and downloads are given the new name, and that a name and a mark are saved together or not at all through crashes, a full disk and requests at the same time.
 - That each route goes by the saved rules unless a replay has its own, that it reports on the files, dates and prices that were asked for, that it puts each amount in the right field, and that a total goes through every file.

@@ -120,31 +120,46 @@ fn show(_: SignedIn<Text>, request: Request, id: Str) -> FileView {
 
 // Sends the file, or 202 while it's being retrieved from a class with a delay.
 fn download(owner: SignedIn<Text>, edit out: http.Stream, request: Request, id: Str) {
+  (name, contents) = name_and_contents(id)
+
   // A request that calls for no bytes isn't a use.
-  (_, contents) = error.found(database.state().kept(id))
   portion = sending.wanted(request, contents) else return out.send(sending.not_modified(contents))
 
-  (file, now, timeline, renames) = database.change(owner, (state, tx) => {
-    tx.allow_when_full()  // The store keeps a reserve for such changes.
-    (found, _) = error.found(state.kept(id))
-    (at, lists, given) = (state.now(tx.now), state.timeline(), state.renames(id))
-    var used = found
-    ended = used.use(at, lists, given)
-    state.save_use(id, used, ended)
-    (used, at, lists, given)
-  })
-
-  if file.awaited(now) is some(ready_at) {
-    seconds = (ready_at - now.clock).ms().ceil_div(1000)
-    details = view(id, file, contents, now, timeline, renames)
-    return out.send(http.json_of(202, details).header("retry-after", "{seconds}"))
+  var head = sending.head(request, contents, name)
+  not_yet = record_use(owner, id) catch error.Error { status: 507, .. } {
+    // The file matters more than its simulated fee or delay. A 507 means that nothing was saved.
+    head.set_header("use-saved", "false")
+    none
   }
 
-  head = sending.head(request, contents, file.name(renames))
+  if not_yet is some(reply) { return out.send(reply) }
   sending.send(edit out, head, contents, portion) catch e {
-    // The bytes may have been deleted since the use was recorded.
+    // The bytes may have been deleted since they were looked up.
     fail if database.state().contents.has(id) { e } else { error.not_found() }
   }
+}
+
+fn name_and_contents(id: Str) -> (Text, Contents) {
+  state = database.state()
+  (file, contents) = error.found(state.kept(id))
+  (file.name(state.renames(id)), contents)
+}
+
+// Saves a download's use. Returns the 202 to send if the file is still being retrieved.
+fn record_use(owner: SignedIn<Text>, id: Str) -> Response? {
+  database.change(owner, (state, tx) => {
+    tx.allow_when_full()  // The store keeps a reserve for such changes.
+    (found, contents) = error.found(state.kept(id))
+    (now, timeline, renames) = (state.now(tx.now), state.timeline(), state.renames(id))
+    var file = found
+    ended = file.use(now, timeline, renames)
+    state.save_use(id, file, ended)
+
+    ready_at = file.awaited(now) else return none
+    seconds = (ready_at - now.clock).ms().ceil_div(1000)
+    details = view(id, file, contents, now, timeline, renames)
+    http.json_of(202, details).header("retry-after", "{seconds}")
+  })
 }
 
 // Whatever is left out stays as it is.

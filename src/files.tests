@@ -3,7 +3,8 @@ import server/scenarios {
   anonymous, becomes_true, kill, move_clock, power_loss, set_disk_fault, start, stored_rows,
 }
 import ./scenes {
-  class_of, fetch, owner, pass_days, set_free_bytes, set_instant, store_file, with_server,
+  class_of, fetch, owner, pass_days, says_unsaved, set_free_bytes, set_instant, store_file,
+  with_server,
 }
 
 with scenarios
@@ -259,18 +260,30 @@ test "whatever the clock has done, a file comes back by the time that its owner 
   })
 }
 
-test "when nothing can be saved, a download is refused unless today's use is on record" {
+test "on a full disk, a download is a use only if today's is on record" {
   with_server(() => {
     idle = store_file()
     pass_days(50)
     fresh = store_file()
     set_disk_fault(:full)
-    expect fetch(idle).status() == 507 and class_of(idle) == "cool"
-    expect fetch(fresh).status() == 200
+    expect says_unsaved(fetch(idle)) and class_of(idle) == "cool"
+    expect fetch(fresh).status() == 200 and not says_unsaved(fetch(fresh))
 
     set_disk_fault(:ok)
-    expect becomes_true(1m, () => fetch(idle).status() == 200)
+    expect becomes_true(1m, () => not says_unsaved(fetch(idle)))
     expect class_of(idle) == "hot"
+  })
+}
+
+test "when the disk has failed, a download whose use can't be saved is refused" {
+  with_server(() => {
+    id = store_file()
+    pass_days(50)
+    set_disk_fault(:error)
+    for code in ["unsure", "unavailable"] {
+      reply = fetch(id)
+      expect reply.status() == 503 and reply.text_at("error") == code and not says_unsaved(reply)
+    }
   })
 }
 
