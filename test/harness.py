@@ -4,6 +4,7 @@ import json
 import os
 import subprocess
 import threading
+import time
 from concurrent.futures import ThreadPoolExecutor
 
 TOKEN = "a-token-for-this-script"
@@ -22,6 +23,13 @@ def start(**more_settings):
     assert server.stdout.readline(), "the server didn't start"
     local.connection = None
     return server
+
+
+def avoid_midnight(seconds):
+    """Waits for the new day if it's that near, since it would add a day's rent to exact figures."""
+    left = 86_400 - time.time() % 86_400
+    if left < seconds:
+        time.sleep(left + 1)
 
 
 def connect():
