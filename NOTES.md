@@ -19,6 +19,7 @@
 13. A rename never changes a charge for today or earlier.
 14. A download that gets 304, 412 or 416 changes nothing about the file or its bill.
 15. Lack of room never keeps me from a file that the service accepted.
+16. Every report gives its exact amounts or says that they're too large.
 
 ## Other rules
 - An unknown query name is refused after an unknown path (404), a wrong method (405) and a stranger (401), and before an unknown id, a bad value or a bad body. In a name, as in a value, `+` is a space. An empty piece, as in `&&`, is no name, but `=5` is refused, with no `field`.

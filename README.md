@@ -40,6 +40,8 @@ All but `GET /healthz` need the owner's token. Lists take `limit` (up to 200) an
 
 Add `/files` or `/files/ID` to `/bill`, `/hindsight` or `/replay` for each file's dated charges. Its lines of rent are its schedule.
 
+A report gets 422 `total_too_large` if an amount that it would send is over 2^63 - 1, and so does a page. Every other report is exact, including a bill for fewer dates of the same file.
+
 The totals of `/bill`, `/hindsight` and `/replay` read every file, so each has ten minutes, and gets 503 or 504 after that. Meanwhile other requests are answered, and the server can be stopped.
 
 Every route but `/healthz` refuses a query name that it doesn't take, as it does an unknown JSON field: 400, `unknown_name`, and the first such name in `field`. Names are compared exactly, after percent-decoding. Write an `&` in a file's name as `%26`.
@@ -110,6 +112,7 @@ The proofs start from what's saved: each file's uses, marks and names, and your 
 
 **Charges**
 - A bill's lines add up to exactly its total, for a file and for the summary. A file's total is the exact cost of its schedule, fees included. Splitting a period in two neither loses a unit nor adds one.
+- A file's bill, or a total, is refused as too large just when it comes to more than 2^63 - 1. That no sum overflows on the way there, and that a page is refused only for a file that's on it, are only tested.
 - Each line has the dates and the class that the schedule gives it, and the summary counts it under that class and kind of charge. A file pays rent once for each day of its life, and nothing for any other day.
 - The hindsight cost never exceeds the actual cost, for a file or in total, under any prices and rules.
 - Hindsight finds the cheapest schedule that begins in the first class, comes back there at each use, and respects the instant mark. That schedule is charged as a real one is, but doesn't wait for retrievals, so the service couldn't always have followed it.
@@ -139,7 +142,7 @@ The proofs start from what's saved: each file's uses, marks and names, and your 
 ## What's checked at run time
 - The limits on what a route may save are checked again on each change.
 - A file isn't billed if its saved uses leave out a day or repeat one.
-- Arithmetic is checked for overflow, and a total over 2^63 - 1 gets 422. If one file's charges alone come to that much, reports that include it get 500 instead, which is a bug (REVIEWS.md).
+- Arithmetic is checked for overflow.
 
 ## What's only tested
 - That each download, delete, mark, rename and list of rules is saved, including a mark given at upload, that a mark is accepted or refused when it should be, what a class's prices come to for a file's size, and that a file isn't sent before it has arrived. These are compared with a day-by-day model, directly and through the server, and hindsight with a search of every schedule.

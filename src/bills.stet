@@ -12,13 +12,15 @@ pub data Charge { kind: Kind, class: Size, day: time.DayNumber, quantity: Days, 
 
 pub spec fn exact_amount(charge: Charge) -> Int { charge.quantity * charge.price }
 
+// One line always fits an Int, since the dearest rent does for any number of days.
 pub fn Charge.amount(self) -> Int {
   claim result == exact_amount(self)
 
   @quantity * @price
 }
 
-pub type Bill { pub readonly charges: List<Charge> = [], pub readonly total: Int = 0 }
+// Fees can take a file's total past an Int, while a part of its bill is still small enough to send.
+pub type Bill { pub readonly charges: List<Charge> = [], pub readonly total: i128 = 0 }
   // The lines add up to exactly the total.
   claim @total == @charges.sum(charge => exact_amount(charge))
   // Every line is for some day, so what's claimed of each day covers them all.

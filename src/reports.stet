@@ -64,6 +64,28 @@ fn report_on_all<T: Copy + Owned>(
   long_reads.run(() => report(request, clock, make))
 }
 
+type Entry<T> = fits(T) | too_large
+
+// Returns a page of the files' entries. The store also asks for one past the page's end, to see if
+// there's more, and that one isn't sent, so it may be too large.
+fn page_of<T: Copy + Owned>(
+  state: State,
+  wanted: pages.Wanted,
+  entry_for: pure fn(Str, File) -> T fails TooLarge,
+) -> Page<T> {
+  page = state.files.all().page<Entry<T>>(wanted.cursor, wanted.limit, (id, file) => {
+    Entry.fits(entry_for(id, file)) catch TooLarge(_) { :too_large }
+  })
+
+  var files = List<T>()
+  for item in take page.items {
+    :fits(entry) = take item else fail TooLarge {}
+    files.push(entry)
+  }
+
+  Page { files, next: page.next }
+}
+
 // Saves today's date and returns the time, for a bill to be made by. Otherwise a clock that's set
 // back, or a download that's still being saved at midnight, could add to a day that has been
 // billed.
@@ -96,22 +118,28 @@ data ChargeView {
 data BillView { total: Int, charges: List<ChargeView> }
 
 fn bill_view(bill: Bill, prices: PriceList) -> BillView {
-  claim result.total == bill.total and result.charges.sum(view => view.amount) == result.total
+  claim fails == (bill.total > Int.max_value())
+  claim if succeeds {
+    result.total == bill.total and result.charges.sum(view => view.amount) == result.total
+  }
 
   // Each line is shown as it is, with its class's name and the dates of just the days that it's
   // for.
-  claim result.charges.size == bill.charges.size and every i, charge in bill.charges {
-    view = result.charges[i]
-    view.class == prices.classes[charge.class].name
-      and (view.kind, view.quantity, view.price)
-        == (charge.kind, Int(charge.quantity), Int(charge.price))
-      and view.amount == view.quantity * view.price
-      and every day: Int {
-        (view.from.day_number() <= day <= view.through.day_number())
-          == (daily.share(charge, day).size > 0)
-      }
+  claim if succeeds {
+    result.charges.size == bill.charges.size and every i, charge in bill.charges {
+      view = result.charges[i]
+      view.class == prices.classes[charge.class].name
+        and (view.kind, view.quantity, view.price)
+          == (charge.kind, Int(charge.quantity), Int(charge.price))
+        and view.amount == view.quantity * view.price
+        and every day: Int {
+          (view.from.day_number() <= day <= view.through.day_number())
+            == (daily.share(charge, day).size > 0)
+        }
+    }
   }
 
+  if bill.total > Int.max_value() { fail TooLarge {} }
   charges = bill.charges.map(charge => ChargeView {
     kind: charge.kind,
     class: prices.classes[charge.class].name,
@@ -124,7 +152,7 @@ fn bill_view(bill: Bill, prices: PriceList) -> BillView {
     amount: charge.amount(),
   })
 
-  BillView { total: bill.total, charges }
+  BillView { total: Int(bill.total), charges }
 }
 
 data Dates is http.Query { from: Date? = none, through: Date? = none }
@@ -147,8 +175,8 @@ fn file_bill(
   timeline: Timeline,
   period: Period,
 ) -> FileBill {
-  claim result.id == id and result.size == file.size
-  claim result.name == file.name(state.renames(id))
+  claim if succeeds { result.id == id and result.size == file.size }
+  claim if succeeds { result.name == file.name(state.renames(id)) }
 
   bill = state.bill(id, file, today, timeline, period)
   FileBill {
@@ -182,13 +210,7 @@ fn bill_page(
   period = dates.period()
   report(request, close_past_days(owner), (state, today) => {
     timeline = state.timeline()
-    Page(
-      state.files.all().page(
-        wanted.cursor,
-        wanted.limit,
-        (id, file) => file_bill(state, id, file, today, timeline, period),
-      )
-    )
+    page_of(state, wanted, (id, file) => file_bill(state, id, file, today, timeline, period))
   })
 }
 
@@ -210,8 +232,8 @@ data FileComparison is Json {
 }
 
 fn file_comparison(state: State, id: Str, file: File, today: Date, trial: Trial) -> FileComparison {
-  claim result.id == id and result.size == file.size
-  claim result.name == file.name(state.renames(id))
+  claim if succeeds { result.id == id and result.size == file.size }
+  claim if succeeds { result.name == file.name(state.renames(id)) }
 
   prices = trial.prices(file)
   comparison = trial.compare(state, id, file, today)
@@ -252,9 +274,7 @@ fn replay_page(
   check_replay(request, replay)
   report(request, Clock.now(), (state, today) => {
     trial = Trial(replay, state)
-    Page(state.files.all().page(wanted.cursor, wanted.limit, (id, file) => {
-      file_comparison(state, id, file, today, trial)
-    }))
+    page_of(state, wanted, (id, file) => file_comparison(state, id, file, today, trial))
   })
 }
 

@@ -43,7 +43,7 @@ pub fn Summary.add(edit self, bill: Bill, prices: PriceList) {
     }
   }
 
-  if @total > Int.max_value() - bill.total { fail TooLarge {} }
+  if bill.total > Int.max_value() - @total { fail TooLarge {} }
   for at, charge in bill.charges {
     invariant @total == old @total + bill.charges[..at].sum(each => exact_amount(each))
     invariant every name: Text {
@@ -77,6 +77,7 @@ pub Totals is Json
 pub fn Totals.new() -> Totals { Totals {} }
 
 pub fn Totals.add(edit self, comparison: Comparison, prices: PriceList) {
+  claim fails == (old @actual.total + comparison.actual.total > Int.max_value())
   claim if succeeds {
     @actual.total == old @actual.total + comparison.actual.total
       and @cheapest.total == old @cheapest.total + comparison.cheapest.total
