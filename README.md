@@ -40,6 +40,8 @@ All but `GET /healthz` need the owner's token. Lists take `limit` (up to 200) an
 
 Add `/files` or `/files/ID` to `/bill`, `/hindsight` or `/replay` for each file's dated charges. Its lines of rent are its schedule.
 
+While many files are being deleted, an upload may wait for them to be freed. After 20 s it gets 503, with nothing saved.
+
 A report gets 422 `total_too_large` if an amount that it would send is over 2^63 - 1, and so does a page. Every other report is exact, including a bill for fewer dates of the same file.
 
 The totals of `/bill`, `/hindsight` and `/replay` read every file, so each has ten minutes, and gets 503 or 504 after that. Meanwhile other requests are answered, and the server can be stopped.
@@ -157,5 +159,6 @@ The proofs start from what's saved: each file's uses, marks and names, and your 
 - That a download works after one `Retry-After`, however the clock was moved before it.
 - That only the owner's token signs in, and that a stranger's replies don't depend on what's stored.
 - That files come back byte for byte through crashes, power losses, retries and requests at the same time, and can be downloaded and deleted on a full disk.
+- That while 100,000 files are being deleted, uploads and the other routes get their usual answers.
 - That a total that's held up is still sent, and that totals hold up neither other requests nor a stop.
 - The built server, with a 1 GiB file and a thousand small ones. In a trial with a million files, 16 classes and 7 million downloads, each total took about 9 s, or 45 to 72 s on one busy core, and the server used about 1 GB. Rules add to that, since a total reads each list that was in force during each file's life. With 100,000 files, a total took 0.5 s with no rules, 1.7 s with 20, and 19 s after two years of a different 20 each day. With a million, replaying 20 rules took 10 s, and looking for a class that isn't in the current prices took 1 s. With 100,000 files that had each been renamed twice, a total took 0.6 s, and a file that had been renamed on 10,000 days took 0.01 s to rename or to bill.

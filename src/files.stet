@@ -15,7 +15,9 @@ import ./state { database, Contents, State }
 import ./usage { File, NotReady, Now }
 
 pub fn add_routes(edit router: http.Router<Text>) {
-  router.with(http.Options { max_body: max_file_bytes, stream_body: true }, group => {
+  // An upload may wait 20 s for deleted files to be freed, and it uses CPU time whenever it wakes
+  // to look. So its limit is more than it could use in the whole wait.
+  router.with(http.Options { max_body: max_file_bytes, stream_body: true, cpu: 30s }, group => {
     group.write_stream("POST /files", upload)
   })
 

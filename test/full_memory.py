@@ -1,7 +1,7 @@
 #!/usr/bin/env python3
 """Fills the built server's memory with small files, which must all still come back.
 
-MEMORY is the server's limit. slow/full_memory.sh runs this with a larger one.
+MEMORY is the server's limit. slow/full_size.sh runs this with a larger one.
 """
 import json
 import os
