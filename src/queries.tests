@@ -1,5 +1,5 @@
 import server/scenarios { Reply, anonymous, served_routes, stored_rows }
-import ./scenes { fetch, owner, pass_days, store_file, with_server }
+import ./scenes { fetch, owner, pass_days, refuses, store_file, store_hello, with_server }
 
 with scenarios
 
@@ -56,6 +56,23 @@ test "a report refuses a filter that it doesn't have" {
     expect owner().get("/bill?through=2027-03-10").int_at("total") == 200
     page = owner().get("/bill/files?from=2027-03-01&through=2027-03-10&limit=1&cursor=")
     expect page.int_at("files.size") == 1 and page.int_at("files.0.total") == 200
+  })
+}
+
+test "an empty date is refused, and one that's left out leaves that end open" {
+  with_server(() => {
+    id = store_hello()
+    pass_days(3)
+    for query in ["from=", "from", "from=&through="] {
+      expect refuses(owner().get("/bill?{query}"), "from")
+    }
+
+    for path in ["/bill/files", "/bill/files/{id}"] {
+      expect refuses(owner().get("{path}?through="), "through")
+    }
+
+    expect owner().get("/bill").int_at("total") == 80
+    expect owner().get("/files?cursor=").text_at("files.0.id") == id
   })
 }
 
