@@ -197,3 +197,25 @@ test "every route refuses the first query name that it doesn't take, and saves n
   set_time_limit(5m)
   check_every_route(pieces)
 }
+
+// An empty cursor asks for the first page. Any other value that's empty was meant to be something.
+test "every route refuses an empty value for any name but the cursor, and saves nothing" {
+  with_server(() => {
+    id = store_file()
+    pass_days(50)
+    saved = stored_rows()
+    (ending, has_others) = (each("=", ""), each(false, true))
+    for (method, pattern) in served_routes() {
+      route = "{method} {pattern}"
+      taken = Word.all.filter(word => documented_names(route).has(word.name))
+      for empty in taken.filter(word => word is not :cursor) {
+        others = taken.filter(word => word != empty and (has_others or word is :name))
+        pieces = others.map(word => "{word.name}={word.value}") + ["{empty.name}{ending}"]
+        target = "{pattern.replace(":id", id)}?{pieces.join("&")}"
+        expect refuses(owner().call(method, target, good_body(route)), empty.name)
+      }
+    }
+
+    expect stored_rows() == saved
+  })
+}
