@@ -33,7 +33,7 @@ All but `GET /healthz` need the owner's token. Lists take `limit` (up to 200) an
 | `DELETE /files/ID` | Deletes its contents. Its last name and its charges stay on the bill |
 | `GET /prices`, `PUT /prices` | Shows or sets the prices for new uploads. A file keeps those that it was uploaded under |
 | `GET /rules`, `PUT /rules` | Shows or replaces the rules that send files down early, stored ones included |
-| `GET /bill` | The bill so far, by class and kind of charge. `from` and `through` limit it to some dates |
+| `GET /bill` | The bill so far, by class and kind of charge. `from` and `through` limit it to some dates. Leave one out to leave that end open, since an empty one gets 400 |
 | `GET /hindsight` | The `actual` bill beside the `cheapest`. `waits` counts the days of use that a file began in a class with a delay, on the `actual` schedule |
 | `POST /replay` | The same, had the body's `classes` applied to every file, and its `rules` alone always been in force. Leave either out to keep the real ones. It saves nothing |
 | `POST /skip` | Skips `{"days": N}`, if `ALLOW_SKIP` is set |
@@ -153,7 +153,7 @@ The proofs start from what's saved: each file's uses, marks and names, and your 
 - That a list of rules is accepted or refused when it should be, and that `GET /rules` shows the latest.
 - That a bad name is refused, that a `PATCH` with only a name does nothing else, that details and downloads are given the new name, and that a name and a mark are saved together or not at all through crashes, a full disk and requests at the same time.
 - That each route goes by the saved rules unless a replay has its own, that it reports on the files, dates and prices that were asked for, that it puts each amount in the right field, and that a total goes through every file.
-- That each route refuses every query name but its own, and then saves nothing.
+- That each route refuses every query name but its own, and an empty value for any but `cursor`, and then saves nothing.
 - That an upgrade keeps past charges. test/old_stores has a store from before there were rules, one with rules and one with renames too, each with 20 files under four price lists, and the bills that were sent for them. Every version has to open them and send the same bills. A change that affects none of those files would get by.
 - That a billed day stays closed when the clock is set back, or a download, a rename or a list of rules is being saved at midnight.
 - That a download works after one `Retry-After`, however the clock was moved before it.

@@ -155,7 +155,8 @@ fn bill_view(bill: Bill, prices: PriceList) -> BillView {
   BillView { total: Int(bill.total), charges }
 }
 
-data Dates is http.Query { from: Date? = none, through: Date? = none }
+data Dates { from: Date? = none, through: Date? = none }
+Dates is http.Query { null_is_none = false }  // An empty date is refused.
 
 // An end that's left out is open.
 fn Dates.period(self) -> Period {
