@@ -1,7 +1,7 @@
 # Notes
 
 ## Open questions
-- Should a new name count for prefixes on the days before the rename? It doesn't: each midnight goes by the name that the file had then. Otherwise a rename would change past charges, against rule 5. A replay goes by the same names, even with `rules` of its own, or replaying the rules that you've always had wouldn't give your bill (rule 10). So to see what a rule would have done to a renamed file, replay it with the old prefix too.
+None.
 
 ## Rules that must always hold
 1. My bill is in whole units, and its lines add up to exactly its total, fees for leaving early included.
@@ -38,6 +38,7 @@
 - A replay keeps the days of use as they were, including the retries that a delay caused.
 - A mark is a use, so it counts in `waits` if a replay has the file in a class with a delay that day. A delete doesn't.
 - A list of rules or a rename is dated as a use is, so while the clock is behind, it first counts at the midnight that ends the latest saved date.
+- A prefix goes by the name at each midnight even in a replay with `rules` of its own. So to see what a rule would have done to a renamed file, replay it with the old prefix too.
 - A rule that's removed while a file sees out a minimum stay, or the days that follow a use, doesn't move it afterwards. Nor does one whose prefix the file loses meanwhile.
 - A `PATCH` with neither `name` nor `instant` gets 400 with the `field` `instant`. A bad body is refused before an unknown id.
 - A rule's class is checked only when its list is sent. A rule that names a first class, or repeats another, is accepted.
