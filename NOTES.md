@@ -44,7 +44,7 @@ None.
 - A rule's class is checked only when its list is sent. A rule that names a first class, or repeats another, is accepted.
 - In a replay's body, `classes` and `rules` may be left out, but not null.
 - On a full disk, downloads and deletes use the store's reserve, so downloads are charged for as long as that lasts. Uploads, marks, renames and new rules get 507. If the disk has failed, a download whose use can't be saved is refused.
-- A file that has been used today has no more use to save, so even with no room its download has no `Use-Saved` header, and waits for a retrieval that has begun. Only a 200 or a 206 has that header.
+- A file that has been used today has no more use to save, so even with no room its download has no `Use-Saved` header, and waits for a retrieval that has begun.
 - A day is past once a change or a bill has saved a later date, even by a clock that's wrongly ahead. No jump needs confirming. A bill whose date can't be saved, as when the disk has failed, is still sent, and its latest days could then change if the clock were also set back.
 - If the clock is set back, the date stays at that of the latest change or bill until the clock catches up. The first bill of a day waits to save its date. Hindsight and replays save nothing.
 - A retrieval is timed by the clock, even while the date stands still. Setting the clock back can lengthen or reopen a recent one, but the file is still ready within its longest delay of the next download.

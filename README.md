@@ -64,7 +64,7 @@ Prices are whole units, for each KiB that a file has started. A new store has th
 - At midnight, it moves to the coldest class for which the extra rent paid since its last use covers that class's retrieval fee, and the fee for leaving early had it spent those days there, or that one of your rules makes due. It first sees out any minimum stay, and the time that a delayed retrieval needs.
 
 ## Downloads
-- A file's `ETag` is its `sha256`, in quotes, so it stays the same for the file's life.
+- A file's `ETag` stays the same for its life.
 - A download whose conditions or range call for 304, 412 or 416 gets that answer at once, from any class. It isn't a use, and starts no retrieval, so checking your copies with `If-None-Match` is free.
 - One that sends part of the file is a use, as is one that breaks off or finds damaged bytes.
 - One whose use can't be saved for lack of room, in memory or on disk, gets the file at once, whatever its class. It isn't a use and costs nothing. Its reply has the header `Use-Saved: false`, which no other reply has. If the disk has failed, it's refused instead.

@@ -48,6 +48,16 @@ test "a tag outlasts a rename and a restart, and checking it starts no retrieval
   })
 }
 
+test "an empty file's download is a use, and waits for its retrieval" {
+  with_server(() => {
+    id = store_file(size: 0)
+    tag = fetch(id).header("etag")
+    pass_days(600)
+    ask_for_nothing(id, tag)
+    expect bill_of(id) == 3621 and fetch(id).status() == 202 and bill_of(id) == 6800
+  })
+}
+
 // What a condition may hold, with `TAG` for the file's own, and whether that matches the file by
 // HTTP's two ways of comparing.
 table Tags | text: Str  | is_strong: Bool | is_weak: Bool {

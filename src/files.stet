@@ -1,6 +1,7 @@
 // The routes that store, list, send, rename, mark and delete files.
 import error
 import json { Json }
+import system
 import time { Date }
 import server/attachments
 import server/http { Created, Reply, Request, Response, SignedIn }
@@ -10,7 +11,6 @@ import ./names { Name, Renames }
 import ./pages { Page }
 import ./prices { max_file_bytes }
 import ./rules { Timeline }
-import ./sending
 import ./state { database, Contents, State }
 import ./usage { File, NotReady, Now }
 
@@ -125,17 +125,16 @@ fn download(owner: SignedIn<Text>, edit out: http.Stream, request: Request, id: 
   (name, contents) = name_and_contents(id)
 
   // A request that calls for no bytes isn't a use.
-  portion = sending.wanted(request, contents) else return out.send(sending.not_modified(contents))
+  if answer_without_bytes(request, name, contents, edit out) { return }
 
-  var head = sending.head(request, contents, name)
   not_yet = record_use(owner, id) catch error.Error { status: 507, .. } {
     // The file matters more than its simulated fee or delay. A 507 means that nothing was saved.
-    head.set_header("use-saved", "false")
+    http.add_response_header("use-saved", "false")
     none
   }
 
   if not_yet is some(reply) { return out.send(reply) }
-  sending.send(edit out, head, contents, portion) catch e {
+  send(request, name, contents, edit out) catch e {
     // The bytes may have been deleted since they were looked up.
     fail if database.state().contents.has(id) { e } else { error.not_found() }
   }
@@ -145,6 +144,31 @@ fn name_and_contents(id: Str) -> (Text, Contents) {
   state = database.state()
   (file, contents) = error.found(state.kept(id))
   (file.name(state.renames(id)), contents)
+}
+
+fn send(request: Request, name: Str, contents: Contents, edit out: http.Stream) {
+  folder = database.upload_folder()
+  attachments.send(request, folder, contents.bytes, contents.media_type, name, edit out)
+}
+
+// Sends 304, or fails with 412 or 416, if the request's conditions or range call for that. Returns
+// false, with nothing sent, if they call for any of the file.
+//
+// Only the library knows a file's tag, and it judges the conditions as it sends. So this has it
+// send with no access to the disk, where it can give just the answers that need no bytes.
+fn answer_without_bytes(
+  request: Request,
+  name: Str,
+  contents: Contents,
+  edit out: http.Stream,
+) -> Bool {
+  with Fs, Disk = system.Off {} {
+    send(request, name, contents, edit out) catch error.Error { cause: :denied, .. } {
+      return false
+    }
+  }
+
+  true
 }
 
 // Saves a download's use. Returns the 202 to send if the file is still being retrieved.
