@@ -74,7 +74,7 @@ The files' bytes are on disk, but everything else that's saved is kept in memory
 
 At three quarters of the limit, uploads and other changes that add data get 507, and soon after, downloads stop being saved as uses. The limit is the container's or the machine's memory, unless you set one. To raise it, restart with a larger `STET_MEMORY`, as in `STET_MEMORY=2G`. 128M holds about 180,000 files.
 
-A download needs some memory while it runs, so a full server can send only so many at once: with 128M, about 60 small files or 20 large ones. Beyond that, some get 503 or 500, and work if you ask again with fewer.
+A download needs some memory while it runs, so a full server can send only so many at once: about 30 with 128M, and fewer with less. Beyond that, some get 503 or 500, and work if you ask again with fewer.
 
 ## Rules
 A store starts with none. `PUT /rules` takes up to 20, whose order doesn't matter:

@@ -173,8 +173,15 @@ fn answer_without_bytes(
 
 // Saves a download's use. Returns the 202 to send if the file is still being retrieved.
 fn record_use(owner: SignedIn<Text>, id: Str) -> Response? {
+  // It may take from the store's reserve of disk, but not of memory, which sending files needs.
+  save_use(owner, id, may_use_reserve: false) catch error.Error { cause: :full, .. } {
+    save_use(owner, id, may_use_reserve: true)
+  }
+}
+
+fn save_use(owner: SignedIn<Text>, id: Str, may_use_reserve: Bool) -> Response? {
   database.change(owner, (state, tx) => {
-    tx.allow_when_full()  // The store keeps a reserve for such changes.
+    if may_use_reserve { tx.allow_when_full() }
     (found, contents) = error.found(state.kept(id))
     (now, timeline, renames) = (state.now(tx.now), state.timeline(), state.renames(id))
     var file = found

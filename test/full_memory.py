@@ -7,7 +7,7 @@ import json
 import os
 import threading
 
-from harness import call, in_parallel, send, start
+from harness import avoid_midnight, call, in_parallel, send, start
 
 MEMORY = os.environ.get("MEMORY", "48M")
 
@@ -58,11 +58,12 @@ def check_next_day(ids):
 
 
 def main():
+    avoid_midnight(120)
     server = start(STET_MEMORY=MEMORY)
     try:
         ids = fill()
 
-        # Downloads may use a reserve, so the first days' can all be saved.
+        # A use takes less room than an upload, so the first days' may all be saved.
         unsaved = []
         while len(unsaved) < 2 or unsaved[-1] == 0:
             assert len(unsaved) < 30, "there was room for every use"
