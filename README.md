@@ -147,7 +147,7 @@ The proofs start from what's saved: each file's uses, marks and names, and your 
 - Arithmetic is checked for overflow.
 
 ## What's only tested
-- That each download, delete, mark, rename and list of rules is saved, including a mark given at upload, that a mark is accepted or refused when it should be, what a class's prices come to for a file's size, and that a file isn't sent before it has arrived. These are compared with a day-by-day model, directly and through the server, and hindsight with a search of every schedule.
+- That each download, delete, mark, rename and list of rules is saved, including a mark given at upload, that a mark is accepted or refused when it should be, what a class's prices come to for a file's size, and that a file isn't sent before it has arrived, unless there's no room to save its use. These are compared with a day-by-day model, directly and through the server, and hindsight with a search of every schedule.
 - That a download is a use just when its conditions and range call for bytes, and that one which gets 304, 412 or 416 saves nothing.
 - That with no room in memory or on disk, a download gets its file, says that its use wasn't saved, and costs nothing.
 - That a list of rules is accepted or refused when it should be, and that `GET /rules` shows the latest.
@@ -159,6 +159,6 @@ The proofs start from what's saved: each file's uses, marks and names, and your 
 - That a download works after one `Retry-After`, however the clock was moved before it.
 - That only the owner's token signs in, and that a stranger's replies don't depend on what's stored.
 - That files come back byte for byte through crashes, power losses, retries and requests at the same time, and can be downloaded and deleted on a full disk.
-- That while 100,000 files are being deleted, uploads and the other routes get their usual answers.
+- That while 100,000 files are being deleted, uploads and the other routes get their usual answers. slow/full_size.sh, which the gate doesn't run, tries 600,000, and fills 128M of memory.
 - That a total that's held up is still sent, and that totals hold up neither other requests nor a stop.
 - The built server, with a 1 GiB file and a thousand small ones. In a trial with a million files, 16 classes and 7 million downloads, each total took about 9 s, or 45 to 72 s on one busy core, and the server used about 1 GB. Rules add to that, since a total reads each list that was in force during each file's life. With 100,000 files, a total took 0.5 s with no rules, 1.7 s with 20, and 19 s after two years of a different 20 each day. With a million, replaying 20 rules took 10 s, and looking for a class that isn't in the current prices took 1 s. With 100,000 files that had each been renamed twice, a total took 0.6 s, and a file that had been renamed on 10,000 days took 0.01 s to rename or to bill.
