@@ -4,22 +4,17 @@
 None.
 
 ## Rules that must always hold
-1. My bill is in whole units, and its lines add up to exactly its total, fees for leaving early included.
+1. My bill is in whole units, and its lines add up to exactly its total, fees for leaving early included. Every report gives its exact amounts or says that they're too large.
 2. The cheapest cost in hindsight is never more than I was charged, and no schedule beats it.
 3. A file that I marked as needing instant access never enters a class with a retrieval delay.
-4. An idle file moves down once the extra rent that I've paid would have covered bringing it back, and never sooner unless one of my rules sends it.
-5. What I was charged for a past day never changes, whatever I replay or reprice, and even when I upgrade the program.
+4. An idle file moves down once the extra rent that I've paid would have covered bringing it back. It moves sooner only when one of my rules is in force and sends it, and then as soon as it may.
+5. What I was charged for a past day never changes, whatever I replay or reprice, and even when I upgrade the program. Setting or removing rules, or renaming a file, doesn't change today's charges either.
 6. A file that the service accepted comes back byte for byte until I delete it, and only to me. I'm never told to wait longer than its longest delay.
-7. A request with a query name that its route doesn't take is refused, and changes nothing: no file, use, charge, price, rule or date.
-8. A file moves down early only when a rule in force sends it, and then as soon as it may.
-9. Setting or removing rules never changes a charge for today or earlier.
-10. A replay that changes nothing gives exactly my bill.
-11. A rename is never a use, and never changes a file's contents.
-12. A request that's refused changes neither a file's name nor its mark.
-13. A rename never changes a charge for today or earlier.
-14. A download that gets 304, 412 or 416 changes nothing about the file or its bill.
-15. Lack of room never keeps me from a file that the service accepted.
-16. Every report gives its exact amounts or says that they're too large.
+7. A request that's refused changes neither a file's name nor its mark. One with a query name that its route doesn't take is always refused, and changes nothing: no file, use, charge, price, rule or date.
+8. A replay that changes nothing gives exactly my bill.
+9. A rename is never a use, and never changes a file's contents.
+10. A download that gets 304, 412 or 416 changes nothing about the file or its bill.
+11. Lack of room never keeps me from a file that the service accepted, with two limits that I accept. A server whose memory is full can send only so many files at once, and a retrieval that began today still takes its time.
 
 ## Other rules
 - An unknown query name is refused after an unknown path (404), a wrong method (405) and a stranger (401), and before an unknown id, a bad value or a bad body. In a name, as in a value, `+` is a space. An empty piece, as in `&&`, is no name, but `=5` is refused, with no `field`.
