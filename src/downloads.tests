@@ -3,8 +3,8 @@ import tasks
 import time
 import server/scenarios { kill, move_clock, set_disk_fault, start, stored_rows }
 import ./scenes {
-  bill_of, class_of, fetch, owner, pass_days, rename, says_unsaved, set_free_bytes, store_file,
-  store_hello, with_server,
+  bill_of, class_of, fetch, owner, pass_days, rename, rule, says_unsaved, set_free_bytes, set_rules,
+  store_file, store_hello, with_server,
 }
 
 with scenarios
@@ -29,6 +29,31 @@ test "a download that sends nothing is free, and one that sends a part is a use"
 
     part = fetch(id, [("range", "bytes=2-"), ("if-range", tag)])
     expect part.status() == 206 and part.body == "llo" and bill_of(id) == 1520
+  })
+}
+
+test "HEAD is refused, and a date in a condition or a list of ranges gets the whole file" {
+  with_server(() => {
+    id = store_hello()
+    tag = fetch(id).header("etag")
+    pass_days(50)
+    expect owner().call("HEAD", "/files/{id}/contents", "").status() == 405 and bill_of(id) == 920
+
+    dated = fetch(id, [("if-modified-since", "Fri, 01 Jan 2100 00:00:00 GMT")])
+    expect dated.status() == 200 and dated.body == "hello" and bill_of(id) == 1520
+    ranges = fetch(id, [("range", "bytes=0-1,3-4"), ("if-range", tag)])
+    expect ranges.status() == 200 and ranges.body == "hello"
+  })
+}
+
+test "a retrieved file that isn't collected in time moves down, and costs another retrieval" {
+  with_server(() => {
+    set_rules([rule("archive", 0)])
+    id = store_hello()
+    for (days_later, status, bill) in [(3, 202, 3240), (3, 202, 6460), (2, 200, 6500)] {
+      pass_days(days_later)
+      expect fetch(id).status() == status and bill_of(id) == bill
+    }
   })
 }
 

@@ -3,7 +3,7 @@ import server/scenarios {
   anonymous, becomes_true, kill, move_clock, power_loss, set_disk_fault, start, stored_rows,
 }
 import ./scenes {
-  class_of, fetch, owner, pass_days, says_unsaved, set_free_bytes, set_instant, store_file,
+  class_of, fetch, owner, pass_days, refuses, says_unsaved, set_free_bytes, set_instant, store_file,
   with_server,
 }
 
@@ -53,6 +53,18 @@ test "files are listed in pages, oldest first, without the deleted ones" {
     second = owner().get("/files?limit=2&cursor={first.text_at("next")}")
     expect second.int_at("files.size") == 1 and second.json_at("next") == "null"
     expect second.json_at("files.0") == owner().get("/files/{ids[3]}").body
+  })
+}
+
+test "a bad cursor gets the first page, and a limit is from 1 to 200" {
+  with_server(() => {
+    (first, _) = (store_file("name=C++.pdf", 5), store_file("name=C%2B%2B.pdf", 5))
+    page = owner().get("/files?limit=1&cursor=null")
+    expect page.status() == 200 and page.int_at("files.size") == 1
+    expect page.text_at("files.0.id") == first
+
+    for limit in [0, 201] { expect refuses(owner().get("/files?limit={limit}"), "limit") }
+    expect owner().get("/files?limit=200").status() == 200
   })
 }
 

@@ -1,5 +1,6 @@
-import server/scenarios { anonymous, kill, start }
-import ./scenes { owner, with_server }
+import json
+import server/scenarios { Reply, anonymous, kill, start }
+import ./scenes { owner, refuses, with_server }
 
 with scenarios
 
@@ -38,5 +39,27 @@ test "a bad price list is refused, with the reason" {
     }
 
     expect owner().get("/prices").int_at("classes.size") == 4
+  })
+}
+
+// Sets the prices to two classes, of which the second has these terms.
+fn set_second_class(name_size: Int, retrieval: Int, min_days: Int, delay_hours: Int) -> Reply {
+  second = json.object()
+    .put("name", "x".repeat(name_size))
+    .put("rent_per_kib_day", 1)
+    .put("retrieval_per_kib", retrieval)
+    .put("min_days", min_days)
+    .put("delay_hours", delay_hours)
+    .finish()
+  owner().put("/prices", `{"classes":[{"name":"hot","rent_per_kib_day":7},` + second + "]}")
+}
+
+test "a class's name, fee, minimum stay and delay each have a limit" {
+  with_server(() => {
+    expect refuses(set_second_class(41, 1_000_000_000, 3650, 720), "classes[1].name")
+    expect refuses(set_second_class(40, 1_000_000_001, 3650, 720), "classes[1].retrieval_per_kib")
+    expect refuses(set_second_class(40, 1_000_000_000, 3651, 720), "classes[1].min_days")
+    expect refuses(set_second_class(40, 1_000_000_000, 3650, 721), "classes[1].delay_hours")
+    expect set_second_class(40, 1_000_000_000, 3650, 720).status() == 200
   })
 }

@@ -22,6 +22,13 @@ test "an upload with a misspelled or unescaped query stores nothing" {
   })
 }
 
+test "a plus in a query is a space, unless it's escaped" {
+  with_server(() => {
+    expect owner().post("/files?name=C++.pdf", "hello", :text).text_at("name") == "C  .pdf"
+    expect owner().post("/files?name=C%2B%2B.pdf", "hello", :text).text_at("name") == "C++.pdf"
+  })
+}
+
 test "a change with an unknown query name isn't made" {
   with_server(allows_skip: true, scene: () => {
     id = store_file()
@@ -81,6 +88,16 @@ test "a stranger gets 401 before the query is read, and the health check takes a
     expect anonymous().get("/bill?to=1").status() == 401
     expect anonymous().get("/healthz?x=1").status() == 200
     expect owner().get("/healthz?x=1").status() == 200
+  })
+}
+
+test "an unknown name is refused after a bad path or method, and before a bad id, value or body" {
+  with_server(() => {
+    expect anonymous().get("/nothing?x=1").status() == 404
+    expect anonymous().delete("/bill?x=1").status() == 405
+    expect refuses_name(owner().get("/files/nothing?x=1"), "x")
+    expect refuses_name(owner().get("/bill?from=bad&x=1"), "x")
+    expect refuses_name(owner().put("/rules?x=1", `{`), "x")
   })
 }
 

@@ -1,6 +1,7 @@
 import server/scenarios { stored_rows }
 import ./scenes {
-  fetch, list_of, owner, pass_days, refuses, rule, set_instant, set_rules, store_file, with_server,
+  fetch, list_of, owner, pass_days, refuses, rename, rule, set_instant, set_rules, store_file,
+  with_server,
 }
 
 with scenarios
@@ -54,6 +55,16 @@ test "rules that are tried were always in force, and aren't saved" {
 
     expect stored_rows() == saved and owner().get("/rules").body == list_of([])
     expect owner().get("/bill").int_at("total") == 1520
+  })
+}
+
+test "a rule that's tried goes by the name that a file had at each midnight" {
+  with_server(() => {
+    id = store_file("name=tmp/a", 5)
+    pass_days(50)
+    expect rename(id, "logs/a").status() == 200
+    expect replayed(id, list_of([rule("cold", 7, prefix: "logs/")])) == 920
+    expect replayed(id, list_of([rule("cold", 7, prefix: "tmp/")])) == 332
   })
 }
 

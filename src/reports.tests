@@ -102,6 +102,16 @@ test "new prices are for new files, and leave the others' bills alone" {
   })
 }
 
+test "classes of the same name share a line, even from different price lists" {
+  with_server(() => {
+    _ = store_file(size: 5)
+    _ = owner().put("/prices", `{"classes":[{"name":"hot","rent_per_kib_day":7}]}`)
+    _ = store_file(size: 5)
+    pass_days(2)
+    expect owner().get("/bill").json_at("lines") == `[{"class":"hot","kind":"rent","amount":81}]`
+  })
+}
+
 test "hindsight shows the cheapest schedule beside the actual one" {
   with_server(() => {
     (kept, _) = two_files()

@@ -162,6 +162,27 @@ test "only a day's last list counts, and removing a rule leaves files where they
   })
 }
 
+test "a rule that's removed during a minimum stay doesn't move the file afterwards" {
+  with_server(() => {
+    id = store_file(size: 5)
+    pass_days(50)
+    set_rules([rule("archive", 7)])
+    pass_days(10)
+    set_rules([])
+    pass_days(40)
+    expect class_of(id) == "cool" and bill_of(id) == 1420
+  })
+}
+
+test "an instant file can move down on its first night, and another waits out its longest delay" {
+  with_server(() => {
+    set_rules([rule("cool", 0)])
+    (plain, instant) = (store_file(size: 5), store_file("name=b&instant=true", 5))
+    pass_days(5)
+    expect bill_of(plain) == 90 and bill_of(instant) == 70
+  })
+}
+
 test "a rule is passed over for a file whose prices lack its class" {
   with_server(() => {
     standard = owner().get("/prices").body
