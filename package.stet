@@ -8,3 +8,5 @@ limits src/main.stet
   may edit ($DATA or data) including $MORE_DATA
   // So the rules in src/state.stet are proved of every change.
   nobody may use saved_state.Tx.skip_proof
+  // So a tracked file's renames are always those that are saved under its id.
+  only src/state may use src/tracked.TrackedFile.new

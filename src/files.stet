@@ -7,12 +7,12 @@ import server/attachments
 import server/http { Created, Reply, Request, Response, SignedIn }
 import server/rules as store_rules
 import server/verbs { Verbs }
-import ./names { Name, Renames }
+import ./names { Name }
 import ./pages { Page }
 import ./prices { max_file_bytes }
-import ./rules { Timeline }
 import ./state { database, Contents, State }
-import ./usage { File, NotReady, Now }
+import ./tracked { NotReady, TrackedFile }
+import ./usage { File, Now }
 
 pub fn add_routes(edit router: http.Router<Text>) {
   // An upload may wait 20 s for deleted files to be freed, and it uses CPU time whenever it wakes
@@ -42,27 +42,21 @@ data FileView {
 
 FileView is Json { writes_null = true }
 
-fn view(
-  id: Str,
-  file: File,
-  contents: Contents,
-  now: Now,
-  timeline: Timeline,
-  renames: Renames,
-) -> FileView {
-  claim result.id == id and result.name == file.name(renames) and result.size == file.size
-  claim result.sha256 == contents.bytes.sha256
-  claim result.uploaded == file.uploaded and result.last_used == file.last_used
-  claim result.class == file.prices.classes[file.tier(now.today, timeline, renames).class].name
-  claim result.instant == file.is_instant and result.ready_at == file.awaited(now)
+fn view(tracked: TrackedFile, contents: Contents, now: Now) -> FileView {
+  claim result.id == tracked.id and result.name == tracked.name()
+  claim result.size == tracked.file.size and result.sha256 == contents.bytes.sha256
+  claim result.uploaded == tracked.file.uploaded and result.last_used == tracked.file.last_used
+  claim result.class == tracked.file.prices.classes[tracked.tier(now.today).class].name
+  claim result.instant == tracked.file.is_instant and result.ready_at == tracked.file.awaited(now)
 
+  file = tracked.file
   FileView {
-    id,
-    name: file.name(renames),
+    id: tracked.id,
+    name: tracked.name(),
     size: file.size,
     sha256: contents.bytes.sha256,
     instant: file.is_instant,
-    class: file.prices.classes[file.tier(now.today, timeline, renames).class].name,
+    class: file.prices.classes[tracked.tier(now.today).class].name,
     uploaded: file.uploaded,
     last_used: file.last_used,
     ready_at: file.awaited(now),
@@ -96,7 +90,7 @@ fn upload(owner: SignedIn<Text>, edit out: http.Stream, request: Request, new: N
       id = tx.new_id()
       state.files.insert(id, file)
       state.contents.insert(id, contents)
-      Created(view(id, file, contents, now, state.timeline(), [])).respond()
+      Created(view(state.track(id, file), contents, now)).respond()
     },
   )
 }
@@ -107,7 +101,7 @@ fn list(_: SignedIn<Text>, request: Request, wanted: pages.Wanted) -> Page<FileV
     timeline = state.timeline()
     Page(state.contents.all().page(wanted.cursor, wanted.limit, (id, _) => {
       (file, contents) = try state.kept(id)
-      view(id, file, contents, state.now(clock), timeline, state.renames(id))
+      view(state.track_under(timeline, id, file), contents, state.now(clock))
     }))
   })
 }
@@ -116,7 +110,7 @@ fn show(_: SignedIn<Text>, request: Request, id: Str) -> FileView {
   clock = Clock.now()
   database.read(request, state => {
     (file, contents) = error.found(state.kept(id))
-    view(id, file, contents, state.now(clock), state.timeline(), state.renames(id))
+    view(state.track(id, file), contents, state.now(clock))
   })
 }
 
@@ -143,7 +137,7 @@ fn download(owner: SignedIn<Text>, edit out: http.Stream, request: Request, id: 
 fn name_and_contents(id: Str) -> (Text, Contents) {
   state = database.state()
   (file, contents) = error.found(state.kept(id))
-  (file.name(state.renames(id)), contents)
+  (state.name_of(id, file), contents)
 }
 
 fn send(request: Request, name: Str, contents: Contents, edit out: http.Stream) {
@@ -182,16 +176,15 @@ fn record_use(owner: SignedIn<Text>, id: Str) -> Response? {
 fn save_use(owner: SignedIn<Text>, id: Str, may_use_reserve: Bool) -> Response? {
   database.change(owner, (state, tx) => {
     if may_use_reserve { tx.allow_when_full() }
-    (found, contents) = error.found(state.kept(id))
-    (now, timeline, renames) = (state.now(tx.now), state.timeline(), state.renames(id))
-    var file = found
-    ended = file.use(now, timeline, renames)
-    state.save_use(id, file, ended)
+    (file, contents) = error.found(state.kept(id))
+    now = state.now(tx.now)
+    var tracked = state.track(id, file)
+    ended = tracked.use(now)
+    state.save_use(id, tracked.file, ended)
 
-    ready_at = file.awaited(now) else return none
+    ready_at = tracked.file.awaited(now) else return none
     seconds = (ready_at - now.clock).ms().ceil_div(1000)
-    details = view(id, file, contents, now, timeline, renames)
-    http.json_of(202, details).header("retry-after", "{seconds}")
+    http.json_of(202, view(tracked, contents, now)).header("retry-after", "{seconds}")
   })
 }
 
@@ -214,7 +207,7 @@ fn patch(owner: SignedIn<Text>, request: Request, id: Str, wanted: Changes) -> R
       )
     }
 
-    http.json_of(200, view(id, file, contents, now, state.timeline(), state.renames(id)))
+    http.json_of(200, view(state.track(id, file), contents, now))
   })
 }
 
@@ -239,7 +232,9 @@ fn change_file(edit state: State, id: Str, found: File, wanted: Changes, now: No
 
   var file = found
   if wanted.instant is some(is_instant) {
-    ended = file.mark(is_instant, now, state.timeline(), state.renames(id))
+    var tracked = state.track(id, file)
+    ended = tracked.mark(is_instant, now)
+    file = tracked.file
     state.save_use(id, file, ended)
   }
 

@@ -5,47 +5,47 @@ import time { Date }
 import ./bills { Bill }
 import ./daily { Item, billed, fees, plan_owes, plans_owe, rent_in, schedule_owes }
 import ./hindsight
-import ./names { Renames }
 import ./policy { Course }
 import ./prices { PriceList, Tiers }
-import ./rules { FileRules, Timeline }
 import ./schedules {
   Next, Plan, Spell, Spells, Stay, cost, covers, idle_on, is_possible, length, total_cost,
 }
-import ./usage { File }
+import ./tracked { TrackedFile }
 
 pub data History {
+  tracked: read TrackedFile,
+  prices: read PriceList,  // the file's own, except in a replay
   uploaded: Date,
   spells: Spells,
   tiers: Tiers,
   instant_tiers: Tiers,  // for the spells in which it needs instant access
-  rules: FileRules,
 } where spells[0].after == uploaded
 
 // `ended` is the spells before the file's last.
 pub fn History.new(
-  file: File,
+  tracked: TrackedFile,
   take ended: List<Spell>,
   today: Date,
   prices: PriceList,
-  timeline: Timeline,
-  renames: Renames,
 ) -> History {
-  from file, prices, timeline
+  from tracked, prices
 
+  claim result.tracked == tracked and result.prices == prices
   claim every tier in result.instant_tiers { prices.classes[tier.class].delay_hours == 0 }
-  claim result.uploaded == file.uploaded and result.spells == old ended + [file.last_spell(today)]
-  claim result.tiers == prices.tiers(file.size, false)
-  claim result.instant_tiers == prices.tiers(file.size, true)
-  claim result.rules == file.rules(prices, timeline, renames)
+  claim result.uploaded == tracked.file.uploaded
+  claim result.spells == old ended + [tracked.file.last_spell(today)]
+  claim result.tiers == prices.tiers(tracked.file.size, false)
+  claim result.instant_tiers == prices.tiers(tracked.file.size, true)
 
+  file = tracked.file
   ended.push(file.last_spell(today))
   History {
+    tracked,
+    prices,
     uploaded: file.uploaded,
     spells: ended,
     tiers: prices.tiers(file.size, is_instant: false),
     instant_tiers: prices.tiers(file.size, is_instant: true),
-    rules: file.rules(prices, timeline, renames),
   }
 }
 
@@ -54,7 +54,12 @@ fn History.tiers_for(self, spell: Spell) -> read Tiers {
 }
 
 fn History.course(self, spell: Spell) -> Course {
-  Course { tiers: @tiers_for(spell), rules: @rules, used: spell.after.day_number() }
+  Course {
+    tracked: @tracked,
+    prices: @prices,
+    tiers: @tiers_for(spell),
+    used: spell.after.day_number(),
+  }
 }
 
 // Whether there's a plan for each spell, and it keeps to the classes that the file may then be in.
@@ -182,27 +187,26 @@ pub fn History.compare(self) -> Comparison {
 // While a file is marked as instant, neither of its bills names a class with a delay, whatever the
 // prices and the rules.
 pub proof fn instant_days_have_no_delay(
-  file: File,
+  tracked: TrackedFile,
   ended: List<Spell>,
   today: Date,
   prices: PriceList,
-  timeline: Timeline,
-  renames: Renames,
   day: time.DayNumber,
 ) {
+  spec file = tracked.file
+
   require (file.is_instant
       and file.last_used.day_number() < day <= (file.deleted else today).day_number())
     or any spell in ended { spell.is_instant and covers(spell, day) }
 
-  claim if History(file, ended, today, prices, timeline, renames) returns history
+  claim if History(tracked, ended, today, prices) returns history
       and history.compare() returns both {
     every item in billed(both.actual.charges, day) + billed(both.cheapest.charges, day) {
       prices.classes[item.class].delay_hours == 0
     }
   }
 
-  if History(file, ended, today, prices, timeline, renames) returns history
-      and history.compare() returns both {
+  if History(tracked, ended, today, prices) returns history and history.compare() returns both {
     prove any spell in history.spells { spell.is_instant and covers(spell, day) }
     prove history.respects_marks(both.actual, day) and history.respects_marks(both.cheapest, day)
     prove every tier in history.instant_tiers {
@@ -213,20 +217,17 @@ pub proof fn instant_days_have_no_delay(
 
 // The class that's shown for a file is the one that it's billed in today. A file that has been used
 // today is back in the first class, but pays for the one that it began the day in.
-pub proof fn shown_class_is_billed(
-  file: File,
-  ended: List<Spell>,
-  today: Date,
-  timeline: Timeline,
-  renames: Renames,
-) {
+pub proof fn shown_class_is_billed(tracked: TrackedFile, ended: List<Spell>, today: Date) {
+  spec file = tracked.file
+
   require file.deleted is none and file.last_used.day_number() < today.day_number()
-  claim if History(file, ended, today, file.prices, timeline, renames) returns history
+
+  claim if History(tracked, ended, today, file.prices) returns history
       and history.bill() returns bill {
-    billed(bill.charges, today.day_number()) == [rent_in(file.tier(today, timeline, renames))]
+    billed(bill.charges, today.day_number()) == [rent_in(tracked.tier(today))]
   }
 
-  if History(file, ended, today, file.prices, timeline, renames) returns history {
+  if History(tracked, ended, today, file.prices) returns history {
     own_spell_owes(history, file.last_spell(today), today.day_number())
   }
 }
@@ -251,9 +252,10 @@ spec fn History.last_day(self) -> Int { @spells[@spells.size - 1].last_day() }
 // rules first bears on the day after it's set.
 pub spec fn History.leads_to(self, later: History, open: Int) -> Bool {
   later.uploaded == @uploaded
+    and later.prices == @prices
     and later.tiers == @tiers
     and later.instant_tiers == @instant_tiers
-    and @rules.agree_before(later.rules, open - 1)
+    and @tracked.agrees_before(later.tracked, open - 1)
     and (@last_day() >= open or later.last_day() == @last_day())
     and every spell in @spells {
       spell.after.day_number() >= open or later.spells.has(spell) or any longer in later.spells {

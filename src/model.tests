@@ -12,7 +12,8 @@ import ./scenes {
   class_of, fetch, owner, pass_days, rename, says_unsaved, set_instant, store_file, with_server,
 }
 import ./schedules { Spell }
-import ./usage { File, NotReady, Now }
+import ./tracked { NotReady, TrackedFile }
+import ./usage { File, Now }
 
 // A file's class, and for how many days it has been there.
 data Spot { class: Int, days: Int }
@@ -247,26 +248,26 @@ fn check_life(
       renames.push(Rename { day, name: name.text })
     }
 
+    var tracked = TrackedFile("a", file, renames, Frozen.of(timeline))
     match step {
       :idle(days) | :set_rules(_, days) | :rename(_, days) => for _ in 0..days {
         now += 24h
         model.pass_midnight()
-        expect file.tier(time.date(now), timeline, renames).class == model.spot.class
+        expect tracked.tier(time.date(now)).class == model.spot.class
       }
       :download => {
         model.download()
-        if file.use(now_at(now), timeline, renames) is some(ended) { spells.push(ended) }
+        if tracked.use(now_at(now)) is some(ended) { spells.push(ended) }
       }
       :download_with_no_room | :check_copy => {}  // Neither is a use.
       :toggle_mark => if model.toggle_mark() {
-        if file.mark(model.is_instant, now_at(now), timeline, renames) is some(ended) {
-          spells.push(ended)
-        }
+        if tracked.mark(model.is_instant, now_at(now)) is some(ended) { spells.push(ended) }
       } else {
-        expect file.mark(true, now_at(now), timeline, renames) fails NotReady {}
+        expect tracked.mark(true, now_at(now)) fails NotReady {}
       }
     }
 
+    file = tracked.file
     expect (file.awaited(now_at(now)) is not none) == (model.hour() < model.ready_hour)
   }
 
@@ -276,7 +277,8 @@ fn check_life(
     now += 240h
   }
 
-  found = History(file, spells, time.date(now), prices, timeline, renames).compare()
+  tracked = TrackedFile("a", file, renames, Frozen.of(timeline))
+  found = History(tracked, spells, time.date(now), prices).compare()
   for day, charged in model.charged {
     expect found.actual.within(Period { first: day, last: day }).total == charged
   }

@@ -14,7 +14,7 @@ proof fn days_rise(renames: Renames) {
   }
 }
 
-pub data Names { first: Str, renames: Renames }
+pub data Names { first: Str, renames: read Renames }
 
 // The name at the midnight that ends `day`, which is the one that a rule's prefix then goes by.
 pub spec fn Names.on(self, day: Int) -> Str {

@@ -60,8 +60,8 @@ pub proof fn past_bills_never_change(
   require period.last < then.day_number() and then <= after.latest_day <= later
   claim if before.files.row(id) is some(was) {
     after.files.row(id) is some(now)
-      and if before.bill(id, was, then, before.timeline(), period) returns first
-          and after.bill(id, now, later, after.timeline(), period) returns second {
+      and if before.bill(before.track(id, was), then, period) returns first
+          and after.bill(after.track(id, now), later, period) returns second {
             second.total == first.total
               and every day: Int { billed(second.charges, day) == billed(first.charges, day) }
           }
@@ -69,9 +69,9 @@ pub proof fn past_bills_never_change(
 
   if before.files.row(id) is some(was)
       and after.files.row(id) is some(now)
-      and before.history(id, was, then, was.prices, before.timeline()) returns earlier
+      and before.history(before.track(id, was), then, was.prices) returns earlier
       and earlier.bill() returns first
-      and after.history(id, now, later, now.prices, after.timeline()) returns next
+      and after.history(after.track(id, now), later, now.prices) returns next
       and next.bill() returns second {
     history_goes_on(before, after, id, was, now, then, later)
     prove every day in period.first..period.last + 1 {
@@ -95,12 +95,12 @@ pub proof fn new_files_have_no_past(
   require file_keeps_its_past(before, after, id) and before.files.row(id) is none
   require period.last < after.latest_day.day_number()
   claim if after.files.row(id) is some(file)
-      and after.bill(id, file, later, after.timeline(), period) returns bill {
+      and after.bill(after.track(id, file), later, period) returns bill {
     bill.total == 0
   }
 
   if after.files.row(id) is some(file)
-      and after.history(id, file, later, file.prices, after.timeline()) returns history
+      and after.history(after.track(id, file), later, file.prices) returns history
       and history.bill() returns whole {
     prove every day in period.first..period.last + 1 { billed(whole.charges, day) == [] } by {
       histories.rent_is_owed_once(history, day)
@@ -121,16 +121,23 @@ pub proof fn new_rules_start_tomorrow(
   period: Period,
 ) {
   require rules_keep_their_past(before, after) and period.last <= after.latest_day.day_number()
-  claim if after.bill(id, file, billed_on, before.timeline(), period) returns first
-      and after.bill(id, file, billed_on, after.timeline(), period) returns second {
+  claim if after.bill(
+    after.track_under(before.timeline(), id, file),
+    billed_on,
+    period,
+  ) returns first and after.bill(after.track(id, file), billed_on, period) returns second {
     second.total == first.total
       and every day: Int { billed(second.charges, day) == billed(first.charges, day) }
   }
 
   timelines_agree(before, after)
-  if after.history(id, file, billed_on, file.prices, before.timeline()) returns earlier
+  if after.history(
+    after.track_under(before.timeline(), id, file),
+    billed_on,
+    file.prices,
+  ) returns earlier
       and earlier.bill() returns first
-      and after.history(id, file, billed_on, file.prices, after.timeline()) returns next
+      and after.history(after.track(id, file), billed_on, file.prices) returns next
       and next.bill() returns second {
     prove every spell in earlier.spells { next.spells.has(spell) }
     prove earlier.leads_to(next, period.last + 1)
@@ -158,17 +165,24 @@ pub proof fn new_names_start_tomorrow(
 
   require names_keep_their_past(before, after) and period.last <= after.latest_day.day_number()
 
-  claim if unrenamed.bill(id, file, billed_on, after.timeline(), period) returns first
-      and after.bill(id, file, billed_on, after.timeline(), period) returns second {
+  claim if unrenamed.bill(
+    unrenamed.track_under(after.timeline(), id, file),
+    billed_on,
+    period,
+  ) returns first and after.bill(after.track(id, file), billed_on, period) returns second {
     second.total == first.total
       and every day: Int { billed(second.charges, day) == billed(first.charges, day) }
   }
 
-  if unrenamed.history(id, file, billed_on, file.prices, after.timeline()) returns earlier
+  if unrenamed.history(
+    unrenamed.track_under(after.timeline(), id, file),
+    billed_on,
+    file.prices,
+  ) returns earlier
       and earlier.bill() returns first
-      and after.history(id, file, billed_on, file.prices, after.timeline()) returns next
+      and after.history(after.track(id, file), billed_on, file.prices) returns next
       and next.bill() returns second {
-    names_agree(unrenamed, after, id, earlier.rules.names, next.rules.names)
+    names_agree(unrenamed, after, id, earlier.tracked.names(), next.tracked.names())
     prove every spell in earlier.spells { next.spells.has(spell) }
     prove earlier.leads_to(next, period.last + 1)
     prove every day in period.first..period.last + 1 {
@@ -190,7 +204,7 @@ proof fn names_agree(before: State, after: State, id: Text, earlier: Names, next
 proof fn timelines_agree(before: State, after: State) {
   require rules_keep_their_past(before, after)
   claim if before.timeline() returns earlier and after.timeline() returns next {
-    rules.agree_before(earlier, next, after.latest_day.day_number())
+    rules.agree_before(earlier.value, next.value, after.latest_day.day_number())
   }
 }
 
@@ -206,8 +220,8 @@ proof fn history_goes_on(
   require file_keeps_its_past(before, after, id) and then <= after.latest_day <= later
   require rules_keep_their_past(before, after) and names_keep_their_past(before, after)
   require before.files.row(id) == was and after.files.row(id) == now
-  claim if before.history(id, was, then, was.prices, before.timeline()) returns earlier
-      and after.history(id, now, later, now.prices, after.timeline()) returns next {
+  claim if before.history(before.track(id, was), then, was.prices) returns earlier
+      and after.history(after.track(id, now), later, now.prices) returns next {
     earlier.leads_to(next, then.day_number())
   }
 
@@ -215,11 +229,11 @@ proof fn history_goes_on(
   time.epoch_day_is_monotonic(after.latest_day, then)
   time.epoch_day_is_monotonic(later, after.latest_day)
   prove then.day_number() <= after.latest_day.day_number() <= later.day_number()
-  if before.history(id, was, then, was.prices, before.timeline()) returns earlier
-      and after.history(id, now, later, now.prices, after.timeline()) returns next {
+  if before.history(before.track(id, was), then, was.prices) returns earlier
+      and after.history(after.track(id, now), later, now.prices) returns next {
     prove every spell in earlier.spells { spell == earlier.spells.last() or next.spells.has(spell) }
     prove next.spells.has(next.spells[next.spells.size - 1])
     prove if after.spells.row((id, was.last_used)) is some(ended) { next.spells.has(ended) }
-    names_agree(before, after, id, earlier.rules.names, next.rules.names)
+    names_agree(before, after, id, earlier.tracked.names(), next.tracked.names())
   }
 }

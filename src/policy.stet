@@ -8,16 +8,37 @@
 // ones sent.
 import time
 import ./names
-import ./prices { Tier, Tiers, has_each_class_once }
-import ./rules { FileRules, Rules, is_in_force }
+import ./prices { PriceList, Tier, Tiers, has_each_class_once }
+import ./rules { Rule, Rules, is_in_force }
 import ./schedules { Days, Ending, Stay, cost, is_possible, length, rent }
+import ./tracked { TrackedFile }
 
 // All that decides where a file goes after a use on the day `used`.
-pub data Course { tiers: read Tiers, rules: read FileRules, used: time.DayNumber }
+pub data Course {
+  tracked: read TrackedFile,
+  prices: read PriceList,  // the file's own, except in a replay
+  tiers: read Tiers,       // those of its classes that the file may be kept in
+  used: time.DayNumber,
+}
 
-// Whether one of the owner's rules sends the file to `tier` after that many idle days.
+// Whether the rule is for the file under that name, and for the class at that position in its
+// prices.
+spec fn is_for(rule: Rule, course: Course, name: Str, class: Int) -> Bool {
+  course.tracked.file.size >= rule.min_size
+    and rule.prefix.bytes.is_prefix_of(name.bytes)
+    and course.prices.classes.get(class) is some(found)
+    and found.name == rule.class
+}
+
+// Whether one of the owner's rules sends the file to `tier` after that many idle days. It goes by
+// the list in force, and the file's name, at the midnight that ends the last of them.
 spec fn is_sent(course: Course, tier: Tier, idle: Int) -> Bool {
-  course.rules.make_due(tier.class, course.used + idle, idle)
+  (timeline, day) = (course.tracked.timeline.value, course.used + idle)
+  any setting in timeline {
+    is_in_force(timeline, setting, day) and any rule in setting.rules {
+      idle >= rule.idle_days and is_for(rule, course, course.tracked.names().on(day), tier.class)
+    }
+  }
 }
 
 // Whether `paid`, the rent for `idle` days, is so much more than `colder` would have charged for
@@ -95,13 +116,13 @@ pub proof fn rules_are_obeyed(course: Course, tier: Tier, idle: Int) {
 // Where a file is on a day doesn't depend on the lists that are set, or the names that it's given,
 // on that day or later.
 pub proof fn later_rules_are_ignored(one: Course, other: Course, idle: Int) {
-  require other.tiers == one.tiers and other.used == one.used
-  require one.rules.agree_before(other.rules, one.used + idle)
+  require other.prices == one.prices and other.tiers == one.tiers and other.used == one.used
+  require one.tracked.agrees_before(other.tracked, one.used + idle)
   claim standing(other, idle) == standing(one, idle)
 
   if idle > 0 {
     later_rules_are_ignored(one, other, idle - 1)
-    names.later_renames_are_ignored(one.rules.names, other.rules.names, one.used + idle - 1)
+    names.later_renames_are_ignored(one.tracked.names(), other.tracked.names(), one.used + idle - 1)
     prove every tier in one.tiers {
       is_sent(other, tier, idle - 1) == is_sent(one, tier, idle - 1)
     }
@@ -174,11 +195,20 @@ spec fn is_no_later(move: Move?, tier: Tier, idle: Int) -> Bool {
 // Returns the first of the moves, and of several on one day, that to the coldest class.
 fn first_of(moves: [Move]) -> Move? { moves.min_by(move => (move.after_idle, move.to.rent)) }
 
+// Returns the position of the rule's class in the file's prices, or none if it passes the file
+// over under that name.
+fn class_of(rule: Rule, course: Course, name: Str) -> Size? {
+  claim every class: Int { is_for(rule, course, name, class) == (result == class) }
+
+  if course.tracked.file.size < rule.min_size or not name.starts_with(rule.prefix) { return none }
+  course.prices.classes.find_where(class => class.name == rule.class)
+}
+
 // Returns the first move to one of `colder` that this list of rules makes due under that name, with
 // from `start` to fewer than `end` idle days.
 fn first_move_by(
   list: Rules,
-  file: FileRules,
+  course: Course,
   name: Str,
   colder: [Tier],
   start: Int,
@@ -187,21 +217,21 @@ fn first_move_by(
   proved require has_each_class_once(colder)
   claim if result is some(move) {
     colder.has(move.to) and start <= move.after_idle < end and any rule in list {
-      move.after_idle >= rule.idle_days and file.is_for(rule, name, move.to.class)
+      move.after_idle >= rule.idle_days and is_for(rule, course, name, move.to.class)
     }
   }
 
   claim every rule in list {
     every tier in colder {
       idle = max(start, rule.idle_days)
-      if idle < end and file.is_for(rule, name, tier.class) { is_no_later(result, tier, idle) }
+      if idle < end and is_for(rule, course, name, tier.class) { is_no_later(result, tier, idle) }
     }
   }
 
   first_of(list.filter_map(rule => {
     after_idle = max(start, rule.idle_days)
     if after_idle >= end { return none }
-    class = try file.class_of(rule, name)
+    class = try class_of(rule, course, name)
     Move { to: try colder.first_where(tier => tier.class == class), after_idle }
   }))
 }
@@ -209,7 +239,7 @@ fn first_move_by(
 // The same, for whichever lists are in force at the time. It reads only those.
 fn first_move_named(course: Course, name: Str, colder: [Tier], start: Int, end: Int) -> Move? {
   proved require has_each_class_once(colder)
-  proved require every idle in start..end { course.rules.names.on(course.used + idle) == name }
+  proved require every idle in start..end { course.tracked.names().on(course.used + idle) == name }
   claim if result is some(move) {
     colder.has(move.to)
       and start <= move.after_idle < end
@@ -222,7 +252,7 @@ fn first_move_named(course: Course, name: Str, colder: [Tier], start: Int, end: 
     }
   }
 
-  timeline = course.rules.timeline
+  timeline = course.tracked.timeline.value
   set_by_start = timeline.partition_point(setting => setting.day <= course.used + start)
   proof rules.days_rise(timeline)
   for at in max(set_by_start - 1, 0)..timeline.size {
@@ -237,7 +267,7 @@ fn first_move_named(course: Course, name: Str, colder: [Tier], start: Int, end: 
     since = max(start, timeline[at].day - course.used)
     if since >= end { break }
     until = if timeline.get(at + 1) is some(next) { min(end, next.day - course.used) } else { end }
-    move = first_move_by(timeline[at].rules.value, course.rules, name, colder, since, until)
+    move = first_move_by(timeline[at].rules.value, course, name, colder, since, until)
     if move is not none { return move }
   }
 
@@ -265,7 +295,7 @@ fn first_rule_move(course: Course, colder: [Tier], start: Int, end: Int) -> Move
       every idle in start..since { not is_sent(course, tier, idle) }
     }
 
-    held = course.rules.names.held_on(course.used + since)
+    held = course.tracked.names().held_on(course.used + since)
     until = if held.until is some(day) { min(end, day - course.used) } else { end }
     move = first_move_named(course, held.name, colder, since, until)
     if move is not none { return move }

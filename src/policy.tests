@@ -1,20 +1,15 @@
-import ./names { Names }
-import ./prices { Class, PriceList, standard }
-import ./rules { Timeline }
-
-const no_rules: Timeline = []
+import time { Date }
+import ./prices { Class, standard }
+import ./usage { File }
 
 // Returns each stay's class and length, for a file of 1 KiB.
 fn outline(prices: PriceList, days: Days, is_instant: Bool = false) -> List<(Int, Int)> {
+  uploaded = Date.from_day_number(0)
+  file = File { first_name: "a", size: 1024, prices, is_instant, uploaded, last_used: uploaded }
+  tracked = TrackedFile("a", file, [], Frozen.of([]))
   tiers = prices.tiers(1024, is_instant)
-  rules = FileRules {
-    timeline: no_rules,
-    names: Names { first: "a", renames: [] },
-    size: 1024,
-    prices,
-  }
-
-  stays(Course { tiers, rules, used: 0 }, days).map(stay => (Int(stay.tier.class), Int(stay.days)))
+  stays(Course { tracked, prices, tiers, used: 0 }, days)
+    .map(stay => (Int(stay.tier.class), Int(stay.days)))
 }
 
 fn hot_and(colder: Class) -> PriceList {

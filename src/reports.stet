@@ -12,10 +12,10 @@ import ./long_reads
 import ./pages { Page }
 import ./prices { PriceList }
 import ./replays { Replay, Trial }
-import ./rules { Timeline }
 import ./ruling
 import ./state { database, State }
 import ./summaries { Summary, TooLarge, Totals }
+import ./tracked { TrackedFile }
 import ./usage { File }
 
 pub fn add_routes(edit router: http.Router<Text>) {
@@ -168,23 +168,16 @@ fn Dates.period(self) -> Period {
 
 data FileBill is Json { id: Text, name: Text, size: Int, bill: format.Flat<BillView> }
 
-fn file_bill(
-  state: State,
-  id: Str,
-  file: File,
-  today: Date,
-  timeline: Timeline,
-  period: Period,
-) -> FileBill {
-  claim if succeeds { result.id == id and result.size == file.size }
-  claim if succeeds { result.name == file.name(state.renames(id)) }
+fn file_bill(state: State, tracked: TrackedFile, today: Date, period: Period) -> FileBill {
+  claim if succeeds { result.id == tracked.id and result.size == tracked.file.size }
+  claim if succeeds { result.name == tracked.name() }
 
-  bill = state.bill(id, file, today, timeline, period)
+  bill = state.bill(tracked, today, period)
   FileBill {
-    id,
-    name: file.name(state.renames(id)),
-    size: file.size,
-    bill: format.Flat(bill_view(bill, file.prices)),
+    id: tracked.id,
+    name: tracked.name(),
+    size: tracked.file.size,
+    bill: format.Flat(bill_view(bill, tracked.file.prices)),
   }
 }
 
@@ -194,8 +187,8 @@ fn bill_total(owner: SignedIn<Text>, request: Request, dates: Dates) -> Summary 
     timeline = state.timeline()
     var summary = Summary()
     for row in state.files.all() {
-      file = row.value()
-      summary.add(state.bill(row.key(), file, today, timeline, period), file.prices)
+      tracked = state.track_under(timeline, row.key(), row.value())
+      summary.add(state.bill(tracked, today, period), tracked.file.prices)
     }
 
     summary
@@ -211,14 +204,16 @@ fn bill_page(
   period = dates.period()
   report(request, close_past_days(owner), (state, today) => {
     timeline = state.timeline()
-    page_of(state, wanted, (id, file) => file_bill(state, id, file, today, timeline, period))
+    page_of(state, wanted, (id, file) => {
+      file_bill(state, state.track_under(timeline, id, file), today, period)
+    })
   })
 }
 
 fn bill_file(owner: SignedIn<Text>, request: Request, id: Str, dates: Dates) -> FileBill {
   period = dates.period()
   report(request, close_past_days(owner), (state, today) => {
-    file_bill(state, id, error.found(state.files.get(id)), today, state.timeline(), period)
+    file_bill(state, state.track(id, error.found(state.files.get(id))), today, period)
   })
 }
 
@@ -232,16 +227,21 @@ data FileComparison is Json {
   cheapest: BillView,
 }
 
-fn file_comparison(state: State, id: Str, file: File, today: Date, trial: Trial) -> FileComparison {
-  claim if succeeds { result.id == id and result.size == file.size }
-  claim if succeeds { result.name == file.name(state.renames(id)) }
+fn file_comparison(
+  state: State,
+  tracked: TrackedFile,
+  today: Date,
+  trial: Trial,
+) -> FileComparison {
+  claim if succeeds { result.id == tracked.id and result.size == tracked.file.size }
+  claim if succeeds { result.name == tracked.name() }
 
-  prices = trial.prices(file)
-  comparison = trial.compare(state, id, file, today)
+  prices = trial.prices(tracked.file)
+  comparison = trial.compare(state, tracked, today)
   FileComparison {
-    id,
-    name: file.name(state.renames(id)),
-    size: file.size,
+    id: tracked.id,
+    name: tracked.name(),
+    size: tracked.file.size,
     actual: bill_view(comparison.actual, prices),
     waits: comparison.waits,
     cheapest: bill_view(comparison.cheapest, prices),
@@ -258,8 +258,8 @@ fn replay_total(_: SignedIn<Text>, request: Request, replay: Replay) -> Totals {
     trial = Trial(replay, state)
     var totals = Totals()
     for row in state.files.all() {
-      file = row.value()
-      totals.add(trial.compare(state, row.key(), file, today), trial.prices(file))
+      tracked = trial.track(state, row.key(), row.value())
+      totals.add(trial.compare(state, tracked, today), trial.prices(tracked.file))
     }
 
     totals
@@ -275,14 +275,17 @@ fn replay_page(
   check_replay(request, replay)
   report(request, Clock.now(), (state, today) => {
     trial = Trial(replay, state)
-    page_of(state, wanted, (id, file) => file_comparison(state, id, file, today, trial))
+    page_of(state, wanted, (id, file) => {
+      file_comparison(state, trial.track(state, id, file), today, trial)
+    })
   })
 }
 
 fn replay_file(_: SignedIn<Text>, request: Request, id: Str, replay: Replay) -> FileComparison {
   check_replay(request, replay)
   report(request, Clock.now(), (state, today) => {
-    file_comparison(state, id, error.found(state.files.get(id)), today, Trial(replay, state))
+    trial = Trial(replay, state)
+    file_comparison(state, trial.track(state, id, error.found(state.files.get(id))), today, trial)
   })
 }
 

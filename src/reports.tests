@@ -303,30 +303,26 @@ fn check_costly_reports(life: CostlyLife, one_end: Percent, other_end: Percent) 
   var state = empty()
   (file, today) = (life.save(edit state, "a"), life.today())
   days = [one_end, other_end].map(percent => today.day_number() * percent / 100).sorted()
-  (period, timeline) = (Period { first: days[0], last: days[1] }, state.timeline())
+  (period, tracked) = (Period { first: days[0], last: days[1] }, state.track("a", file))
 
   in_period = life.owes_before(period.last + 1) - life.owes_before(period.first)
   expect is_exact_or_refused(in_period, () => {
-    file_bill(state, "a", file, today, timeline, period).bill.value.total
+    file_bill(state, tracked, today, period).bill.value.total
   })
 
   expect is_exact_or_refused(2 * in_period, () => {
     var summary = Summary()
-    for _ in 0..2 {
-      summary.add(state.bill("a", file, today, timeline, period), file.prices)
-    }
+    for _ in 0..2 { summary.add(state.bill(tracked, today, period), file.prices) }
 
     summary.total
   })
 
   (in_all, trial) = (life.owes_before(today.day_number() + 1), Trial(Replay {}, state))
-  expect is_exact_or_refused(
-    in_all,
-    () => file_comparison(state, "a", file, today, trial).actual.total,
-  )
+  tried = trial.track(state, "a", file)
+  expect is_exact_or_refused(in_all, () => file_comparison(state, tried, today, trial).actual.total)
   expect is_exact_or_refused(in_all, () => {
     var totals = Totals()
-    totals.add(trial.compare(state, "a", file, today), file.prices)
+    totals.add(trial.compare(state, tried, today), file.prices)
     totals.actual.total
   })
 }

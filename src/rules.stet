@@ -2,8 +2,7 @@
 import json { Json }
 import time
 import ./bills { all_time }
-import ./names { Names }
-import ./prices { ClassName, FileSize, PriceList }
+import ./prices { ClassName, FileSize }
 
 pub type IdleDays = Int where 0 <= it <= 3650
 pub type Prefix = Text where it.size <= 255
@@ -48,44 +47,4 @@ pub fn always(rules: Rules) -> Timeline {
   claim every day: time.DayNumber { is_in_force(result, result[0], day) }
 
   [Setting { day: all_time.first, rules: Frozen.of(rules) }]
-}
-
-// The rules over time, with all that they ask about one file.
-pub data FileRules { timeline: read Timeline, names: Names, size: FileSize, prices: read PriceList }
-
-// Whether the rule is for this file under that name, and for the class at that position in its
-// prices.
-pub spec fn FileRules.is_for(self, rule: Rule, name: Str, class: Int) -> Bool {
-  @size >= rule.min_size
-    and rule.prefix.bytes.is_prefix_of(name.bytes)
-    and @prices.classes.get(class) is some(found)
-    and found.name == rule.class
-}
-
-// Whether a rule makes that class due at the midnight that ends `day`, which is `idle` days after
-// the file's last use.
-pub spec fn FileRules.make_due(self, class: Int, day: Int, idle: Int) -> Bool {
-  any setting in @timeline {
-    is_in_force(@timeline, setting, day) and any rule in setting.rules {
-      idle >= rule.idle_days and @is_for(rule, @names.on(day), class)
-    }
-  }
-}
-
-// Returns the position of the rule's class in the file's prices, or none if it passes the file
-// over under that name.
-pub fn FileRules.class_of(self, rule: Rule, name: Str) -> Size? {
-  claim every class: Int { @is_for(rule, name, class) == (result == class) }
-
-  if @size < rule.min_size or not name.starts_with(rule.prefix) { return none }
-  @prices.classes.find_where(class => class.name == rule.class)
-}
-
-// Whether the two are for the same file, and differ only in lists that were set, and names that
-// were given, on `day` or later.
-pub spec fn FileRules.agree_before(self, other: FileRules, day: Int) -> Bool {
-  @names.agree_before(other.names, day)
-    and other.size == @size
-    and other.prices == @prices
-    and agree_before(@timeline, other.timeline, day)
 }

@@ -13,6 +13,7 @@ import ./names { Name, Names, Rename, Renames }
 import ./prices { ClassName, PriceList }
 import ./rules { Rules, Setting, Timeline }
 import ./schedules { Spell }
+import ./tracked { TrackedFile }
 import ./usage { File, Now }
 
 // What a download sends.
@@ -74,9 +75,9 @@ pub proof fn retrievals_end(state: State, id: Text, file: File, asked: Moment, l
 fn once_used(id: Str, file: File, state: State, clock: Moment) -> File {
   require file.deleted is none
 
-  var used = file
-  _ = used.use(state.now(clock), state.timeline(), state.renames(id))
-  used
+  var tracked = state.track(id, file)
+  _ = tracked.use(state.now(clock))
+  tracked.file
 }
 
 pub fn State.has_open_past_days(self, clock: Moment) -> Bool { @today(clock) > @latest_day }
@@ -92,19 +93,22 @@ pub fn State.kept(self, id: Str) -> (File, Contents)? {
   (file, contents)
 }
 
-pub fn State.timeline(self) -> Timeline {
+pub fn State.timeline(self) -> Frozen<Timeline> {
   // It has the lists that are saved, each with its own day, and no others.
   claim every day: Date {
-    if @rule_lists.row(day) is some(rules) { result.has(Setting { day: day.day_number(), rules }) }
+    if @rule_lists.row(day) is some(rules) {
+      result.value.has(Setting { day: day.day_number(), rules })
+    }
   }
 
-  claim every setting in result {
+  claim every setting in result.value {
     any day: Date {
       day.day_number() == setting.day and @rule_lists.row(day) == setting.rules
     }
   }
 
-  @rule_lists.all().to_list().map(((day, rules)) => Setting { day: day.day_number(), rules })
+  lists = @rule_lists.all().to_list()
+  Frozen.of(lists.map(((day, rules)) => Setting { day: day.day_number(), rules }))
 }
 
 pub fn State.latest_rules(self) -> Rules {
@@ -118,7 +122,7 @@ pub fn State.set_rules(edit self, rules: Rules, clock: Moment) {
 }
 
 // Whether these are the names that are saved for this file, each with its own day, and no others.
-pub spec fn State.has_renames(self, id: Str, renames: Renames) -> Bool {
+spec fn State.has_renames(self, id: Str, renames: Renames) -> Bool {
   (every day: Date {
     if @new_names.row((id, day)) is some(name) {
       renames.has(Rename { day: day.day_number(), name })
@@ -131,13 +135,39 @@ pub spec fn State.has_renames(self, id: Str, renames: Renames) -> Bool {
     }
 }
 
-pub fn State.renames(self, id: Str) -> Renames {
+fn State.renames(self, id: Str) -> Renames {
   claim @has_renames(id, result)
 
   @new_names.all()
     .under(id)
     .to_list()
     .map(((key, name)) => Rename { day: key.1.day_number(), name })
+}
+
+// Returns the name that the file goes by, without reading the rules as `track` does.
+pub fn State.name_of(self, id: Str, file: File) -> Text { file.name(@renames(id)) }
+
+// Returns the file with its renames and the saved rules.
+pub fn State.track(self, id: Str, take file: File) -> TrackedFile {
+  from id
+
+  @track_under(@timeline(), id, file)
+}
+
+// Returns the file with its renames and these rules, which are a replay's, or the saved ones if
+// they've been read once for many files.
+pub fn State.track_under(
+  self,
+  timeline: Frozen<Timeline>,
+  id: Str,
+  take file: File,
+) -> TrackedFile {
+  from id
+
+  claim result.id == id and result.file == old file and result.timeline == timeline
+  claim result.renames == @renames(id) and @has_renames(id, result.renames)
+
+  TrackedFile(id, file, @renames(id), timeline)
 }
 
 pub fn State.rename(edit self, id: Str, file: File, name: Name, today: Date) {
@@ -164,56 +194,44 @@ pub fn State.unknown_classes(self, names: [ClassName]) -> List<ClassName> {
   unknown
 }
 
-pub fn State.history(
-  self,
-  id: Str,
-  file: File,
-  today: Date,
-  prices: PriceList,
-  timeline: Timeline,
-) -> History {
-  claim result.uploaded == file.uploaded
-  claim result.spells.last() is some(spell) and file.has_last_spell(spell, today)
-  claim result.tiers == prices.tiers(file.size, false)
-  claim result.instant_tiers == prices.tiers(file.size, true)
-  claim result.rules == file.rules(prices, timeline, @renames(id))
-  claim @has_renames(id, result.rules.names.renames)
+// `prices` is the file's own, except in a replay.
+pub fn State.history(self, tracked: TrackedFile, today: Date, prices: PriceList) -> History {
+  from tracked, prices
+
+  claim result.tracked == tracked and result.prices == prices
+  claim result.uploaded == tracked.file.uploaded
+  claim result.spells.last() is some(spell) and tracked.file.has_last_spell(spell, today)
+  claim result.tiers == prices.tiers(tracked.file.size, false)
+  claim result.instant_tiers == prices.tiers(tracked.file.size, true)
 
   // It has the spells that are saved for this file, and no other file's.
   claim every day: Date {
-    if @spells.row((id, day)) is some(spell) { result.spells.has(spell) }
+    if @spells.row((tracked.id, day)) is some(spell) { result.spells.has(spell) }
   }
 
   claim every spell in result.spells {
     spell == result.spells.last()
-      or any key: (Text, Date) { key.0 == id and @spells.row(key) == spell }
+      or any key: (Text, Date) { key.0 == tracked.id and @spells.row(key) == spell }
   }
 
-  ended = @spells.all().under(id).values()
+  ended = @spells.all().under(tracked.id).values()
   prove every spell in ended {
-    any key: (Text, Date) { key.0 == id and @spells.row(key) == spell }
+    any key: (Text, Date) { key.0 == tracked.id and @spells.row(key) == spell }
   }
 
-  History(file, ended, today, prices, timeline, @renames(id))
+  History(tracked, ended, today, prices)
 }
 
-pub fn State.bill(
-  self,
-  id: Str,
-  file: File,
-  today: Date,
-  timeline: Timeline,
-  period: Period,
-) -> Bill {
+pub fn State.bill(self, tracked: TrackedFile, today: Date, period: Period) -> Bill {
   // It charges what the file owes at its own prices, for each day of the period and no other.
-  claim if @history(id, file, today, file.prices, timeline) returns history {
+  claim if @history(tracked, today, tracked.file.prices) returns history {
     every day: Int {
       billed(result.charges, day)
         == if period.first <= day <= period.last { history.owes(day) } else { [] }
     }
   }
 
-  @history(id, file, today, file.prices, timeline).bill().within(period)
+  @history(tracked, today, tracked.file.prices).bill().within(period)
 }
 
 // Saves a file that has been used, along with the spell that the use ended, if any.

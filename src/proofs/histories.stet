@@ -94,8 +94,9 @@ spec fn agree_on(spell: Spell, longer: Spell, day: Int) -> Bool {
 }
 
 proof fn spells_owe_the_same(one: Course, other: Course, spell: Spell, longer: Spell, day: Int) {
-  require agree_on(spell, longer, day) and one.rules.agree_before(other.rules, day)
-  require other.tiers == one.tiers
+  require agree_on(spell, longer, day) and one.tracked.agrees_before(other.tracked, day)
+  require other.prices == one.prices
+    and other.tiers == one.tiers
     and other.used == one.used
     and one.used == spell.after.day_number()
   claim spell_owes(longer, other, day) == spell_owes(spell, one, day)
