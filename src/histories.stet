@@ -10,6 +10,7 @@ import ./prices { PriceList, Tiers }
 import ./schedules {
   Next, Plan, Spell, Spells, Stay, cost, covers, idle_on, is_possible, length, total_cost,
 }
+import ./search
 import ./tracked { TrackedFile }
 
 pub data History {
@@ -78,7 +79,7 @@ fn History.actual_plans(self) -> List<Plan> {
   claim could_follow(self, result) and has_no_empty_stay(result)
   claim every plan in result { policy.is_timely(plan.stays, @course(plan.spell)) }
 
-  @spells.map(spell => Plan { spell, stays: policy.stays(@course(spell), spell.days) })
+  @spells.map(spell => Plan { spell, stays: search.stays(@course(spell), spell.days) })
 }
 
 // What a file owes for one day of a spell: the rent of the class that the policy has it in, and on

@@ -5,6 +5,7 @@ import ./policy { Course }
 import ./prices { Tier, Tiers }
 import ./rules { Timeline }
 import ./schedules { Spell }
+import ./search
 import ./usage { File, Now }
 
 // Get one from `State.track`, which looks up the renames by the id. package.stet lets no other
@@ -50,7 +51,7 @@ pub fn TrackedFile.tier(self, today: Date) -> Tier {
   }
 
   tiers = @file.prices.tiers(@file.size, @file.is_instant)
-  policy.stays(@course(tiers), @file.last_spell(today).days).last()?.tier else tiers[0]
+  search.stays(@course(tiers), @file.last_spell(today).days).last()?.tier else tiers[0]
 }
 
 fn TrackedFile.course(self, tiers: Tiers) -> Course {

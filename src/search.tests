@@ -1,5 +1,6 @@
 import time { Date }
-import ./prices { Class, standard }
+import ./prices { Class, PriceList, standard }
+import ./tracked { TrackedFile }
 import ./usage { File }
 
 // Returns each stay's class and length, for a file of 1 KiB.
