@@ -48,63 +48,62 @@ spec fn is_no_later(move: Move?, tier: Tier, idle: Int) -> Bool {
 // Returns the first of the moves, and of several on one day, that to the coldest class.
 fn first_of(moves: [Move]) -> Move? { moves.min_by(move => (move.after_idle, move.to.rent)) }
 
-// Returns the position of the rule's class in the file's prices, or none if it passes the file
-// over under that name.
-fn class_of(rule: Rule, course: Course, name: Str) -> Size? {
-  claim every class: Int { is_for(rule, course, name, class) == (result == class) }
+// Which moves to look for: those to one of `colder`, after from `start` to fewer than `end` idle
+// days.
+data Window { colder: [Tier], start: Int, end: Int }
 
-  if course.tracked.file.size < rule.min_size or not name.starts_with(rule.prefix) { return none }
-  course.prices.classes.find_where(class => class.name == rule.class)
-}
-
-// Returns the first move to one of `colder` that this list of rules makes due under that name, with
-// from `start` to fewer than `end` idle days.
-fn first_move_by(
-  list: Rules,
-  course: Course,
-  name: Str,
-  colder: [Tier],
-  start: Int,
-  end: Int,
-) -> Move? {
-  proved require has_each_class_once(colder)
-  claim if result is some(move) {
-    colder.has(move.to) and start <= move.after_idle < end and any rule in list {
-      move.after_idle >= rule.idle_days and is_for(rule, course, name, move.to.class)
-    }
-  }
-
-  claim every rule in list {
-    every tier in colder {
-      idle = max(start, rule.idle_days)
-      if idle < end and is_for(rule, course, name, tier.class) { is_no_later(result, tier, idle) }
-    }
-  }
-
-  first_of(list.filter_map(rule => {
-    after_idle = max(start, rule.idle_days)
-    if after_idle >= end { return none }
-    class = try class_of(rule, course, name)
-    Move { to: try colder.first_where(tier => tier.class == class), after_idle }
-  }))
-}
-
-// The same, for whichever lists are in force at the time. It reads only those.
-fn first_move_named(course: Course, name: Str, colder: [Tier], start: Int, end: Int) -> Move? {
-  proved require has_each_class_once(colder)
-  proved require every idle in start..end { course.tracked.names().on(course.used + idle) == name }
-  claim if result is some(move) {
+// Whether `found` is the first move in the window that a rule sends the file on, or none if no rule
+// sends it on any.
+spec fn is_first_rule_move(found: Move?, course: Course, window: Window) -> Bool {
+  Window { colder, start, end } = window
+  is_real = if found is some(move) {
     colder.has(move.to)
       and start <= move.after_idle < end
       and is_sent(course, move.to, move.after_idle)
   }
 
-  claim every tier in colder {
+  is_real and every tier in colder {
     every idle in start..end {
-      if is_sent(course, tier, idle) { is_no_later(result, tier, idle) }
+      if is_sent(course, tier, idle) { is_no_later(found, tier, idle) }
     }
   }
+}
 
+// Returns the first move that a rule sends the file on. Both its name and the list of rules can
+// change from day to day, so this cuts the window at each rename, and the next function cuts each
+// piece at each new list.
+fn first_rule_move(course: Course, window: Window) -> Move? {
+  proved require has_each_class_once(window.colder)
+  claim is_first_rule_move(result, course, window)
+
+  Window { colder, start, end } = window
+  var since = start
+  while since < end {
+    invariant since >= start and every tier in colder {
+      every idle in start..since { not is_sent(course, tier, idle) }
+    }
+
+    held = course.tracked.names().held_on(course.used + since)
+    until = if held.until is some(day) { min(end, day - course.used) } else { end }
+    move = first_move_under_one_name(course, held.name, Window { colder, start: since, end: until })
+    if move is not none { return move }
+    since = until
+  }
+
+  none
+}
+
+// Searches a window throughout which the file has that name. It reads only the lists of rules that
+// are in force during it.
+fn first_move_under_one_name(course: Course, name: Str, window: Window) -> Move? {
+  proved require has_each_class_once(window.colder)
+  proved require every idle in window.start..window.end {
+    course.tracked.names().on(course.used + idle) == name
+  }
+
+  claim is_first_rule_move(result, course, window)
+
+  Window { colder, start, end } = window
   timeline = course.tracked.timeline.value
   set_by_start = timeline.partition_point(setting => setting.day <= course.used + start)
   proof rules.days_rise(timeline)
@@ -120,42 +119,49 @@ fn first_move_named(course: Course, name: Str, colder: [Tier], start: Int, end: 
     since = max(start, timeline[at].day - course.used)
     if since >= end { break }
     until = if timeline.get(at + 1) is some(next) { min(end, next.day - course.used) } else { end }
-    move = first_move_by(timeline[at].rules.value, course, name, colder, since, until)
+    in_force = Window { colder, start: since, end: until }
+    move = first_move_under_one_list(course, name, timeline[at].rules.value, in_force)
     if move is not none { return move }
   }
 
   none
 }
 
-// The same, for whichever names the file has at the time.
-fn first_rule_move(course: Course, colder: [Tier], start: Int, end: Int) -> Move? {
-  proved require has_each_class_once(colder)
+// Searches a window throughout which the file has that name, and that list is in force.
+fn first_move_under_one_list(course: Course, name: Str, list: Rules, window: Window) -> Move? {
+  proved require has_each_class_once(window.colder)
   claim if result is some(move) {
-    colder.has(move.to)
-      and start <= move.after_idle < end
-      and is_sent(course, move.to, move.after_idle)
+    window.colder.has(move.to)
+      and window.start <= move.after_idle < window.end
+      and any rule in list {
+        move.after_idle >= rule.idle_days and is_for(rule, course, name, move.to.class)
+      }
   }
 
-  claim every tier in colder {
-    every idle in start..end {
-      if is_sent(course, tier, idle) { is_no_later(result, tier, idle) }
+  claim every rule in list {
+    every tier in window.colder {
+      idle = max(window.start, rule.idle_days)
+      if idle < window.end and is_for(rule, course, name, tier.class) {
+        is_no_later(result, tier, idle)
+      }
     }
   }
 
-  var since = start
-  while since < end {
-    invariant since >= start and every tier in colder {
-      every idle in start..since { not is_sent(course, tier, idle) }
-    }
+  first_of(list.filter_map(rule => {
+    after_idle = max(window.start, rule.idle_days)
+    if after_idle >= window.end { return none }
+    class = try class_of(rule, course, name)
+    Move { to: try window.colder.first_where(tier => tier.class == class), after_idle }
+  }))
+}
 
-    held = course.tracked.names().held_on(course.used + since)
-    until = if held.until is some(day) { min(end, day - course.used) } else { end }
-    move = first_move_named(course, held.name, colder, since, until)
-    if move is not none { return move }
-    since = until
-  }
+// Returns the position of the rule's class in the file's prices, or none if it passes the file
+// over under that name.
+fn class_of(rule: Rule, course: Course, name: Str) -> Size? {
+  claim every class: Int { is_for(rule, course, name, class) == (result == class) }
 
-  none
+  if course.tracked.file.size < rule.min_size or not name.starts_with(rule.prefix) { return none }
+  course.prices.classes.find_where(class => class.name == rule.class)
 }
 
 // Returns the first move that falls due, if there's one after fewer than `days` idle days.
@@ -181,7 +187,8 @@ fn next_move(place: Place, course: Course, held: Days, days: Days) -> Move? {
   }))
 
   proof prices.classes_differ(course.tiers)
-  sent = first_rule_move(course, colder, earliest, min(paid_for.after_idle + 1, days))
+  window = Window { colder, start: earliest, end: min(paid_for.after_idle + 1, days) }
+  sent = first_rule_move(course, window)
   if sent is some(move) { return first_of([move, paid_for]) }
   if paid_for.after_idle < days { paid_for } else { none }
 }
