@@ -1,17 +1,16 @@
-// The routes that store, list, send, rename, mark and delete files.
+// The routes that store, list, rename, mark and delete files. downloads.stet sends them.
 import error
 import json { Json }
-import system
-import time { Date }
 import server/attachments
 import server/http { Created, Reply, Request, Response, SignedIn }
 import server/rules as store_rules
 import server/verbs { Verbs }
+import ./details { FileView, view }
 import ./names { Name }
 import ./pages { Page }
 import ./prices { max_file_bytes }
 import ./state { database, Contents, State }
-import ./tracked { NotReady, TrackedFile }
+import ./tracked { NotReady }
 import ./usage { File, Now }
 
 pub fn add_routes(edit router: http.Router<Text>) {
@@ -23,44 +22,8 @@ pub fn add_routes(edit router: http.Router<Text>) {
 
   router.read("GET /files", list)
   router.read("GET /files/:id", show)
-  router.write_stream("GET /files/:id/contents", download)  // It records the use.
   router.write("PATCH /files/:id", patch)
   router.write("DELETE /files/:id", delete)
-}
-
-data FileView {
-  id: Text,
-  name: Text,
-  size: Int,
-  sha256: Text,
-  instant: Bool,
-  class: Text,
-  uploaded: Date,
-  last_used: Date,
-  ready_at: Moment?,  // while it's being retrieved
-}
-
-FileView is Json { writes_null = true }
-
-fn view(tracked: TrackedFile, contents: Contents, now: Now) -> FileView {
-  claim result.id == tracked.id and result.name == tracked.name()
-  claim result.size == tracked.file.size and result.sha256 == contents.bytes.sha256
-  claim result.uploaded == tracked.file.uploaded and result.last_used == tracked.file.last_used
-  claim result.class == tracked.file.prices.classes[tracked.tier(now.today).class].name
-  claim result.instant == tracked.file.is_instant and result.ready_at == tracked.file.awaited(now)
-
-  file = tracked.file
-  FileView {
-    id: tracked.id,
-    name: tracked.name(),
-    size: file.size,
-    sha256: contents.bytes.sha256,
-    instant: file.is_instant,
-    class: file.prices.classes[tracked.tier(now.today).class].name,
-    uploaded: file.uploaded,
-    last_used: file.last_used,
-    ready_at: file.awaited(now),
-  }
 }
 
 data NewFile is http.Query { name: Name, instant: Bool = false }
@@ -111,80 +74,6 @@ fn show(_: SignedIn<Text>, request: Request, id: Str) -> FileView {
   database.read(request, state => {
     (file, contents) = error.found(state.kept(id))
     view(state.track(id, file), contents, state.now(clock))
-  })
-}
-
-// Sends the file, or 202 while it's being retrieved from a class with a delay.
-fn download(owner: SignedIn<Text>, edit out: http.Stream, request: Request, id: Str) {
-  (name, contents) = name_and_contents(id)
-
-  // A request that calls for no bytes isn't a use.
-  if answer_without_bytes(request, name, contents, edit out) { return }
-
-  not_yet = record_use(owner, id) catch error.Error { status: 507, .. } {
-    // The file matters more than its simulated fee or delay. A 507 means that nothing was saved.
-    http.add_response_header("use-saved", "false")
-    none
-  }
-
-  if not_yet is some(reply) { return out.send(reply) }
-  send(request, name, contents, edit out) catch e {
-    // The bytes may have been deleted since they were looked up.
-    fail if database.state().contents.has(id) { e } else { error.not_found() }
-  }
-}
-
-fn name_and_contents(id: Str) -> (Text, Contents) {
-  state = database.state()
-  (file, contents) = error.found(state.kept(id))
-  (state.name_of(id, file), contents)
-}
-
-fn send(request: Request, name: Str, contents: Contents, edit out: http.Stream) {
-  folder = database.upload_folder()
-  attachments.send(request, folder, contents.bytes, contents.media_type, name, edit out)
-}
-
-// Sends 304, or fails with 412 or 416, if the request's conditions or range call for that. Returns
-// false, with nothing sent, if they call for any of the file.
-//
-// Only the library knows a file's tag, and it judges the conditions as it sends. So this has it
-// send with no access to the disk, where it can give just the answers that need no bytes.
-fn answer_without_bytes(
-  request: Request,
-  name: Str,
-  contents: Contents,
-  edit out: http.Stream,
-) -> Bool {
-  with Fs, Disk = system.Off {} {
-    send(request, name, contents, edit out) catch error.Error { cause: :denied, .. } {
-      return false
-    }
-  }
-
-  true
-}
-
-// Saves a download's use. Returns the 202 to send if the file is still being retrieved.
-fn record_use(owner: SignedIn<Text>, id: Str) -> Response? {
-  // It may take from the store's reserve of disk, but not of memory, which sending files needs.
-  save_use(owner, id, may_use_reserve: false) catch error.Error { cause: :full, .. } {
-    save_use(owner, id, may_use_reserve: true)
-  }
-}
-
-fn save_use(owner: SignedIn<Text>, id: Str, may_use_reserve: Bool) -> Response? {
-  database.change(owner, (state, tx) => {
-    if may_use_reserve { tx.allow_when_full() }
-    (file, contents) = error.found(state.kept(id))
-    now = state.now(tx.now)
-    var tracked = state.track(id, file)
-    ended = tracked.use(now)
-    state.save_use(id, tracked.file, ended)
-
-    ready_at = tracked.file.awaited(now) else return none
-    seconds = (ready_at - now.clock).ms().ceil_div(1000)
-    http.json_of(202, view(tracked, contents, now)).header("retry-after", "{seconds}")
   })
 }
 

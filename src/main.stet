@@ -7,6 +7,7 @@ import server/auth
 import server/config
 import server/http
 import server/saved_state
+import ./downloads
 import ./files
 import ./long_reads
 import ./pricing
@@ -23,6 +24,7 @@ fn add_routes(edit router: http.Router<Text>) {
   }
 
   files.add_routes(edit router)
+  downloads.add_routes(edit router)
   pricing.add_routes(edit router)
   reports.add_routes(edit router)
   ruling.add_routes(edit router)
