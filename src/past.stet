@@ -26,6 +26,8 @@ spec fn names_keep_their_past(before: State, after: State) -> Bool {
   }
 }
 
+// The spec of `continues`, in state.stet, which is the check that runs on each change. They're kept
+// apart so that one slip can't change both.
 spec fn only_today_differs(was: File, now: File, ended: Spell?, today: Date) -> Bool {
   was.deleted is none
     and (now.deleted else today) == today
@@ -42,6 +44,11 @@ spec fn only_today_differs(was: File, now: File, ended: Spell?, today: Date) -> 
         and spell.is_instant == was.is_instant
         and spell.last_day() == today.day_number()
     }
+}
+
+spec fn charge_the_same(one: Bill, other: Bill) -> Bool {
+  other.total == one.total
+    and every day: Int { billed(other.charges, day) == billed(one.charges, day) }
 }
 
 // A file's bill is worked out on the day `then`. Any change is made on that day or after it, and
@@ -62,25 +69,16 @@ pub proof fn past_bills_never_change(
     after.files.row(id) is some(now)
       and if before.bill(before.track(id, was), then, period) returns first
           and after.bill(after.track(id, now), later, period) returns second {
-            second.total == first.total
-              and every day: Int { billed(second.charges, day) == billed(first.charges, day) }
+            charge_the_same(first, second)
           }
   }
 
   if before.files.row(id) is some(was)
       and after.files.row(id) is some(now)
       and before.history(before.track(id, was), then, was.prices) returns earlier
-      and earlier.bill() returns first
-      and after.history(after.track(id, now), later, now.prices) returns next
-      and next.bill() returns second {
+      and after.history(after.track(id, now), later, now.prices) returns next {
     history_goes_on(before, after, id, was, now, then, later)
-    prove every day in period.first..period.last + 1 {
-      billed(first.charges, day) == billed(second.charges, day)
-    } by {
-      histories.past_days_owe_the_same(earlier, next, then.day_number(), day)
-    }
-
-    daily.days_add_up(first.charges, second.charges, period.first, period.last + 1)
+    bills_agree(earlier, next, then.day_number(), period)
   }
 }
 
@@ -110,9 +108,10 @@ pub proof fn new_files_have_no_past(
   }
 }
 
-// Whatever a change does to the rules, a file's bill has the same charges for the day of the change
-// and for each earlier one, whenever it's worked out.
-pub proof fn new_rules_start_tomorrow(
+// Whatever a change does to the rules and the names, a file's bill has the same charges for the day
+// of the change and for each earlier one, whenever it's worked out. `first` is its bill with the
+// rules and names as they were, and `second` with them as they are.
+pub proof fn new_rules_and_names_start_tomorrow(
   before: State,
   after: State,
   id: Text,
@@ -120,75 +119,35 @@ pub proof fn new_rules_start_tomorrow(
   billed_on: Date,
   period: Period,
 ) {
-  require rules_keep_their_past(before, after) and period.last <= after.latest_day.day_number()
-  claim if after.bill(
-    after.track_under(before.timeline(), id, file),
-    billed_on,
-    period,
-  ) returns first and after.bill(after.track(id, file), billed_on, period) returns second {
-    second.total == first.total
-      and every day: Int { billed(second.charges, day) == billed(first.charges, day) }
+  require rules_keep_their_past(before, after) and names_keep_their_past(before, after)
+  require period.last <= after.latest_day.day_number()
+  claim if after.bill(before.track(id, file), billed_on, period) returns first
+      and after.bill(after.track(id, file), billed_on, period) returns second {
+    charge_the_same(first, second)
   }
 
   timelines_agree(before, after)
-  if after.history(
-    after.track_under(before.timeline(), id, file),
-    billed_on,
-    file.prices,
-  ) returns earlier
-      and earlier.bill() returns first
-      and after.history(after.track(id, file), billed_on, file.prices) returns next
-      and next.bill() returns second {
+  if after.history(before.track(id, file), billed_on, file.prices) returns earlier
+      and after.history(after.track(id, file), billed_on, file.prices) returns next {
+    names_agree(before, after, id, earlier.tracked.names(), next.tracked.names())
     prove every spell in earlier.spells { next.spells.has(spell) }
-    prove earlier.leads_to(next, period.last + 1)
-    prove every day in period.first..period.last + 1 {
-      billed(first.charges, day) == billed(second.charges, day)
-    } by {
-      histories.past_days_owe_the_same(earlier, next, period.last + 1, day)
-    }
-
-    daily.days_add_up(first.charges, second.charges, period.first, period.last + 1)
+    bills_agree(earlier, next, period.last + 1, period)
   }
 }
 
-// The same for whatever a change does to the names. `unrenamed` is the state that it leaves, but
-// with the names as they were.
-pub proof fn new_names_start_tomorrow(
-  before: State,
-  after: State,
-  id: Text,
-  file: File,
-  billed_on: Date,
-  period: Period,
-) {
-  spec unrenamed = State { ..after, new_names: before.new_names }
-
-  require names_keep_their_past(before, after) and period.last <= after.latest_day.day_number()
-
-  claim if unrenamed.bill(
-    unrenamed.track_under(after.timeline(), id, file),
-    billed_on,
-    period,
-  ) returns first and after.bill(after.track(id, file), billed_on, period) returns second {
-    second.total == first.total
-      and every day: Int { billed(second.charges, day) == billed(first.charges, day) }
+// Two histories that differ only from the day `open` on have the same bill for a period before it.
+proof fn bills_agree(earlier: History, next: History, open: Int, period: Period) {
+  require earlier.leads_to(next, open) and period.last < open
+  claim if earlier.bill().within(period) returns first
+      and next.bill().within(period) returns second {
+    charge_the_same(first, second)
   }
 
-  if unrenamed.history(
-    unrenamed.track_under(after.timeline(), id, file),
-    billed_on,
-    file.prices,
-  ) returns earlier
-      and earlier.bill() returns first
-      and after.history(after.track(id, file), billed_on, file.prices) returns next
-      and next.bill() returns second {
-    names_agree(unrenamed, after, id, earlier.tracked.names(), next.tracked.names())
-    prove every spell in earlier.spells { next.spells.has(spell) }
-    prove earlier.leads_to(next, period.last + 1)
+  if earlier.bill() returns first and next.bill() returns second {
     prove every day in period.first..period.last + 1 {
       billed(first.charges, day) == billed(second.charges, day)
     } by {
-      histories.past_days_owe_the_same(earlier, next, period.last + 1, day)
+      histories.past_days_owe_the_same(earlier, next, open, day)
     }
 
     daily.days_add_up(first.charges, second.charges, period.first, period.last + 1)

@@ -323,21 +323,20 @@ fn keeps_the_past(before: State, after: State) -> Bool {
   spells_stay and files_go_on and rules_stay and names_stay and today >= before.latest_day
 }
 
-// Whether `file` differs from `earlier` only in what happened today. `ended` is the saved spell
-// that began at the earlier one's last use.
-fn continues(earlier: File, file: File, ended: Spell?, today: Date) -> Bool {
-  has_same_terms = file.first_name == earlier.first_name
-    and file.size == earlier.size
-    and file.prices == earlier.prices
-    and file.uploaded == earlier.uploaded
-  has_same_spells = if file.last_used == earlier.last_used {
-    file.is_instant == earlier.is_instant or file.last_used == today
+// Whether `now` differs from `was` only in what happened today. `ended` is the saved spell that
+// began at the last use of `was`. Its spec is `only_today_differs`, in past.stet.
+fn continues(was: File, now: File, ended: Spell?, today: Date) -> Bool {
+  claim if result { only_today_differs(was, now, ended, today) }
+
+  has_same_terms = now.first_name == was.first_name
+    and now.size == was.size
+    and now.prices == was.prices
+    and now.uploaded == was.uploaded
+  has_same_spells = if now.last_used == was.last_used {
+    now.is_instant == was.is_instant or now.last_used == today
   } else {
-    file.last_used == today and ended == Spell { ..earlier.last_spell(today), ending: :used }
+    now.last_used == today and ended == Spell { ..was.last_spell(today), ending: :used }
   }
 
-  earlier.deleted is none
-    and (file.deleted else today) == today
-    and has_same_terms
-    and has_same_spells
+  was.deleted is none and (now.deleted else today) == today and has_same_terms and has_same_spells
 }
