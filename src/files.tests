@@ -4,7 +4,7 @@ import server/scenarios {
 }
 import ./scenes {
   class_of, fetch, owner, pass_days, refuses, says_unsaved, set_free_bytes, set_instant, store_file,
-  with_server,
+  store_hello, with_server,
 }
 
 with scenarios
@@ -58,7 +58,7 @@ test "files are listed in pages, oldest first, without the deleted ones" {
 
 test "a bad cursor gets the first page, and a limit is from 1 to 200" {
   with_server(() => {
-    (first, _) = (store_file("name=C++.pdf", 5), store_file("name=C%2B%2B.pdf", 5))
+    (first, _) = (store_hello("C++.pdf"), store_hello("C%2B%2B.pdf"))
     page = owner().get("/files?limit=1&cursor=null")
     expect page.status() == 200 and page.int_at("files.size") == 1
     expect page.text_at("files.0.id") == first

@@ -9,7 +9,8 @@ import ./names { Rename }
 import ./prices { Class, PriceList }
 import ./rules { Rule, RuleList, Rules, Setting }
 import ./scenes {
-  class_of, fetch, owner, pass_days, rename, says_unsaved, set_instant, store_file, with_server,
+  class_of, fetch, flat_prices, owner, pass_days, rename, says_unsaved, set_instant, store_file,
+  with_server,
 }
 import ./schedules { Spell }
 import ./tracked { NotReady, TrackedFile }
@@ -330,12 +331,10 @@ test "the server agrees with the model, and its past bills stay word for word, b
     prices = price_list(lowest_rent, warmers)
     var model = Model(prices, size, is_instant)
     _ = owner().put("/prices", json.encode(prices))
-    id = owner()
-      .post("/files?name={first_name}&instant={is_instant}", "x".repeat(size), :text)
-      .text_at("id")
+    id = store_file("name={first_name}&instant={is_instant}", size)
 
     // Another file, which costs nothing, is used and renamed on other days.
-    _ = owner().put("/prices", `{"classes":[{"name":"free","rent_per_kib_day":0}]}`)
+    _ = owner().put("/prices", flat_prices(0, "free"))
     other = store_file()
 
     var past_bills = Map<Text, (Text, Text)>()

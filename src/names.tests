@@ -1,18 +1,11 @@
 import tasks
-import time
-import server/scenarios {
-  move_clock, set_disk_fault, wait, anonymous, becomes_true, kill, power_loss, start, stored_rows,
-}
+import server/scenarios { anonymous, becomes_true, move_clock, power_loss, start, stored_rows }
 import ./scenes {
-  bill_of, fetch, moves, owner, pass_days, refuses, list_of, rename, rule, set_free_bytes,
-  set_instant, set_rules, with_server,
+  bill_during_midnight_save, bill_of, fetch, list_of, moves, owner, pass_days, refuses, rename,
+  rule, set_free_bytes, set_instant, set_rules, store_hello, with_server,
 }
 
 with scenarios
-
-fn store_hello(name: Str) -> Text {
-  owner().post("/files?name={name}", "hello", :text).text_at("id")
-}
 
 fn details(id: Str) -> scenarios.Reply { owner().get("/files/{id}") }
 
@@ -281,16 +274,11 @@ test "a rename that's still being saved at midnight is on the first bill after i
     set_rules([rule("cold", 0, prefix: "logs/")])
     id = store_hello("a")
     pass_days(5)
-    move_clock(time.date(Clock.now()).start_of_day() + 24h - 200ms - Clock.now())
-    set_disk_fault(:slow(500ms))
-    (status, total) = tasks.all(
-      () => rename(id, "logs/a").status(),
-      () => {
-        wait(300ms)
-        bill_of(id)
-      },
+    total = bill_during_midnight_save(
+      () => { expect rename(id, "logs/a").status() == 200 },
+      () => bill_of(id),
     )
 
-    expect status == 200 and total == 124 and bill_of(id) == 124
+    expect total == 124 and bill_of(id) == 124
   })
 }

@@ -1,15 +1,14 @@
 import json
 import server/scenarios { Reply, anonymous, kill, start }
-import ./scenes { owner, refuses, with_server }
+import ./scenes { flat_prices, owner, refuses, with_server }
 
 with scenarios
 
 test "the owner sets the prices, and they outlast a restart" {
   with_server(() => {
     expect owner().get("/prices").text_at("classes.3.name") == "archive"
-    flat = `{"classes":[{"name":"flat","rent_per_kib_day":7}]}`
-    expect anonymous().put("/prices", flat).status() == 401
-    expect owner().put("/prices", flat).status() == 200
+    expect anonymous().put("/prices", flat_prices()).status() == 401
+    expect owner().put("/prices", flat_prices()).status() == 200
     kill()
     start([])
     expect owner().get("/prices").int_at("classes.size") == 1

@@ -1,5 +1,7 @@
 import server/scenarios { Reply, anonymous, served_routes, stored_rows }
-import ./scenes { fetch, owner, pass_days, refuses, store_file, store_hello, with_server }
+import ./scenes {
+  fetch, flat_prices, owner, pass_days, refuses, store_file, store_hello, with_server,
+}
 
 with scenarios
 
@@ -35,11 +37,10 @@ test "a change with an unknown query name isn't made" {
     prices = owner().get("/prices").body
     _ = owner().post("/skip", `{"days":50}`)
 
-    flat = `{"classes":[{"name":"flat","rent_per_kib_day":7}]}`
     expect refuses_name(owner().get("/files/{id}/contents?v=2"), "v")
     expect refuses_name(owner().delete("/files/{id}?dry_run=true"), "dry_run")
     expect refuses_name(owner().patch("/files/{id}?x=1", `{"instant":true}`), "x")
-    expect refuses_name(owner().put("/prices?x", flat), "x")
+    expect refuses_name(owner().put("/prices?x", flat_prices()), "x")
     expect refuses_name(owner().post("/skip?days=1", `{"days":1}`), "days")
 
     expect owner().post("/skip", `{"days":0}`).text_at("today") == "2027-04-20"
@@ -171,7 +172,7 @@ fn good_body(route: Str) -> Text {
     "PATCH /files/:id" => `{"instant":true}`
     "PUT /rules" => `{"rules":[{"class":"cool","idle_days":3650}]}`
     "POST /skip" => `{"days":1}`
-    _ if route.starts_with("P") => `{"classes":[{"name":"flat","rent_per_kib_day":7}]}`
+    _ if route.starts_with("P") => flat_prices()
     else => ""
   }
 }

@@ -1,22 +1,16 @@
 import server/scenarios { stored_rows }
 import ./scenes {
-  fetch, list_of, owner, pass_days, refuses, rename, rule, set_instant, set_rules, store_file,
-  with_server,
+  fetch, flat_prices, list_of, owner, pass_days, refuses, rename, rule, set_instant, set_rules,
+  store_file, store_hello, with_rules, with_server,
 }
 
 with scenarios
 
-const flat = `"classes":[{"name":"flat","rent_per_kib_day":15}]`
-
-const hot_and_cold = `"classes":[{"name":"hot","rent_per_kib_day":20},{"name":"cold","rent_per_kib_day":2,"retrieval_per_file":5000}]`
-
-fn body(classes: Str, rules: [Text]? = none) -> Text {
-  "\{{classes}" + if rules is some(list) { ",{list_of(list)[1..]}" } else { "}" }
-}
+const hot_and_cold = `{"classes":[{"name":"hot","rent_per_kib_day":20},{"name":"cold","rent_per_kib_day":2,"retrieval_per_file":5000}]}`
 
 // Stores a file, and downloads it twice on day 50.
 fn use_on_day_50() -> Text {
-  id = store_file(size: 5)
+  id = store_hello()
   pass_days(50)
   expect fetch(id).status() == 200 and fetch(id).status() == 200
   id
@@ -36,10 +30,10 @@ test "a replay keeps the real prices or rules, unless it's given others" {
     id = use_on_day_50()
     expect replayed(id, `{}`) == 1720
     expect replayed(id, list_of([])) == 1520
-    expect replayed(id, body(flat)) == 765
-    expect replayed(id, body(hot_and_cold)) == 5246
-    expect replayed(id, body(hot_and_cold, [rule("cold", 0)])) == 5120
-    expect replayed(id, body(hot_and_cold, [])) == 1020
+    expect replayed(id, flat_prices(15)) == 765
+    expect replayed(id, hot_and_cold) == 5246
+    expect replayed(id, with_rules(hot_and_cold, [rule("cold", 0)])) == 5120
+    expect replayed(id, with_rules(hot_and_cold, [])) == 1020
   })
 }
 
@@ -60,7 +54,7 @@ test "rules that are tried were always in force, and aren't saved" {
 
 test "a rule that's tried goes by the name that a file had at each midnight" {
   with_server(() => {
-    id = store_file("name=tmp/a", 5)
+    id = store_hello("tmp/a")
     pass_days(50)
     expect rename(id, "logs/a").status() == 200
     expect replayed(id, list_of([rule("cold", 7, prefix: "logs/")])) == 920
@@ -71,9 +65,9 @@ test "a rule that's tried goes by the name that a file had at each midnight" {
 test "a replay without classes gives each file its own prices" {
   with_server(() => {
     _ = use_on_day_50()
-    _ = owner().put("/prices", body(hot_and_cold))
+    _ = owner().put("/prices", hot_and_cold)
     _ = store_file()
-    _ = owner().put("/prices", body(flat))
+    _ = owner().put("/prices", flat_prices(15))
     pass_days(10)
     expect owner().post("/replay", `{}`).json_at("actual") == owner().get("/bill").body
 
@@ -86,7 +80,7 @@ test "a replay without classes gives each file its own prices" {
 
 test "a replay's rules are checked, against its own classes if it has any" {
   cases: List<(Text, Text)> = [
-    (body(flat, [rule("cold", 7)]), "rules[0].class"),
+    (with_rules(flat_prices(15), [rule("cold", 7)]), "rules[0].class"),
     (list_of([rule("cold", 7), rule("flat", 7)]), "rules[1].class"),
     (list_of([rule("cold", 3651)]), "rules[0].idle_days"),
     (list_of(List.filled(21, rule("cold", 7))), "rules"),
@@ -103,7 +97,7 @@ test "a replay's rules are checked, against its own classes if it has any" {
       expect owner().post(path, "").status() == 400
     }
 
-    expect replayed(id, body(flat, [rule("flat", 7)])) == 765
+    expect replayed(id, with_rules(flat_prices(15), [rule("flat", 7)])) == 765
   })
 }
 

@@ -2,7 +2,10 @@ import tasks
 import server/scenarios { anonymous, move_clock, power_loss, set_disk_fault, start, wait }
 import ./prices { Class, max_file_bytes }
 import ./rules { Rule }
-import ./scenes { fetch, owner, pass_days, store_file, with_server }
+import ./scenes {
+  bill_during_midnight_save, fetch, flat_prices, owner, pass_days, store_file, store_hello,
+  with_server,
+}
 import ./schedules { Spell }
 import ./state { empty }
 
@@ -58,7 +61,7 @@ fn describes(reply: scenarios.Reply, at: Str, id: Str, name: Str, size: Int) -> 
 test "each reply describes the file that it's about, even once it's deleted" {
   with_server(() => {
     _ = store_file("name=other")
-    id = owner().post("/files?name=hello.txt", "hello", :text).text_at("id")
+    id = store_hello()
     pass_days(50)
     _ = fetch(id)
     pass_days(1)
@@ -95,7 +98,7 @@ test "new prices are for new files, and leave the others' bills alone" {
   with_server(() => {
     (kept, _) = two_files()
     before = owner().get("/bill/files/{kept}").body
-    _ = owner().put("/prices", `{"classes":[{"name":"flat","rent_per_kib_day":7}]}`)
+    _ = owner().put("/prices", flat_prices())
     _ = store_file()
     expect owner().get("/bill/files/{kept}").body == before
     expect owner().get("/bill").json_at("lines.4") == `{"class":"flat","kind":"rent","amount":7}`
@@ -104,9 +107,9 @@ test "new prices are for new files, and leave the others' bills alone" {
 
 test "classes of the same name share a line, even from different price lists" {
   with_server(() => {
-    _ = store_file(size: 5)
-    _ = owner().put("/prices", `{"classes":[{"name":"hot","rent_per_kib_day":7}]}`)
-    _ = store_file(size: 5)
+    _ = store_hello()
+    _ = owner().put("/prices", flat_prices(name: "hot"))
+    _ = store_hello()
     pass_days(2)
     expect owner().get("/bill").json_at("lines") == `[{"class":"hot","kind":"rent","amount":81}]`
   })
@@ -204,17 +207,12 @@ test "a download that's still being saved at midnight is on the first bill after
   with_server(() => {
     id = store_file()
     pass_days(50)
-    move_clock(time.date(Clock.now()).start_of_day() + 24h - 200ms - Clock.now())
-    set_disk_fault(:slow(500ms))
-    (status, total) = tasks.all(
-      () => fetch(id).status(),
-      () => {
-        wait(300ms)
-        owner().get("/bill?through=2027-04-20").int_at("total")
-      },
+    total = bill_during_midnight_save(
+      () => { expect fetch(id).status() == 200 },
+      () => owner().get("/bill?through=2027-04-20").int_at("total"),
     )
 
-    expect status == 200 and total == 1520
+    expect total == 1520
   })
 }
 

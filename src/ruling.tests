@@ -1,11 +1,9 @@
 import tasks
-import time
-import server/scenarios {
-  move_clock, set_disk_fault, wait, Reply, anonymous, power_loss, start, stored_rows,
-}
+import server/scenarios { anonymous, power_loss, start, stored_rows }
 import ./scenes {
-  bill_of, moves, class_of, fetch, set_instant, list_of, refuses, owner, pass_days, rule, set_rules,
-  store_file, with_server,
+  bill_during_midnight_save, bill_of, class_of, fetch, flat_prices, list_of, moves, owner,
+  pass_days, refuses, rule, set_instant, set_rules, store_file, store_hello, with_rules,
+  with_server,
 }
 
 with scenarios
@@ -62,8 +60,7 @@ test "a bad list of rules is refused, and changes nothing" {
     after_7 = `{"rules":[{"class":"cold","idle_days":7,"after":7}]}`
     expect refuses(owner().put("/rules", after_7), "rules[0].after", "unknown_name")
     expect refuses(owner().put("/rules?dry_run=true", list_of([])), "dry_run", "unknown_name")
-    with_prices = `{"classes":[{"name":"flat","rent_per_kib_day":7}],"rules":[]}`
-    expect refuses(owner().put("/prices", with_prices), "rules", "unknown_name")
+    expect refuses(owner().put("/prices", with_rules(flat_prices(), [])), "rules", "unknown_name")
     expect anonymous().put("/rules", list_of([])).status() == 401
     expect anonymous().get("/rules").status() == 401
 
@@ -85,7 +82,7 @@ test "a rule may name a class of the current prices or of any file's, even a del
 
     _ = owner().put("/prices", hot_and_tape)
     expect owner().delete("/files/{store_file()}").status() == 204
-    _ = owner().put("/prices", `{"classes":[{"name":"flat","rent_per_kib_day":7}]}`)
+    _ = owner().put("/prices", flat_prices())
     set_rules([rule("tape", 1), rule("flat", 2), rule("cold", 3)])
   })
 }
@@ -93,7 +90,7 @@ test "a rule may name a class of the current prices or of any file's, even a del
 test "a rule sends a file down early, and leaving costs the usual fees" {
   with_server(() => {
     set_rules([rule("cold", 7)])
-    id = store_file(size: 5)
+    id = store_hello()
     pass_days(50)
     power_loss()
     start([])
@@ -112,7 +109,7 @@ test "a rule sends a file down early, and leaving costs the usual fees" {
 
 test "a new rule reaches a stored file once its minimum stay is over, and leaves its past alone" {
   with_server(() => {
-    id = store_file(size: 5)
+    id = store_hello()
     pass_days(50)
     set_rules([rule("archive", 7)])
     expect class_of(id) == "cool" and bill_of(id) == 920
@@ -131,8 +128,8 @@ test "a rule goes by a file's name and size, and never archives an instant one" 
     rules = [rule("archive", 0, prefix: "logs/"), rule("cold", 5, min_size: 1025)]
     set_rules(if each(false, true) { rules.reversed() } else { copy rules[..] })
     ids = [
-      store_file("name=logs/a", 5),
-      store_file("name=Logs/a", 5),
+      store_hello("logs/a"),
+      store_hello("Logs/a"),
       store_file("name=logs/b&instant=true", 1025),
       store_file("name=logs/c", 1025),
       store_file("name=d", 1024),
@@ -148,9 +145,9 @@ test "a rule goes by a file's name and size, and never archives an instant one" 
 test "only a day's last list counts, and removing a rule leaves files where they are" {
   with_server(() => {
     set_rules([rule("cold", 7)])
-    a = store_file("name=a", 5)
+    a = store_hello("a")
     pass_days(1)
-    b = store_file("name=b", 5)
+    b = store_hello("b")
     pass_days(7)
     set_rules([rule("archive", 0)])
     set_rules([])
@@ -164,7 +161,7 @@ test "only a day's last list counts, and removing a rule leaves files where they
 
 test "a rule that's removed during a minimum stay doesn't move the file afterwards" {
   with_server(() => {
-    id = store_file(size: 5)
+    id = store_hello()
     pass_days(50)
     set_rules([rule("archive", 7)])
     pass_days(10)
@@ -177,7 +174,7 @@ test "a rule that's removed during a minimum stay doesn't move the file afterwar
 test "an instant file can move down on its first night, and another waits out its longest delay" {
   with_server(() => {
     set_rules([rule("cool", 0)])
-    (plain, instant) = (store_file(size: 5), store_file("name=b&instant=true", 5))
+    (plain, instant) = (store_hello(), store_hello("b", is_instant: true))
     pass_days(5)
     expect bill_of(plain) == 90 and bill_of(instant) == 70
   })
@@ -187,9 +184,9 @@ test "a rule is passed over for a file whose prices lack its class" {
   with_server(() => {
     standard = owner().get("/prices").body
     _ = owner().put("/prices", hot_and_tape)
-    a = store_file("name=a", 5)
+    a = store_hello("a")
     _ = owner().put("/prices", standard)
-    b = store_file("name=b", 5)
+    b = store_hello("b")
     set_rules([rule("tape", 1), rule("cold", 3)])
 
     pass_days(10)
@@ -215,16 +212,7 @@ test "rules that are still being saved at midnight are on the first bill after i
   with_server(() => {
     id = store_file()
     pass_days(5)
-    move_clock(time.date(Clock.now()).start_of_day() + 24h - 200ms - Clock.now())
-    set_disk_fault(:slow(500ms))
-    (_, total) = tasks.all(
-      () => set_rules([rule("cold", 0)]),
-      () => {
-        wait(300ms)
-        bill_of(id)
-      },
-    )
-
+    total = bill_during_midnight_save(() => set_rules([rule("cold", 0)]), () => bill_of(id))
     expect total == 124 and bill_of(id) == 124
   })
 }

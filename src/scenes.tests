@@ -1,8 +1,9 @@
 // Helpers for the tests that run the real server on a simulated network, disk and clock. A scene
 // starts on 2027-03-01, just after 09:00 UTC.
 import json
+import tasks
 import time
-import server/scenarios { Reply, TestClient, as_user }
+import server/scenarios { Reply, TestClient, as_user, move_clock, set_disk_fault, wait }
 import ./main
 
 const token = "a-token-for-the-scenes"
@@ -20,13 +21,15 @@ pub fn owner() -> TestClient {
   as_user("owner").with_header("authorization", "Bearer {token}")
 }
 
-// Uploads a file, and returns its id.
+// Uploads that many `x`s, and returns the file's id.
 pub fn store_file(query: Str = "name=a.txt", size: Int = 1024) -> Text {
   owner().post("/files?{query}", "x".repeat(size), :text).text_at("id")
 }
 
-pub fn store_hello() -> Text {
-  owner().post("/files?name=hello.txt", "hello", :text).text_at("id")
+// Uploads the five bytes `hello`, and returns the file's id.
+pub fn store_hello(name: Str = "hello.txt", is_instant: Bool = false) -> Text {
+  mark = if is_instant { "&instant=true" } else { "" }
+  owner().post("/files?name={name}{mark}", "hello", :text).text_at("id")
 }
 
 pub fn fetch(id: Str, headers: [(Text, Text)] = []) -> Reply {
@@ -52,7 +55,29 @@ pub fn rename(id: Str, name: Str) -> Reply {
 
 pub fn class_of(id: Str) -> Text { owner().get("/files/{id}").text_at("class") }
 
-pub fn pass_days(days: Int) { scenarios.move_clock(24h * days) }
+pub fn pass_days(days: Int) { move_clock(24h * days) }
+
+// Begins `save` just before midnight, on a disk that's too slow to finish it by then, and calls
+// `read_bill` just after midnight. Returns what that read.
+pub fn bill_during_midnight_save(save: fn(), read_bill: fn() -> Int) -> Int {
+  move_clock(time.date(Clock.now()).start_of_day() + 24h - 200ms - Clock.now())
+  set_disk_fault(:slow(500ms))
+  (_, total) = tasks.all(
+    () => save(),
+    () => {
+      wait(300ms)
+      read_bill()
+    },
+  )
+
+  total
+}
+
+// Returns a price list of one class as JSON.
+pub fn flat_prices(rent: Int = 7, name: Str = "flat") -> Text {
+  class = json.object().put("name", name).put("rent_per_kib_day", rent).finish()
+  "\{\"classes\":[{class}]}"
+}
 
 // Returns a rule as JSON, without the fields that aren't given.
 pub fn rule(class: Str, idle_days: Int, prefix: Str? = none, min_size: Int? = none) -> Text {
@@ -63,6 +88,11 @@ pub fn rule(class: Str, idle_days: Int, prefix: Str? = none, min_size: Int? = no
 }
 
 pub fn list_of(rules: [Text]) -> Text { "\{\"rules\":[{rules.join(",")}]}" }
+
+// Adds a list of rules to a price list, as in a replay's body.
+pub fn with_rules(prices: Str, rules: [Text]) -> Text {
+  "{prices.trim_suffix("}")},{list_of(rules).trim_prefix("\{")}"
+}
 
 pub fn set_rules(rules: [Text]) { expect owner().put("/rules", list_of(rules)).status() == 200 }
 
