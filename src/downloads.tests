@@ -1,9 +1,12 @@
-// Which downloads count as a use, and what each of them sends.
+// Which downloads count as a use, and what each of them sends, even with no room to save the use.
+// retrievals.tests has those that wait for a class's delay.
 import tasks
 import time
-import server/scenarios { kill, move_clock, set_disk_fault, start, stored_rows }
+import server/scenarios {
+  becomes_true, kill, move_clock, power_loss, set_disk_fault, start, stored_rows,
+}
 import ./scenes {
-  bill_of, class_of, fetch, owner, pass_days, rename, rule, says_unsaved, set_free_bytes, set_rules,
+  bill_of, class_of, fetch, owner, pass_days, rename, says_unsaved, set_free_bytes, set_instant,
   store_file, store_hello, with_server,
 }
 
@@ -43,17 +46,6 @@ test "HEAD is refused, and a date in a condition or a list of ranges gets the wh
     expect dated.status() == 200 and dated.body == "hello" and bill_of(id) == 1520
     ranges = fetch(id, [("range", "bytes=0-1,3-4"), ("if-range", tag)])
     expect ranges.status() == 200 and ranges.body == "hello"
-  })
-}
-
-test "a retrieved file that isn't collected in time moves down, and costs another retrieval" {
-  with_server(() => {
-    set_rules([rule("archive", 0)])
-    id = store_hello()
-    for (days_later, status, bill) in [(3, 202, 3240), (3, 202, 6460), (2, 200, 6500)] {
-      pass_days(days_later)
-      expect fetch(id).status() == status and bill_of(id) == bill
-    }
   })
 }
 
@@ -242,6 +234,15 @@ test "a download and a part of one say what they hold, and no cache keeps them" 
   })
 }
 
+test "a download has the content type of its upload" {
+  with_server(() => {
+    latin = "text/plain; charset=latin1"
+    reply =
+      owner().with_header("content-type", latin).call_with_bytes("POST", "/files?name=a", [0xe9])
+    expect fetch(reply.text_at("id")).header("content-type") == latin
+  })
+}
+
 test "a download has its content type word for word, unless a browser could run it" {
   with_server(() => {
     for (given, sent) in [
@@ -259,6 +260,26 @@ test "a download has its content type word for word, unless a browser could run 
       expect reply.header("content-type") == sent
       expect reply.header("content-security-policy").starts_with("sandbox")
     }
+  })
+}
+
+test "downloads at the same time are one use, and a delete among them is final" {
+  with_server(() => {
+    (id, doomed) = (store_file(), store_file())
+    pass_days(50)
+    (statuses, deleted, raced) = simulate(
+      only: [],
+      () => tasks.all(
+        () => tasks.map_index(2, _ => fetch(id).status()),
+        () => owner().delete("/files/{doomed}").status(),
+        () => fetch(doomed),
+      ),
+    )
+
+    expect statuses == [200, 200] and deleted == 204
+    expect raced.status() == 404 or (raced.status() == 200 and raced.body == "x".repeat(1024))
+    expect fetch(doomed).status() == 404
+    expect stored_rows("spells").count(row => row.key.contains(id)) == 1
   })
 }
 
@@ -282,6 +303,54 @@ test "a download that finds damaged bytes sends none of them, and is still a use
     reply = fetch(id)
     expect reply.end == if at == 1 { :status(503) } else { :truncated }
     expect not reply.body.contains("xy") and last_used(id) == "2027-04-20"
+  })
+}
+
+test "on a full disk, a download is a use only if today's is on record" {
+  with_server(() => {
+    idle = store_file()
+    pass_days(50)
+    fresh = store_file()
+    set_disk_fault(:full)
+    expect says_unsaved(fetch(idle)) and class_of(idle) == "cool"
+    expect fetch(fresh).status() == 200 and not says_unsaved(fetch(fresh))
+
+    set_disk_fault(:ok)
+    expect becomes_true(1m, () => not says_unsaved(fetch(idle)))
+    expect class_of(idle) == "hot"
+  })
+}
+
+test "when the disk has failed, a download whose use can't be saved is refused" {
+  with_server(() => {
+    id = store_file()
+    pass_days(50)
+    set_disk_fault(:error)
+    for code in ["unsure", "unavailable"] {
+      reply = fetch(id)
+      expect reply.status() == 503 and reply.text_at("error") == code and not says_unsaved(reply)
+    }
+  })
+}
+
+test "on a full disk, files can still be downloaded and deleted, and both are charged" {
+  with_server(() => {
+    (kept, doomed) = (store_file(), store_file())
+    pass_days(50)
+    set_free_bytes(0)
+    expect owner().post("/files?name=a.txt", "abc", :text).status() == 507
+    expect fetch(kept).body == "x".repeat(1024)
+    expect set_instant(kept, true).status() == 507  // Other changes may not use the reserve.
+    expect owner().delete("/files/{doomed}").status() == 204
+
+    power_loss()
+    start([])
+    expect class_of(kept) == "hot" and fetch(doomed).status() == 404
+    expect owner().get("/bill/files/{kept}").int_at("total") == 1520
+    expect owner().get("/bill/files/{doomed}").int_at("total") == 1120
+
+    set_free_bytes(1_000_000_000)
+    expect becomes_true(1m, () => owner().post("/files?name=a.txt", "abc", :text).status() == 201)
   })
 }
 
