@@ -1,21 +1,17 @@
 // The routes that report what files cost. Each report is given in total, file by file in pages, and
 // for one file. Deleted files are included.
 import error
-import format
-import json { Json }
 import time { Date }
 import server/http { Request, SignedIn }
 import server/verbs { Verbs }
-import ./bills { Bill, Kind, Period }
-import ./daily
+import ./bills { Period }
+import ./entries { FileBill, FileComparison, file_bill, file_comparison }
 import ./long_reads
 import ./pages { Page }
-import ./prices { PriceList }
 import ./replays { Replay, Trial }
 import ./ruling
 import ./state { database, State }
 import ./summaries { Summary, TooLarge, Totals }
-import ./tracked { TrackedFile }
 import ./usage { File }
 
 pub fn add_routes(edit router: http.Router<Text>) {
@@ -104,57 +100,6 @@ fn close_past_days(owner: SignedIn<Text>) -> Moment {
   clock
 }
 
-// Rent is for the days from `from` through `through`. A fee falls on one day, which is both.
-data ChargeView {
-  kind: Kind,
-  class: Text,
-  from: Date,
-  through: Date,
-  quantity: Int,
-  price: Int,
-  amount: Int,
-}
-
-data BillView { total: Int, charges: List<ChargeView> }
-
-fn bill_view(bill: Bill, prices: PriceList) -> BillView {
-  claim fails == (bill.total > Int.max_value())
-  claim if succeeds {
-    result.total == bill.total and result.charges.sum(view => view.amount) == result.total
-  }
-
-  // Each line is shown as it is, with its class's name and the dates of just the days that it's
-  // for.
-  claim if succeeds {
-    result.charges.size == bill.charges.size and every i, charge in bill.charges {
-      view = result.charges[i]
-      view.class == prices.classes[charge.class].name
-        and (view.kind, view.quantity, view.price)
-          == (charge.kind, Int(charge.quantity), Int(charge.price))
-        and view.amount == view.quantity * view.price
-        and every day: Int {
-          (view.from.day_number() <= day <= view.through.day_number())
-            == (daily.share(charge, day).size > 0)
-        }
-    }
-  }
-
-  if bill.total > Int.max_value() { fail TooLarge {} }
-  charges = bill.charges.map(charge => ChargeView {
-    kind: charge.kind,
-    class: prices.classes[charge.class].name,
-    from: Date.from_day_number(charge.day),
-    through: Date.from_day_number(
-      if charge.kind is :rent { charge.day + charge.quantity - 1 } else { charge.day }
-    ),
-    quantity: charge.quantity,
-    price: charge.price,
-    amount: charge.amount(),
-  })
-
-  BillView { total: Int(bill.total), charges }
-}
-
 data Dates { from: Date? = none, through: Date? = none }
 Dates is http.Query { null_is_none = false }  // An empty date is refused.
 
@@ -164,21 +109,6 @@ fn Dates.period(self) -> Period {
   last = @through?.day_number() else bills.all_time.last
   if first > last { fail error.bad_request("`from` is after `through`.") }
   Period { first, last }
-}
-
-data FileBill is Json { id: Text, name: Text, size: Int, bill: format.Flat<BillView> }
-
-fn file_bill(state: State, tracked: TrackedFile, today: Date, period: Period) -> FileBill {
-  claim if succeeds { result.id == tracked.id and result.size == tracked.file.size }
-  claim if succeeds { result.name == tracked.name() }
-
-  bill = state.bill(tracked, today, period)
-  FileBill {
-    id: tracked.id,
-    name: tracked.name(),
-    size: tracked.file.size,
-    bill: format.Flat(bill_view(bill, tracked.file.prices)),
-  }
 }
 
 fn bill_total(owner: SignedIn<Text>, request: Request, dates: Dates) -> Summary {
@@ -215,37 +145,6 @@ fn bill_file(owner: SignedIn<Text>, request: Request, id: Str, dates: Dates) -> 
   report(request, close_past_days(owner), (state, today) => {
     file_bill(state, state.track(id, error.found(state.files.get(id))), today, period)
   })
-}
-
-// A bill's lines of rent are its schedule.
-data FileComparison is Json {
-  id: Text,
-  name: Text,
-  size: Int,
-  actual: BillView,
-  waits: Int,
-  cheapest: BillView,
-}
-
-fn file_comparison(
-  state: State,
-  tracked: TrackedFile,
-  today: Date,
-  trial: Trial,
-) -> FileComparison {
-  claim if succeeds { result.id == tracked.id and result.size == tracked.file.size }
-  claim if succeeds { result.name == tracked.name() }
-
-  prices = trial.prices(tracked.file)
-  comparison = trial.compare(state, tracked, today)
-  FileComparison {
-    id: tracked.id,
-    name: tracked.name(),
-    size: tracked.file.size,
-    actual: bill_view(comparison.actual, prices),
-    waits: comparison.waits,
-    cheapest: bill_view(comparison.cheapest, prices),
-  }
 }
 
 fn check_replay(request: Request, replay: Replay) {

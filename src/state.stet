@@ -42,6 +42,9 @@ pub type State {
 
 pub State is store.Tables
 
+// What a new store holds. Tests use this to build one without a server.
+pub fn State.new() -> State { State {} }
+
 pub const database = saved_state.Database<State>.new()
 
 // There's one owner, who may fill the disk.

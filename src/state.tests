@@ -125,6 +125,3 @@ test "an instant file is never made to wait" {
   expect is_allowed(state => state.save_use("a", waiting, ended))
   expect not is_allowed(state => state.save_use("a", File { ..waiting, is_instant: true }, ended))
 }
-
-// For other modules' tests.
-pub fn empty() -> State { State {} }
