@@ -9,7 +9,7 @@ import multiprocessing
 import os
 import time
 
-from harness import call, in_parallel, send, start
+from harness import call, in_parallel, listed_files, running_server, send
 
 FILES = int(os.environ.get("FILES", 100_000))
 CALLERS = int(os.environ.get("CALLERS", 16))
@@ -55,18 +55,8 @@ def call_the_rest_until(is_done, id):
     return []
 
 
-def listed():
-    ids, cursor = [], ""
-    while cursor is not None:
-        page = call("GET", f"/files?limit=200&cursor={cursor}")
-        ids += [file["id"] for file in page["files"]]
-        cursor = page["next"]
-    return ids
-
-
 def main():
-    server = start()
-    try:
+    with running_server():
         # Threads would be too slow to get ahead of the server.
         with multiprocessing.get_context("fork").Pool(CALLERS) as callers:
             kept = store(0)
@@ -76,10 +66,8 @@ def main():
                 lambda: upload_until(deleting.ready, bytes(1 << 20)),
                 lambda: call_the_rest_until(deleting.ready, kept)])
             deleting.get()
-        assert sorted(listed()) == sorted(sum(accepted, [kept]))
-    finally:
-        server.kill()
-        server.wait()
+        listed = [file["id"] for file in listed_files("/files", limit=200)]
+        assert sorted(listed) == sorted(sum(accepted, [kept]))
 
 
 main()

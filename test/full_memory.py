@@ -2,12 +2,15 @@
 """Fills the built server's memory with small files, which must all still come back.
 
 MEMORY is the server's limit. slow/full_size.sh runs this with a larger one.
+
+Run it as the gate does, by `stet test --thorough --scripts`. Without `--thorough`, it gets a development
+build, whose code alone takes 7 MB of the limit. That one warns at its start that reads may get 503, and some do.
 """
 import json
 import os
 import threading
 
-from harness import avoid_midnight, call, in_parallel, send, start
+from harness import avoid_midnight, call, in_parallel, listed_files, running_server, send
 
 MEMORY = os.environ.get("MEMORY", "48M")
 
@@ -40,12 +43,7 @@ def download(id):
 
 
 def days_last_used():
-    days, cursor = {}, ""
-    while cursor is not None:
-        page = call("GET", f"/files?cursor={cursor}")
-        days.update((file["id"], file["last_used"]) for file in page["files"])
-        cursor = page["next"]
-    return days
+    return {file["id"]: file["last_used"] for file in listed_files("/files")}
 
 
 def check_next_day(ids):
@@ -59,8 +57,7 @@ def check_next_day(ids):
 
 def main():
     avoid_midnight(120)
-    server = start(STET_MEMORY=MEMORY)
-    try:
+    with running_server(STET_MEMORY=MEMORY):
         ids = fill()
 
         # A use takes less room than an upload, so the first days' may all be saved.
@@ -72,13 +69,8 @@ def main():
         print(f"{len(ids)} files, and {unsaved} uses that weren't saved")
         assert call("GET", "/bill")["total"] == 20 * (1 + len(unsaved)) * len(ids)
 
-        server.kill()
-        server.wait()
-        server = start(STET_MEMORY="1G")
+    with running_server(STET_MEMORY="1G"):
         assert all(in_parallel(download, ids[:1000]))
-    finally:
-        server.kill()
-        server.wait()
 
 
 main()

@@ -2,12 +2,18 @@
 import http.client
 import json
 import os
+import shutil
 import subprocess
+import sys
 import threading
 import time
 from concurrent.futures import ThreadPoolExecutor
+from contextlib import contextmanager
+from urllib.parse import urlencode
 
 TOKEN = "a-token-for-this-script"
+MIB = 1 << 20
+GIB = 1 << 30
 local = threading.local()
 
 DEAREST = {"classes": [{"name": "first", "rent_per_kib_day": 1_000_000}] + [
@@ -16,13 +22,32 @@ DEAREST = {"classes": [{"name": "first", "rent_per_kib_day": 1_000_000}] + [
     for i in range(1, 16)]}
 
 
-def start(**more_settings):
+@contextmanager
+def running_server(**more_settings):
+    """Yields the server's process, and at the end kills it unless it has stopped. Its data stays."""
     settings = dict(os.environ, OWNER_TOKEN=TOKEN, ALLOW_SKIP="true", **more_settings)
     with open("server.log", "a") as log:
         server = subprocess.Popen([os.environ["PROGRAM"]], env=settings, stdout=subprocess.PIPE, stderr=log)
-    assert server.stdout.readline(), "the server didn't start"
-    local.connection = None
-    return server
+    try:
+        assert server.stdout.readline(), "the server didn't start"
+        local.connection = None
+        yield server
+    finally:
+        server.kill()
+        server.wait()
+
+
+def stop_cleanly(server):
+    server.terminate()
+    assert server.wait(30) == 0
+
+
+def skip_unless_disk_has(gib):
+    """Ends the script, as one that's skipped, if the disk has less than that free."""
+    if shutil.disk_usage(".").free < gib * GIB:
+        with open(os.environ["SKIP_FILE"], "w") as reason:
+            reason.write(f"this needs {gib} GiB of free disk")
+        sys.exit(0)
 
 
 def avoid_midnight(seconds):
@@ -51,6 +76,23 @@ def call(method, path, body=None, status=200):
     contents = reply.read()
     assert reply.status == status, (method, path, reply.status, contents)
     return json.loads(contents) if reply.getheader("content-type") == "application/json" else contents
+
+
+def listed_files(path, **query):
+    """Yields the files of every page of a list."""
+    cursor = ""
+    while cursor is not None:
+        page = call("GET", f"{path}?{urlencode({**query, 'cursor': cursor})}")
+        yield from page["files"]
+        cursor = page["next"]
+
+
+def upload_largest(block):
+    """Uploads 1 GiB that repeats the block, and returns the file's details."""
+    blocks = (block for _ in range(GIB // len(block)))
+    reply = send("POST", "/files?name=largest", blocks, {"content-length": str(GIB)})
+    assert reply.status == 201, reply.read()
+    return json.load(reply)
 
 
 def in_parallel(work, items):

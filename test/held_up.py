@@ -11,7 +11,7 @@ import select
 import signal
 import time
 
-from harness import DEAREST, TOKEN, call, connect, in_parallel, start
+from harness import DEAREST, TOKEN, call, connect, in_parallel, running_server, stop_cleanly
 
 FILES = int(os.environ.get("FILES", 1000))
 ROUNDS = int(os.environ.get("ROUNDS", 30))
@@ -72,20 +72,15 @@ def check_busy(server):
         call("GET", path)
 
     # Waiting for the totals would mean a slow stop, and an exit with 143 if a bill was cut off.
-    server.terminate()
-    assert server.wait(30) == 0
+    stop_cleanly(server)
     assert {connection.getresponse().status for connection in connections} - {200} == {503}
 
 
 def main():
-    server = start()
-    try:
+    with running_server() as server:
         build_history()
         check_held_up(server)
         check_busy(server)
-    finally:
-        server.kill()
-        server.wait()
 
 
 main()

@@ -5,17 +5,15 @@ FILES and ROUNDS set the size of the history: each round sets new rules, downloa
 renames another tenth. NAMES is the number of days on which one more file is renamed.
 """
 import hashlib
-import json
 import os
-import shutil
 import time
 
-from harness import DEAREST, call, in_parallel, local, send, start
+from harness import (DEAREST, GIB, MIB, call, in_parallel, listed_files, local, running_server, send,
+                     skip_unless_disk_has, stop_cleanly, upload_largest)
 
 FILES = int(os.environ.get("FILES", 1000))
 ROUNDS = int(os.environ.get("ROUNDS", 20))
 NAMES = int(os.environ.get("NAMES", 1000))
-MIB = 1 << 20
 
 
 def timed(method, path, body=None):
@@ -43,9 +41,7 @@ def rename(id, number):
 def check_largest_file():
     call("PUT", "/prices", DEAREST)
     block = os.urandom(MIB)
-    sent = send("POST", "/files?name=largest", (block for _ in range(1024)), {"content-length": str(1024 * MIB)})
-    assert sent.status == 201, sent.read()
-    file = json.load(sent)
+    file = upload_largest(block)
     call("POST", "/skip", {"days": 900_000})
     rename(file["id"], 0)
 
@@ -65,7 +61,7 @@ def check_largest_file():
     assert bill["total"] == sum(line["quantity"] * line["price"] for line in bill["charges"])
     call("DELETE", f"/files/{file['id']}", status=204)
 
-    assert send("POST", "/files?name=larger", None, {"content-length": str(1024 * MIB + 1)}).status == 413
+    assert send("POST", "/files?name=larger", None, {"content-length": str(GIB + 1)}).status == 413
     local.connection = None
 
 
@@ -100,38 +96,23 @@ def check_reports(through):
     # Looking for a class that no file has reads them all.
     assert call("PUT", "/rules", {"rules": [{"class": "none", "idle_days": 0}]}, 400)["field"] == "rules[0].class"
 
-    itemized, cursor = 0, ""
-    while cursor is not None:
-        page = call("GET", f"/bill/files?through={through}&limit=200&cursor={cursor}")
-        itemized += sum(line["amount"] for file in page["files"] for line in file["charges"])
-        cursor = page["next"]
-    assert itemized == bill["total"]
+    files = listed_files("/bill/files", through=through, limit=200)
+    assert sum(line["amount"] for file in files for line in file["charges"]) == bill["total"]
     return bill
 
 
 def main():
-    if shutil.disk_usage(".").free < 2048 * MIB:
-        with open(os.environ["SKIP_FILE"], "w") as reason:
-            reason.write("the largest file needs 2 GiB of free disk")
-        return
-
-    server = start()
-    try:
+    skip_unless_disk_has(gib=2)
+    with running_server():
         check_largest_file()
         build_history()
         check_many_names()
         today = call("POST", "/skip", {"days": 0})["today"]
         bill = check_reports(today)
 
-        server.kill()
-        server.wait()
-        server = start()
+    with running_server() as server:
         assert call("GET", f"/bill?through={today}") == bill
-        server.terminate()
-        assert server.wait(30) == 0
-    finally:
-        server.kill()
-        server.wait()
+        stop_cleanly(server)
 
 
 main()

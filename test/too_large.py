@@ -1,14 +1,11 @@
 #!/usr/bin/env python3
 """Runs up charges of over 2^63 - 1 on one file, which takes the largest file and the built server."""
-import json
-import os
 import shutil
 from contextlib import contextmanager
 from datetime import date, timedelta
 
-from harness import avoid_midnight, call, send, start
+from harness import MIB, avoid_midnight, call, running_server, skip_unless_disk_has, upload_largest
 
-MIB = 1 << 20
 PRICES = {"classes": [
     {"name": "hot", "rent_per_kib_day": 1_000_000},
     {"name": "cold", "rent_per_kib_day": 999_999, "retrieval_per_kib": 1_000_000_000, "min_days": 3650}]}
@@ -18,21 +15,16 @@ RULES = {"rules": [{"class": "cold", "idle_days": 0}]}
 @contextmanager
 def new_store():
     avoid_midnight(60)
-    server = start(DATA="data")
     try:
-        yield
+        with running_server(DATA="data"):
+            yield
     finally:
-        server.kill()
-        server.wait()
         shutil.rmtree("data")
 
 
 def use_largest_file_daily():
     """Returns the file's id, and a function from a day of its life to the date."""
-    block = bytes(MIB)
-    sent = send("POST", "/files?name=largest", (block for _ in range(1024)), {"content-length": str(1024 * MIB)})
-    assert sent.status == 201, sent.read()
-    file = json.load(sent)
+    file = upload_largest(bytes(MIB))
     for turn in range(1892):
         call("POST", "/skip", {"days": 1})
         call("PATCH", f"/files/{file['id']}", {"instant": turn % 2 == 0})
@@ -87,11 +79,7 @@ def check_pages():
 
 
 def main():
-    if shutil.disk_usage(".").free < 3072 * MIB:
-        with open(os.environ["SKIP_FILE"], "w") as reason:
-            reason.write("with largest.py beside it, this needs 3 GiB of free disk")
-        return
-
+    skip_unless_disk_has(gib=3)  # largest.py runs beside this.
     for check in check_bills, check_replays, check_pages:
         with new_store():
             check()

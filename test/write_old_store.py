@@ -7,7 +7,7 @@ Never replace a store that's committed. To pin a new kind of charge, add a store
 import os
 import sys
 
-from harness import call, send, start
+from harness import call, running_server, send, stop_cleanly
 
 
 def price_list(*classes):
@@ -107,16 +107,13 @@ def main():
     os.environ["PROGRAM"] = os.path.abspath(os.environ["PROGRAM"])
     os.makedirs(sys.argv[1])
     os.chdir(sys.argv[1])
-    server = start()
-    try:
+    with running_server() as server:
         with open("bills.txt", "w") as bills:
             for path in live():
                 reply = send("GET", path)
                 assert reply.status == 200
                 print(path, reply.read().decode(), file=bills)
-    finally:
-        server.terminate()
-        server.wait()
+        stop_cleanly(server)
 
     os.remove("server.log")
     os.remove("data/state.room")  # This is only the reserve for a full disk, which a start makes again.
