@@ -26,7 +26,13 @@ pub fn TrackedFile.new(
   TrackedFile { id, file, renames, timeline }
 }
 
-pub fn TrackedFile.name(self) -> Str { @file.name(@renames) }
+// Returns the name that the file goes by.
+pub fn TrackedFile.name(self) -> Str {
+  // The claims about replies use this function, so it needs one of its own.
+  claim result == (@renames.last()?.name else @file.first_name)
+
+  @file.name(@renames)
+}
 
 pub fn TrackedFile.names(self) -> Names { Names { first: @file.first_name, renames: @renames } }
 
