@@ -185,20 +185,15 @@ proof fn history_goes_on(
   }
 
   timelines_agree(before, after)
-  time.epoch_day_is_monotonic(after.latest_day, then)
-  time.epoch_day_is_monotonic(later, after.latest_day)
   prove then.day_number() <= after.latest_day.day_number() <= later.day_number()
   if before.history(before.track(id, was), then, was.prices) returns earlier
       and after.history(after.track(id, now), later, now.prices) returns next {
     // The spells that had ended are still saved. This step makes the next one quick.
     prove every key: (Text, Date) {
       if key.0 == id and before.spells.row(key) is some(spell) { next.spells.has(spell) }
-    } by {
-      prove key == (id, key.1) or key.0 != id
     }
 
     prove every spell in earlier.spells { spell == earlier.spells.last() or next.spells.has(spell) }
-    prove next.spells.has(next.spells[next.spells.size - 1])
     prove if after.spells.row((id, was.last_used)) is some(ended) { next.spells.has(ended) }
     names_agree(before, after, id, earlier.tracked.names(), next.tracked.names())
   }
