@@ -61,10 +61,9 @@ fn upload(owner: SignedIn<Text>, edit out: http.Stream, request: Request, new: N
 fn list(_: SignedIn<Text>, request: Request, wanted: pages.Wanted) -> Page<FileView> {
   clock = Clock.now()
   database.read(request, state => {
-    timeline = state.timeline()
-    Page(state.contents.all().page(wanted.cursor, wanted.limit, (id, _) => {
-      (file, contents) = try state.kept(id)
-      view(state.track_under(timeline, id, file), contents, state.now(clock))
+    (timeline, now) = (state.timeline(), state.now(clock))
+    Page(state.contents.all().page(wanted.cursor, wanted.limit, (id, contents) => {
+      view(state.track_under(timeline, id, state.kept_file(id)), contents, now)
     }))
   })
 }

@@ -91,9 +91,14 @@ pub fn State.close_past_days(edit self, clock: Moment) { @latest_day = @today(cl
 // Returns the file with that id, unless it has been deleted.
 pub fn State.kept(self, id: Str) -> (File, Contents)? {
   contents = try @contents.get(id)
+  (@kept_file(id), contents)
+}
+
+// Returns the file for an id that's in `contents`.
+pub fn State.kept_file(self, id: Str) -> File {
   file = @files.get(id) else panic("contents belong to a file")
   if file.deleted is not none { panic("a deleted file has no contents") }
-  (file, contents)
+  file
 }
 
 pub fn State.timeline(self) -> Frozen<Timeline> {
